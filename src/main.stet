@@ -1,0 +1,44 @@
+// spool --listen HOST:PORT --queue NAME=PAPER … [--data DIR]
+import cli
+import net
+import system
+import tasks
+import server/listener
+import server/saved_state
+import ./lpd
+import ./queues { Queue }
+import ./state { database }
+
+// A print spool. Clients send jobs by LPD, and printer agents collect them.
+data Options {
+  listen: net.Address,  // where LPD clients connect, usually at port 515
+  queue: List<Queue>,   // a queue and its paper, as in lp=a4 or tags=labels:40x12
+  data: cli.File?,      // the folder that holds the jobs (data by default)
+}
+  where not queue.is_empty(), "give at least one --queue",
+    queues.have_different_names(queue), "two queues have the same name"
+
+Options is cli.Cli { queue as "--queue NAME=PAPER" }
+
+fn serve_clients(address: net.Address, offered: [Queue]) {
+  has_listened = listener.serve(
+    address.host,
+    address.port,
+    lpd.options,
+    port => Console.line("listening for LPD on {address.line_with_port(port)}"),
+    connection => lpd.handle_connection(edit connection, offered),
+    (_, _) => {},
+  )
+  if not has_listened { tasks.quit(1) }
+}
+
+// The exit code is 2 for a bad setting, 3 if the data is in use, 4 if it's damaged, and 1 for any
+// other failure.
+fn main() {
+  system.private_file_modes()  // so that this machine's other users can't read the jobs
+  options = cli.read<Options>("spool")
+  data: Path = options.data?.path() else "data"
+  with saved_state.Store = database.open_in(data) {
+    database.upkeep().run(() => serve_clients(options.listen, options.queue))
+  }
+}
