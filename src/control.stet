@@ -1,0 +1,135 @@
+// Reads a job's control file (RFC 1179, section 7).
+import ./legacy_text
+
+const max_documents = 100
+const default_width = 132
+
+// How a data file is to be printed, and the letter that asks for that.
+pub table Format | letter: u8 {
+  text           | 'f'
+  headed_text    | 'p'
+  fortran        | 'r'
+  raw            | 'l'
+  postscript     | 'o'
+  cif            | 'c'
+  dvi            | 'd'
+  plot           | 'g'
+  ditroff        | 'n'
+  troff          | 't'
+  raster         | 'v'
+}
+
+// A data file's name is only a label, which the control file refers to. It's never used as a path.
+pub type FileName = List<u8>
+
+// One instruction to print a data file.
+pub data Document {
+  file: FileName,
+  format: Format,
+  copies: Size = 1,
+  source: Text = "",  // what the user calls the file
+  title: Text = "",
+  width: Size = default_width,
+  indent: Size = 0,
+}
+
+pub data Control {
+  number: Size,  // the client's number for the job, which other jobs may have too
+  host: Text,
+  owner: Text,
+  job_name: Text = "",
+  class: Text = "",
+  cover_for: Text? = none,  // the name on the cover sheet, if one was asked for
+  documents: List<Document>,
+}
+
+pub type Malformed =
+  | bad_name
+  | no_host
+  | no_owner
+  | nothing_to_print
+  | unknown_format
+  | bad_file_name
+  | bad_number
+  | too_many_documents
+
+pub fn is_file_name(name: [u8]) -> Bool { 1 <= name.size <= 300 }
+
+// `name` is the control file's own name, such as "cfA123host".
+pub fn parse(name: [u8], contents: [u8]) -> Control fails Malformed {
+  number = job_number(name) else fail Malformed.bad_name
+  var control = Control { number, host: "", owner: "", documents: [] }
+  var sources = List<Text>(), title = "", width: Size = default_width, indent: Size = 0
+  for whole_line in contents.split('\n') {
+    line = whole_line.strip_suffix("\r") else whole_line
+    command = line.first() else continue
+    operand = line[1..]
+    match command {
+      'H' => control.host = label(operand)
+      'P' => control.owner = label(operand)
+      'J' => control.job_name = label(operand)
+      'C' => control.class = label(operand)
+      'L' => control.cover_for = label(operand)
+      'N' => sources.push(label(operand))
+      'T' => title = label(operand)
+      'W' => width = count(operand)
+      'I' => indent = count(operand)
+      'a'..='z' => {
+        format =
+          Format.all.first_where(each => each.letter == command) else fail Malformed.unknown_format
+        if not is_file_name(operand) { fail Malformed.bad_file_name }
+        control.add(Document { file: copy operand, format, title, width, indent })
+      }
+      // The rest are about mail, fonts or files on the client, or are some vendor's own.
+      else => {}
+    }
+  }
+
+  if control.host.is_empty() { fail Malformed.no_host }
+  if control.owner.is_empty() { fail Malformed.no_owner }
+  if control.documents.is_empty() { fail Malformed.nothing_to_print }
+  control.name_sources(sources)
+  control
+}
+
+// After "cf" comes a letter, which is usually A, and then three digits.
+fn job_number(name: [u8]) -> Size? {
+  if not name.starts_with("cf") { return none }
+  Size.of(try (try name.slice(3, 6)).parse_digits(10))
+}
+
+// The longest label that the RFC allows is a source file's name, at 131 bytes.
+fn label(operand: [u8]) -> Text { legacy_text.decode(operand.trim()).first_bytes(131) }
+
+fn count(operand: [u8]) -> Size fails Malformed {
+  number = operand.trim().parse_digits(10) else fail Malformed.bad_number
+  Size.of(number) else fail Malformed.bad_number
+}
+
+// A client asks for copies by repeating an instruction.
+fn Control.add(edit self, take document: Document) fails Malformed {
+  if edit @documents.last() is some(last) and document == (Document { ..last, copies: 1 }) {
+    last.copies += 1
+    return
+  }
+
+  if @documents.size >= max_documents { fail Malformed.too_many_documents }
+  @documents.push(document)
+}
+
+// Some clients put a file's N line before its instruction and some after, so go by their order.
+fn Control.name_sources(edit self, sources: [Text]) {
+  for position, file in @file_names() {
+    source = sources.get(position) else return
+    for edit document in @documents {
+      if document.file == file { document.source = source }
+    }
+  }
+}
+
+// Each data file that the job prints, once, in the order that they're first named.
+pub fn Control.file_names(self) -> List<FileName> {
+  var names = List<FileName>()
+  for document in @documents { names.push_unique(document.file) }
+  names
+}

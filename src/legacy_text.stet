@@ -1,0 +1,17 @@
+// Reads names from systems of any age, so that they're safe to show.
+
+// Bytes that aren't UTF-8 are taken for Latin-1. A character that could control a terminal or a
+// printer becomes a question mark.
+pub fn decode(bytes: [u8]) -> Text {
+  chars = if bytes.utf8() is some(text) { text.char_list() } else { bytes.map(byte => Char(byte)) }
+  var shown = ""
+  for char in chars {
+    shown.push_char(if Int(char) < ' ' or char.is_unsafe_to_print() { '?' } else { char })
+  }
+
+  shown
+}
+
+expect decode("Zoë") == "Zoë"
+expect decode(['Z', 'o', 0xeb]) == "Zoë"
+expect decode([0x1b, '[', 0x0c, '\t', '\r', 0x7f, 0x9b]) == "?[?????"
