@@ -20,7 +20,7 @@ pub table Format | letter: u8 {
 }
 
 // A data file's name is only a label, which the control file refers to. It's never used as a path.
-pub type FileName = List<u8>
+pub type FileName = Text
 
 // One instruction to print a data file.
 pub data Document {
@@ -53,7 +53,11 @@ pub type Malformed =
   | bad_number
   | too_many_documents
 
-pub fn is_file_name(name: [u8]) -> Bool { 1 <= name.size <= 300 }
+// Each byte becomes one character, so two names are equal only if their bytes are.
+pub fn file_name(bytes: [u8]) -> FileName? {
+  if not 1 <= bytes.size <= 300 { return none }
+  bytes.map(byte => "{Char(byte)}").join("")
+}
 
 // `name` is the control file's own name, such as "cfA123host".
 pub fn parse(name: [u8], contents: [u8]) -> Control fails Malformed {
@@ -77,8 +81,8 @@ pub fn parse(name: [u8], contents: [u8]) -> Control fails Malformed {
       'a'..='z' => {
         format =
           Format.all.first_where(each => each.letter == command) else fail Malformed.unknown_format
-        if not is_file_name(operand) { fail Malformed.bad_file_name }
-        control.add(Document { file: copy operand, format, title, width, indent })
+        file = file_name(operand) else fail Malformed.bad_file_name
+        control.add(Document { file, format, title, width, indent })
       }
       // The rest are about mail, fonts or files on the client, or are some vendor's own.
       else => {}

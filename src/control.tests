@@ -23,7 +23,7 @@ test "a control file from BSD's lpr is read" {
 
 test "a source's name may come before its instruction, and lines may end in CR LF" {
   documents = parse_lines("Na\r\nldfA\r\nNb\r\nodfB\r\nldfA").documents
-  expect documents.map(each => "{each.file.utf8_lossy()} {each.format} {each.source}")
+  expect documents.map(each => "{each.file} {each.format} {each.source}")
     == ["dfA raw a", "dfB postscript b", "dfA raw a"]
 }
 

@@ -1,0 +1,77 @@
+// Puts a job together from its control file and its data files, which arrive in any order.
+import ./control { Control, FileName }
+
+pub const max_job_size = 64 << 20
+const max_files = 100
+
+pub type Files = Map<FileName, Frozen<List<u8>>>
+
+// A whole job. Only this module can make one, and the spool accepts nothing else.
+pub type Submission { pub readonly control: Control, pub readonly files: Files }
+  // **Rule 1.** Every file that the job names is there.
+  claim every document in @control.documents { @files.has(document.file) }
+
+// What has arrived on one connection, and isn't part of a whole job yet.
+pub type Assembly { pub readonly control: Control? = none, pub readonly files: Files = Map() }
+
+pub type Refusal = job_unfinished | too_many_files | too_large
+
+pub fn Assembly.new() -> Assembly { Assembly {} }
+
+pub fn Assembly.is_empty(self) -> Bool { @control is none and @files.is_empty() }
+
+// The largest data file that may arrive next.
+pub fn Assembly.room(self) -> Int {
+  max_job_size - @files.values().sum(contents => contents.size)
+}
+
+pub fn Assembly.add_control(edit self, take control: Control) fails Refusal {
+  claim succeeds == (old @control is none)
+  claim if succeeds { @control == some(old control) }
+  claim identical(@files, old @files)
+
+  if @control is not none { fail Refusal.job_unfinished }
+  @control = control
+}
+
+// A file that's sent again replaces the first one.
+pub fn Assembly.add_file(edit self, name: FileName, take contents: Frozen<List<u8>>) fails Refusal {
+  claim if succeeds { @files.get(name) == some(old contents) }
+  claim every other: FileName {
+    if other != name { @files.get(other) == (old @files).get(other) }
+  }
+
+  claim @control == old @control
+
+  if contents.size > @room() { fail Refusal.too_large }
+  if @files.size >= max_files and not @files.has(name) { fail Refusal.too_many_files }
+  @files[name] = contents
+}
+
+// Takes the job out if it's whole. Files that it doesn't name stay, for a later control file.
+pub fn Assembly.take_job(edit self) -> Submission? {
+  // A job is whole exactly when its control file and each file that it names have arrived.
+  claim (result is not none)
+    == (old @control is some(waiting)
+      and waiting.documents.all(document => (old @files).has(document.file)))
+
+  // It's made of what arrived, and can't be taken a second time.
+  claim if result is some(job) {
+    old @control == some(job.control)
+      and @control is none
+      and every document in job.control.documents {
+        job.files.get(document.file) == (old @files).get(document.file)
+      }
+  }
+
+  claim if result is none { identical(self, old self) }
+
+  control = try copy @control
+  if not control.documents.all(document => @files.has(document.file)) { return none }
+
+  var files = copy @files
+  files.retain((name, _) => control.documents.any(document => document.file == name))
+  @files.retain((name, _) => not files.has(name))
+  @control = none
+  Submission { control, files }
+}

@@ -1,0 +1,44 @@
+fn naming(lines: Str) -> Control { control.parse("cfA001pc", "Hpc\nPann\n{lines}") }
+
+fn Assembly.add_text(edit self, name: Str, text: Str) {
+  @add_file(name, Frozen.of(copy text.bytes))
+}
+
+test "in any order, a job is whole just after its last file arrives" {
+  order = each("cab", "cba", "acb", "bca", "abc", "bac")
+  var assembly = Assembly()
+  for part in order.chars {
+    expect assembly.take_job() is none
+    if part == 'c' {
+      assembly.add_control(naming("fa\nfb\nfa\n"))
+    } else {
+      assembly.add_text("{part}", "text of {part}")
+    }
+  }
+
+  expect assembly.take_job() is some(job) and job.files.get("b") == some(Frozen.of("text of b"))
+  expect assembly.is_empty()
+}
+
+test "a job leaves the files that it doesn't name, and the next job can't reuse those it did" {
+  var assembly = Assembly()
+  for name in ["a", "b"] { assembly.add_text(name, "") }
+  assembly.add_control(naming("fa\n"))
+  expect assembly.take_job() is some(job) and job.files.keys() == ["a"]
+  expect assembly.files.keys() == ["b"]
+
+  assembly.add_control(naming("fa\nfb\n"))
+  expect assembly.take_job() is none
+  expect assembly.add_control(naming("fb\n")) fails :job_unfinished
+}
+
+test "there's a limit on the number of files, and on their total size" {
+  var assembly = Assembly()
+  for i in 0..99 { assembly.add_text("{i}", "xy") }
+  expect assembly.room() == max_job_size - 198
+  too_much = Frozen.of(List.filled(assembly.room() + 1, u8(0)))
+  expect assembly.add_file("large", too_much) fails :too_large
+
+  assembly.add_text("last", "")
+  expect assembly.add_text("one more", "") fails :too_many_files
+}
