@@ -1,7 +1,18 @@
 // A job in the spool.
+import addr
+import ./control { Control, FileName }
 import ./queues { Name, Paper }
 
 // The spool's own number for a job. These go up in the order that jobs are accepted.
 pub type JobId = Int
 
-pub data Job { queue: Name, paper: Paper }
+// A job never changes once it's accepted.
+pub data Job {
+  queue: Name,
+  paper: Paper,
+  sender: addr.Addr,
+  control: Control,
+  file_sizes: Map<FileName, Size>,
+}
+
+pub fn Job.size(self) -> Int { @file_sizes.values().sum() }

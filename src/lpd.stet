@@ -1,21 +1,38 @@
 // Handles one connection from an LPD client.
+import tasks
 import server/listener
+import ./assembly { max_job_size }
 import ./queues { Queue }
-import ./requests
+import ./receiving
+import ./requests { Request }
 import ./state { database }
 
 const max_line_size = 4_096
 
-pub const options: listener.Options = listener.Options { shutdown_timeout: 4s }
+// A connection holds a job in memory until all of it has arrived.
+pub const options: listener.Options = listener.Options {
+  request_read_timeout: 10m,
+  shutdown_timeout: 4s,
+  files_per_connection: 0,
+  memory_per_connection: max_job_size,
+  limits: tasks.Limits { cpu: :per_slice(10s), memory: 6 * max_job_size },
+}
 
 pub fn handle_connection(edit connection: listener.Connection, offered: [Queue]) {
+  sender = connection.address() else return
   connection.mark_idle()
-  request = requests.parse_request(connection.read_line(max_line_size)) else return
-  match request {
+  line = connection.read_line(max_line_size)
+  Request { queue: name, action } = requests.parse_request(line) else return
+  queue = queues.find(offered, name)
+  match action {
     :print_waiting => {}  // Printers call in for their work, so there's nothing to start.
-    :list(queue) => {
-      if queues.find(offered, queue) is none { return connection.send("{queue}: unknown queue\n") }
-      count = database.state().jobs.all().values().count(job => job.queue == queue)
+    :receive => {
+      known = queue else return connection.send(receiving.refused)
+      receiving.receive_jobs(edit connection, known, sender)
+    }
+    :list => {
+      if queue is none { return connection.send("{name}: unknown queue\n") }
+      count = database.state().jobs.all().values().count(job => job.queue == name)
       connection.send(if count == 0 { "no entries\n" } else { "{count} entries\n" })
     }
   }

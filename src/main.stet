@@ -5,6 +5,7 @@ import system
 import tasks
 import server/listener
 import server/saved_state
+import server/saved_state_disk
 import ./lpd
 import ./queues { Queue }
 import ./state { database }
@@ -38,7 +39,7 @@ fn main() {
   system.private_file_modes()  // so that this machine's other users can't read the jobs
   options = cli.read<Options>("spool")
   data: Path = options.data?.path() else "data"
-  with saved_state.Store = database.open_in(data) {
+  with saved_state.Store = saved_state_disk.open_in(database, data, state.options) {
     database.upkeep().run(() => serve_clients(options.listen, options.queue))
   }
 }

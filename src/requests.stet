@@ -1,15 +1,39 @@
 // Parses the lines that an LPD client sends (RFC 1179, sections 5 and 6).
+import ./control { FileName }
+import ./legacy_text
 
-// A connection begins with one of these, and each names a queue.
-pub type Request = print_waiting | list(queue: Text)
+// A connection begins with one of these.
+pub data Request { queue: Text, action: Action }
+
+pub type Action = print_waiting | receive | list
+
+// After `receive`, the client sends any number of these.
+pub type Subcommand =
+  | abort
+  | control_file(size: u64, name: List<u8>)
+  | data_file(size: u64, name: FileName)  // A size of 0 means that the client doesn't know it.
 
 pub fn parse_request(line: [u8]) -> Request? {
   code = try line.first()
-  words = line[1..].words().map(word => word.utf8_lossy())
+  words = line[1..].words().map(word => legacy_text.decode(word))
   queue = try words.first()
-  match code {
+  action: Action = match code {
     1 => :print_waiting
-    3 | 4 => :list(queue)
+    2 => :receive
+    3 | 4 => :list
+    else => return none
+  }
+
+  Request { queue, action }
+}
+
+pub fn parse_subcommand(line: [u8]) -> Subcommand? {
+  code = try line.first()
+  (size, name) = line[1..].cut(' ')
+  match code {
+    1 => :abort
+    2 => :control_file(try size.to_u64(), copy try name)
+    3 => :data_file(try size.to_u64(), try control.file_name(try name))
     else => none
   }
 }

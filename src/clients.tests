@@ -1,0 +1,45 @@
+// The server and its clients, for the tests in main.tests.
+import server/scenarios { close, write_bytes }
+
+pub const settings: List<Str> = [
+  "--listen", "127.0.0.1:8090", "--queue", "lp=a4", "--queue", "tags=labels:20x10",
+]
+
+// Sends an LPD request that's a single line, and returns the reply.
+pub fn request(code: u8, operands: Str) -> Text {
+  reply = write_bytes("request", concat([[code], operands, "\n"]), 10s)
+  expect reply.is_closed()
+  reply.bytes().utf8_lossy()
+}
+
+// Returns whether the server acknowledged the bytes.
+pub fn is_acked(client: Str, bytes: [u8]) -> Bool { write_bytes(client, bytes, 10s).bytes() == [0] }
+
+pub fn is_refused(client: Str, bytes: [u8]) -> Bool {
+  reply = write_bytes(client, bytes, 10s)
+  reply.bytes() == [1] and reply.is_closed()
+}
+
+pub fn begin(client: Str, queue: Str) -> Bool { is_acked(client, "\u{2}{queue}\n") }
+
+fn send_file(client: Str, code: Str, name: Str, contents: [u8]) -> Bool {
+  is_acked(client, "{code}{contents.size} {name}\n") and is_acked(client, concat([contents, [0]]))
+}
+
+pub fn send_control(client: Str, number: Int, lines: Str) -> Bool {
+  send_file(client, "\u{2}", "cfA{number.zero_pad(3)}pc", "Hpc\n{lines}")
+}
+
+pub fn send_data(client: Str, name: Str, contents: [u8]) -> Bool {
+  send_file(client, "\u{3}", name, contents)
+}
+
+// Sends a job with one data file, whose name is "df", and returns whether it was accepted.
+pub fn submit(queue: Str, number: Int, lines: Str, contents: [u8]) -> Bool {
+  client = "client-{number}"
+  was_accepted = begin(client, queue)
+    and send_data(client, "df", contents)
+    and send_control(client, number, lines)
+  close(client)
+  was_accepted
+}

@@ -1,0 +1,102 @@
+// Receives jobs from an LPD client. A job's last file is acknowledged only once the whole job is on
+// disk, since the client then deletes its own copy.
+import addr
+import error
+import server/listener
+import server/rules
+import ./assembly { Assembly }
+import ./control
+import ./queues { Queue }
+import ./requests
+import ./state { database }
+
+const max_control_size = 64 << 10
+const max_line_size = 512
+
+pub const accepted: [u8; 1] = [0]
+pub const refused: [u8; 1] = [1]
+
+type Malformed = bad_subcommand | control_file_too_large | bad_end_of_file
+
+// After a refusal, the connection ends, since the client may send the file anyway.
+pub fn receive_jobs(edit connection: listener.Connection, queue: Queue, sender: addr.Addr) {
+  var arrived = Assembly()
+  receive_until_end(edit connection, edit arrived, queue, sender) catch e {
+    reason: LogLine = match e {
+      listener.EndReason(end) => {
+        if not arrived.is_empty() {
+          Log.line("dropped an unfinished job for {queue.name}: {end}")
+        }
+
+        fail end
+      }
+      Malformed(why) => "{why}"
+      control.Malformed(why) => "{why}"
+      assembly.Refusal(why) => "{why}"
+      state.NoRoom(why) => "{why}"
+      error.Error(why) => "{why}"
+    }
+
+    Log.line("refused a job for {queue.name}: {reason}")
+    connection.send(refused)
+  }
+}
+
+fn receive_until_end(
+  edit connection: listener.Connection,
+  edit arrived: Assembly,
+  queue: Queue,
+  sender: addr.Addr,
+) {
+  loop {
+    connection.send(accepted)
+    connection.flush()
+
+    // A shutdown waits for a job that has begun, and not for a client that's between jobs.
+    if arrived.is_empty() { connection.mark_idle() }
+    receive_next(edit connection, edit arrived)
+    job = arrived.take_job() else continue
+    id = database.change(rules.no_caller(), (state, _) => state.accept(job, queue, sender))
+    Log.line("accepted job {id} for {queue.name}")
+  }
+}
+
+fn receive_next(edit connection: listener.Connection, edit arrived: Assembly) {
+  line = connection.read_line(max_line_size)
+  match requests.parse_subcommand(line) else fail Malformed.bad_subcommand {
+    :abort => arrived = Assembly()
+    :control_file(size, name) => {
+      if size > max_control_size { fail Malformed.control_file_too_large }
+      connection.send(accepted)
+      arrived.add_control(control.parse(name, read_file(edit connection, Int(size))))
+    }
+    :data_file(size, name) => {
+      room = arrived.room()
+      if i128(size) > room { fail assembly.Refusal.too_large }
+      connection.send(accepted)
+      contents = if size == 0 {
+        read_to_end(edit connection, room)
+      } else {
+        read_file(edit connection, Int(size))
+      }
+
+      arrived.add_file(name, Frozen.of(contents))
+    }
+  }
+}
+
+// A client that couldn't read all of its file sends something other than 0 after it.
+fn read_file(edit connection: listener.Connection, size: Size) -> List<u8> {
+  contents = connection.read_exact(size)
+  if connection.read_exact(1) != [0] { fail Malformed.bad_end_of_file }
+  contents
+}
+
+fn read_to_end(edit connection: listener.Connection, max_size: Int) -> List<u8> {
+  var contents = List<u8>()
+  loop {
+    more = connection.read_some(64 << 10) catch :closed { return contents }
+    if more.size > max_size - contents.size { fail assembly.Refusal.too_large }
+    contents.extend(more)
+  }
+}
