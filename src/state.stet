@@ -4,8 +4,9 @@ import server/saved_state
 import server/store
 import ./assembly { Submission }
 import ./control { FileName }
+import ./holds { Hold, time_set_aside, time_to_print }
 import ./jobs { Job, JobId }
-import ./queues { Queue }
+import ./queues { Name, Queue }
 
 const max_jobs = 10_000
 const max_jobs_per_sender = 1_000
@@ -23,6 +24,7 @@ data Chunk { bytes: List<u8> }
 
 pub type State {
   pub readonly jobs: store.Table<JobId, Job> = store.Table(),
+  pub readonly holds: store.Table<JobId, Hold> = store.Table(),
   chunks: store.Table<ChunkKey, Chunk, store.OnDisk> = store.Table(),
   last_id: JobId = 0,
 }
@@ -45,6 +47,13 @@ pub State is saved_state.Stored {
     })
 
     tx.guard_rule("a job's files come and go only with the job", files_follow_jobs)
+
+    nothing_is_left = after.jobs.all_changes(
+      before.jobs,
+      (id, _, now) => now is not none
+        or (after.chunks.count_under(id) == 0 and not after.holds.has(id)),
+    )
+    tx.guard_rule("a job that's gone leaves nothing behind", nothing_is_left)
   }
 }
 
@@ -57,7 +66,7 @@ pub fn State.accept(edit self, job: Submission, queue: Queue, sender: addr.Addr)
   // The job is saved as it was sent, for its queue's paper, and takes no other job's place.
   claim if succeeds {
     old @jobs.row(result) is none
-      and @jobs.differs_only_at(old @jobs, result)
+      and @differs_only_in(old self, result)
       and @jobs.row(result) is some(saved)
       and saved.paper == queue.paper
       and saved.control == job.control
@@ -90,4 +99,124 @@ fn State.check_room_for(self, job: Job) fails NoRoom {
   }
 
   if count > max_jobs_per_sender or size > max_bytes_per_sender { fail NoRoom.over_quota }
+}
+
+// ## Printing
+
+// Returns one chunk of a job's file, or none after the last.
+pub fn State.chunk(self, id: JobId, file: FileName, position: Int) -> List<u8>? {
+  @chunks.get((id, file, position))?.bytes
+}
+
+// Whether this printer could be given the job now. A printer that asks for work isn't printing, so
+// its own hold doesn't count.
+spec fn State.suits(self, id: JobId, printer: Str, papers: [Name], now: Moment) -> Bool {
+  @jobs.row(id) is some(job)
+    and papers.has(job.paper.name)
+    and if @holds.row(id) is some(hold) { hold.printer == some(printer) or hold.until <= now }
+}
+
+spec fn State.is_held_by(self, id: JobId, printer: Str) -> Bool {
+  @holds.row(id) is some(hold) and hold.printer == some(printer)
+}
+
+spec fn State.has_same_jobs(self, other: State) -> Bool {
+  identical(@jobs, other.jobs) and identical(@chunks, other.chunks)
+}
+
+// Gives the printer the oldest job that suits it, in place of any that it had.
+pub fn State.offer(edit self, printer: Str, papers: [Name], now: Moment) -> JobId? {
+  // **Rules 2 and 5.** The job is for that paper, and no other printer's time with it is running.
+  claim if result is some(id) { (old self).suits(id, printer, papers, now) }
+  claim if result is some(id) {
+    @holds.row(id) is some(hold)
+      and hold.printer == some(printer)
+      and hold.until == now + time_to_print
+  }
+
+  // No job that suits is passed over, for a newer one or for none at all.
+  claim every id: JobId {
+    if (old self).suits(id, printer, papers, now) { result is some(chosen) and chosen <= id }
+  }
+
+  // Other printers keep their jobs, and no job is lost.
+  claim every id: JobId {
+    if result != some(id) and not (old self).is_held_by(id, printer) {
+      @holds.row(id) == (old @holds).row(id)
+    }
+  }
+
+  claim @has_same_jobs(old self)
+
+  found = @oldest_for(printer, papers, now)
+  for id in @holds.all().keys() {
+    if @is_printing(id, printer) { @holds.remove(id) }
+  }
+
+  id = try found
+  @holds.put(id, Hold { printer, until: now + time_to_print })
+  id
+}
+
+fn State.oldest_for(self, printer: Str, papers: [Name], now: Moment) -> JobId? {
+  claim if result is some(id) { @suits(id, printer, papers, now) }
+  claim every id: JobId {
+    if @suits(id, printer, papers, now) { result is some(chosen) and chosen <= id }
+  }
+
+  for row in @jobs.all() {
+    if not papers.has(row.value().paper.name) { continue }
+    hold = @holds.get(row.key()) else return row.key()
+    if hold.has_ended(now) or hold.printer == some(printer) { return row.key() }
+  }
+
+  none
+}
+
+fn State.is_printing(self, id: JobId, printer: Str) -> Bool {
+  @holds.get(id) is some(hold) and hold.printer == some(printer)
+}
+
+// What a printer says about the job that it was given.
+pub type Report = done | busy | give_back
+
+pub type Rejection = gone | not_yours
+
+pub fn State.report(edit self, printer: Str, id: JobId, report: Report, now: Moment)
+    fails Rejection {
+  // Only the printer that has a job can speak for it.
+  claim succeeds == (old @jobs.row(id) is not none and (old self).is_held_by(id, printer))
+  claim if fails { identical(self, old self) }
+
+  // **Rule 3.** The job and its files stay unless it's done, and no other job is touched.
+  claim if report is not :done { @has_same_jobs(old self) }
+  claim if succeeds and report is :done { @jobs.row(id) is none }
+  claim @differs_only_in(old self, id)
+
+  // A printer that's still busy keeps the job.
+  claim if succeeds and report is :busy {
+    @is_held_by(id, printer) and @holds.row(id)?.until == some(now + time_to_print)
+  }
+
+  if not @jobs.has(id) { fail Rejection.gone }
+  if not @is_printing(id, printer) { fail Rejection.not_yours }
+  match report {
+    :done => @delete(id)
+    :busy => @holds.put(id, Hold { printer, until: now + time_to_print })
+    :give_back => @holds.put(id, Hold { printer: none, until: now + time_set_aside })
+  }
+}
+
+spec fn State.differs_only_in(self, other: State, id: JobId) -> Bool {
+  @jobs.differs_only_at(other.jobs, id)
+    and @holds.differs_only_at(other.holds, id)
+    and every key: ChunkKey { key.0 == id or @chunks.row(key) == other.chunks.row(key) }
+}
+
+fn State.delete(edit self, id: JobId) {
+  claim @jobs.row(id) is none and @differs_only_in(old self, id)
+
+  @jobs.remove(id)
+  @holds.remove(id)
+  _ = @chunks.remove_range(:under(id))
 }

@@ -1,0 +1,13 @@
+// A hold keeps a job from being offered for a while. A job without one is just waiting.
+
+// A printer that says nothing about its job for this long is taken to have failed.
+pub const time_to_print = 10m
+
+// A job that a printer gave back waits this long, so that it doesn't block the jobs behind it.
+pub const time_set_aside = 1m
+
+// `printer` is the one that has the job, or none if it was given back. That printer may still
+// confirm the job after `until`, as long as no other has been given it.
+pub data Hold { printer: Text?, until: Moment }
+
+pub fn Hold.has_ended(self, now: Moment) -> Bool { now >= @until }

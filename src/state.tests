@@ -1,0 +1,64 @@
+import ./samples { add_job, desk }
+
+const noon = Moment.epoch() + 12h
+
+test "a file is kept in chunks until its job is confirmed" {
+  var spool = State {}
+  id = add_job(edit spool, contents: "x".repeat(chunk_size) + "y")
+  expect spool.offer("hall", ["a4"], noon) == id
+  expect spool.chunk(id, "df", 1) == some("y") and spool.chunk(id, "df", 2) is none
+
+  spool.report("hall", id, :done, noon)
+  expect spool.chunk(id, "df", 0) is none
+  expect spool.report("hall", id, :done, noon) fails :gone
+}
+
+test "a silent printer loses its job after ten minutes, but only if another asks" {
+  var spool = State {}
+  id = add_job(edit spool)
+  expect spool.offer("hall", ["a4"], noon) == id
+  expect spool.offer("attic", ["a4"], noon + 10m - 1ms) is none
+  spool.report("hall", id, :busy, noon + 1h)
+  expect spool.offer("attic", ["a4"], noon + 1h + 9m) is none
+  expect spool.offer("attic", ["a4"], noon + 1h + 10m) == id
+  expect spool.report("hall", id, each(Report.all), noon + 2h) fails :not_yours
+}
+
+test "one sender can't fill the spool" {
+  var spool = State {}
+  for _ in 0..max_jobs_per_sender { _ = add_job(edit spool) }
+  expect add_job(edit spool) fails NoRoom.over_quota
+  expect add_job(edit spool, sender: desk(2)) == max_jobs_per_sender + 1
+}
+
+test "there are limits on a sender's bytes, and on all senders' jobs" {
+  var spool = State {}
+  small = spool.jobs.get(add_job(edit spool)) else panic("it was just added")
+  file_sizes: Map<Text, Size> = Map.of_pairs([("df", Size(max_bytes_per_sender - 8))])
+  spool.jobs.insert(-1, Job { ..small, file_sizes })
+  expect add_job(edit spool, contents: "12345") fails NoRoom.over_quota
+  _ = add_job(edit spool, contents: "1234")
+
+  for id in 3..max_jobs { spool.jobs.insert(id, small) }
+  expect add_job(edit spool, sender: desk(2)) fails NoRoom.spool_full
+}
+
+// Returns whether the store's rules allow this edit, in a spool that has job 1.
+fn is_allowed(make_edit: fn(edit State)) -> Bool {
+  var before = State {}
+  _ = add_job(edit before)
+  var after = copy before, tx = saved_state.fake_tx("", noon)
+  make_edit(edit after)
+  saved_state.run_rules(before, after, edit tx)
+  tx.broken_rule is none
+}
+
+test "the store refuses to change a job, or to part it from its files" {
+  expect is_allowed(spool => spool.delete(1))
+  expect not is_allowed(spool => spool.jobs.remove(1))
+  expect not is_allowed(spool => spool.chunks.remove((1, "df", 0)))
+  expect not is_allowed(spool => spool.chunks.put((1, "df", each(0, 1)), Chunk { bytes: "new" }))
+  expect not is_allowed(spool => {
+    _ = spool.jobs.update(1, job => { job.queue = "other" })
+  })
+}
