@@ -1,8 +1,9 @@
 // The server and its clients, for the tests in main.tests.
-import server/scenarios { close, write_bytes }
+import server/scenarios { close, connect_to, write_bytes }
 
 pub const settings: List<Str> = [
-  "--listen", "127.0.0.1:8090", "--queue", "lp=a4", "--queue", "tags=labels:20x10",
+  "PRINTERS=hall:hall-0123456789abcdef,attic:attic-0123456789abcdef", "--listen", "127.0.0.1:8090",
+  "--agents", "127.0.0.1:9515", "--queue", "lp=a4", "--queue", "tags=labels:20x10",
 ]
 
 // Sends an LPD request that's a single line, and returns the reply.
@@ -42,4 +43,15 @@ pub fn submit(queue: Str, number: Int, lines: Str, contents: [u8]) -> Bool {
     and send_control(client, number, lines)
   close(client)
   was_accepted
+}
+
+// Sends a line on an agent's connection, and returns the reply.
+pub fn say(agent: Str, line: Str) -> Text {
+  write_bytes(agent, "{line}\n", 10s).bytes().utf8_lossy()
+}
+
+// Opens a new connection, which has the printer's name.
+pub fn sign_in(printer: Str) {
+  connect_to(printer, 9515)
+  expect say(printer, "HELLO {printer}-0123456789abcdef") == "OK\n"
 }

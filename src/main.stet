@@ -1,11 +1,15 @@
-// spool --listen HOST:PORT --queue NAME=PAPER … [--data DIR]
+// spool --listen HOST:PORT --agents HOST:PORT --queue NAME=PAPER … [--data DIR]
+//
+// PRINTERS lists each printer's name and token, as in hall:TOKEN,attic:TOKEN.
 import cli
 import net
 import system
 import tasks
+import server/config
 import server/listener
 import server/saved_state
 import server/saved_state_disk
+import ./agents
 import ./lpd
 import ./queues { Queue }
 import ./state { database }
@@ -13,6 +17,7 @@ import ./state { database }
 // A print spool. Clients send jobs by LPD, and printer agents collect them.
 data Options {
   listen: net.Address,  // where LPD clients connect, usually at port 515
+  agents: net.Address,  // where printer agents connect
   queue: List<Queue>,   // a queue and its paper, as in lp=a4 or tags=labels:40x12
   data: cli.File?,      // the folder that holds the jobs (data by default)
 }
@@ -33,13 +38,31 @@ fn serve_clients(address: net.Address, offered: [Queue]) {
   if not has_listened { tasks.quit(1) }
 }
 
+fn serve_agents(address: net.Address, tokens: config.Tokens) {
+  has_listened = listener.serve(
+    address.host,
+    address.port,
+    agents.options,
+    port => Console.line("listening for agents on {address.line_with_port(port)}"),
+    connection => agents.handle_connection(edit connection, tokens),
+    (_, _) => {},
+  )
+  if not has_listened { tasks.quit(1) }
+}
+
 // The exit code is 2 for a bad setting, 3 if the data is in use, 4 if it's damaged, and 1 for any
 // other failure.
 fn main() {
   system.private_file_modes()  // so that this machine's other users can't read the jobs
   options = cli.read<Options>("spool")
+  tokens = config.tokens_from_env("PRINTERS")
   data: Path = options.data?.path() else "data"
   with saved_state.Store = saved_state_disk.open_in(database, data, state.options) {
-    database.upkeep().run(() => serve_clients(options.listen, options.queue))
+    database.upkeep().run(() => {
+      _ = tasks.all(
+        () => serve_clients(options.listen, options.queue),
+        () => serve_agents(options.agents, tokens),
+      )
+    })
   }
 }

@@ -1,6 +1,8 @@
 // These tests run the real main on a simulated network, disk and clock.
-import server/scenarios { close, power_loss, set_disk_fault, start }
-import ./clients { begin, is_acked, is_refused, request, send_control, send_data, submit }
+import server/scenarios { close, connect_to, power_loss, set_disk_fault, start, wait, write_bytes }
+import ./clients {
+  begin, is_acked, is_refused, request, say, send_control, send_data, sign_in, submit,
+}
 
 with scenarios
 
@@ -73,7 +75,8 @@ test "a file of unknown size ends when the connection does" {
     expect is_acked("a", "\u{3}0 df\n") and not is_acked("a", "some\u{0}text")
     expect is_queued(0)
     close("a")
-    expect is_queued(1)
+    sign_in("hall")
+    expect say("hall", "NEXT a4") == "JOB 1 a4\nPAGE 9\nsometext\nEND\n"
   })
 }
 
@@ -103,5 +106,100 @@ test "a job that can't be saved is refused" {
     expect is_queued(0)
     set_disk_fault(:ok)
     expect submit("lp", 1, "Pann\nfdf\n", "text")
+  })
+}
+
+// ## Printing
+
+// What a printer is sent for a job of one short line.
+fn one_line(id: Int, line: Str, paper: Str = "a4") -> Text {
+  "JOB {id} {paper}\nPAGE {line.size + 1}\n{line}\nEND\n"
+}
+
+test "a printer gets the oldest job for its paper" {
+  with_server(() => {
+    expect submit("tags", 1, "Pann\nfdf\n", "tag")
+    expect submit("lp", 2, "Pann\nfdf\n", "first")
+    expect submit("lp", 3, "Pann\nfdf\n", "second")
+
+    sign_in("hall")
+    expect say("hall", "NEXT letter") == "NONE\n"
+    expect say("hall", "NEXT letter a4") == one_line(2, "first")
+    expect say("hall", "DONE 2") == "OK\n"
+    expect say("hall", "NEXT a4 labels") == one_line(1, "tag", "labels")
+  })
+}
+
+test "text is paginated for the job's paper, other formats are untouched, and copies are repeated" {
+  with_server(() => {
+    expect submit("tags", 1, "Pann\nfdf\nldf\nldf\nodf\n", "x\n".repeat(10) + "\u{1b}E")
+    sign_in("hall")
+    text = "x\n".repeat(10)
+    expect say("hall", "NEXT labels")
+      == "JOB 1 labels\nPAGE 20\n{text}PAGE 2\nE\n"
+        + "FILE raw 22\n{text}\u{1b}E".repeat(2)
+        + "FILE postscript 22\n{text}\u{1b}EEND\n"
+  })
+}
+
+test "a job stays with its printer through a power failure, until it's confirmed" {
+  with_server(() => {
+    expect submit("lp", 1, "Pann\nfdf\n", "text")
+    sign_in("hall")
+    expect say("hall", "NEXT a4") == one_line(1, "text")
+    power_loss()
+    start([])
+
+    for printer in ["hall", "attic"] { sign_in(printer) }
+    expect say("attic", "NEXT a4") == "NONE\n"
+    expect say("attic", "DONE 1") == "ERR not_yours\n"
+    expect say("hall", "NEXT a4") == one_line(1, "text")
+    expect say("hall", "DONE 1") == "OK\n"
+    expect say("hall", "DONE 1") == "ERR gone\n"
+    expect is_queued(0)
+  })
+}
+
+test "another printer gets a job whose printer fell silent, or changed its paper" {
+  with_server(() => {
+    expect submit("lp", 1, "Pann\nfdf\n", "text")
+    for printer in ["hall", "attic"] { sign_in(printer) }
+    expect say("hall", "NEXT a4") == one_line(1, "text")
+    wait(5m)
+    expect say("hall", "BUSY 1") == "OK\n"
+    wait(9m)
+    expect say("attic", "NEXT a4") == "NONE\n"
+    wait(1m)
+    expect say("attic", "NEXT a4") == one_line(1, "text")
+
+    expect say("attic", "NEXT letter") == "NONE\n"
+    expect say("hall", "NEXT a4") == one_line(1, "text")
+  })
+}
+
+test "a job that's given back waits a minute, and doesn't block the next" {
+  with_server(() => {
+    for number in 1..=2 { expect submit("lp", number, "Pann\nfdf\n", "text") }
+    sign_in("hall")
+    expect say("hall", "NEXT a4") == one_line(1, "text")
+    expect say("hall", "RETURN 1") == "OK\n"
+    expect say("hall", "NEXT a4") == one_line(2, "text")
+    expect say("hall", "DONE 2") == "OK\n"
+    wait(1m)
+    expect say("hall", "NEXT a4") == one_line(1, "text")
+  })
+}
+
+test "an agent gets nothing without a token, and a bad command closes its connection" {
+  with_server(() => {
+    expect submit("lp", 1, "Pann\nfdf\n", "secret")
+    connect_to("stranger", 9515)
+    expect say("stranger", "HELLO guess\nNEXT a4") == "ERR bad_token\n"
+    expect say("stranger", "NEXT a4") == "ERR bad_command\n"
+    for line in ["NEXT", "DONE x", "DONE -1", "NEXT a/4", ""] {
+      sign_in("hall")
+      reply = write_bytes("hall", "{line}\nNEXT a4\n", 10s)
+      expect reply.bytes() == "ERR bad_command\n" and reply.is_closed()
+    }
   })
 }

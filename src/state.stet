@@ -2,7 +2,7 @@
 import addr
 import server/saved_state
 import server/store
-import ./assembly { Submission }
+import ./assembly { Files, Submission }
 import ./control { FileName }
 import ./holds { Hold, time_set_aside, time_to_print }
 import ./jobs { Job, JobId }
@@ -103,9 +103,19 @@ fn State.check_room_for(self, job: Job) fails NoRoom {
 
 // ## Printing
 
-// Returns one chunk of a job's file, or none after the last.
-pub fn State.chunk(self, id: JobId, file: FileName, position: Int) -> List<u8>? {
-  @chunks.get((id, file, position))?.bytes
+// Reads a job's files from the disk, or returns none if the job is gone.
+pub fn State.files(self, id: JobId) -> Files? {
+  job = try @jobs.get(id)
+  var files = Files()
+  for name, size in job.file_sizes {
+    var contents = List<u8>()
+    contents.reserve(size)
+    for chunk in @chunks.all().under((id, name)) { contents.extend(chunk.value().bytes) }
+    if contents.size != size { panic("a job's files are saved whole") }
+    files[name] = Frozen.of(contents)
+  }
+
+  files
 }
 
 // Whether this printer could be given the job now. A printer that asks for work isn't printing, so
@@ -182,6 +192,11 @@ pub type Report = done | busy | give_back
 
 pub type Rejection = gone | not_yours
 
+pub fn State.check_holder(self, printer: Str, id: JobId) fails Rejection {
+  if not @jobs.has(id) { fail Rejection.gone }
+  if not @is_printing(id, printer) { fail Rejection.not_yours }
+}
+
 pub fn State.report(edit self, printer: Str, id: JobId, report: Report, now: Moment)
     fails Rejection {
   // Only the printer that has a job can speak for it.
@@ -198,8 +213,7 @@ pub fn State.report(edit self, printer: Str, id: JobId, report: Report, now: Mom
     @is_held_by(id, printer) and @holds.row(id)?.until == some(now + time_to_print)
   }
 
-  if not @jobs.has(id) { fail Rejection.gone }
-  if not @is_printing(id, printer) { fail Rejection.not_yours }
+  @check_holder(printer, id)
   match report {
     :done => @delete(id)
     :busy => @holds.put(id, Hold { printer, until: now + time_to_print })

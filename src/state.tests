@@ -4,12 +4,14 @@ const noon = Moment.epoch() + 12h
 
 test "a file is kept in chunks until its job is confirmed" {
   var spool = State {}
-  id = add_job(edit spool, contents: "x".repeat(chunk_size) + "y")
+  contents = "x".repeat(chunk_size) + "y"
+  id = add_job(edit spool, contents: contents)
   expect spool.offer("hall", ["a4"], noon) == id
-  expect spool.chunk(id, "df", 1) == some("y") and spool.chunk(id, "df", 2) is none
+  expect spool.chunks.size() == 2
+  expect spool.files(id) is some(files) and files["df"] == Frozen.of(copy contents.bytes)
 
   spool.report("hall", id, :done, noon)
-  expect spool.chunk(id, "df", 0) is none
+  expect spool.files(id) is none and spool.chunks.size() == 0
   expect spool.report("hall", id, :done, noon) fails :gone
 }
 

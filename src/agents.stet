@@ -1,0 +1,130 @@
+// Handles one connection from a printer's agent. README.md describes the protocol.
+import error
+import tasks
+import server/auth_throttle
+import server/config
+import server/listener
+import server/rules
+import server/store
+import ./assembly { Files, max_job_size }
+import ./jobs { Job, JobId }
+import ./printout { Part }
+import ./queues { Name }
+import ./state { database, Rejection, Report }
+
+const max_line_size = 1_024
+
+// A connection holds a job's files in memory while it sends them, but only a printer gets that far.
+pub const options: listener.Options = listener.Options {
+  idle_timeout: 15m,
+  request_read_timeout: 30s,
+  shutdown_timeout: 4s,
+  files_per_connection: 0,
+  limits: tasks.Limits { cpu: :per_slice(10s), memory: 6 * max_job_size },
+}
+
+type Command = next(papers: List<Name>) | report(JobId, Report)
+
+fn parse_command(line: [u8]) -> Command? {
+  words = (try line.utf8()).words().list()
+  match words {
+    ["NEXT", _, ..] => {
+      var papers = List<Name>()
+      for word in words[1..] { papers.push(try Name.of(word)) }
+      :next(papers)
+    }
+    ["DONE", id] => :report(try id.parse_digits(10), :done)
+    ["BUSY", id] => :report(try id.parse_digits(10), :busy)
+    ["RETURN", id] => :report(try id.parse_digits(10), :give_back)
+    else => none
+  }
+}
+
+pub fn handle_connection(edit connection: listener.Connection, tokens: config.Tokens) {
+  printer = sign_in(edit connection, tokens) else return
+  loop {
+    connection.mark_idle()
+    line = connection.read_line(max_line_size)
+    command = parse_command(line) else return connection.send("ERR bad_command\n")
+    run(edit connection, printer, command) catch e {
+      match e {
+        Rejection(reason) => connection.send("ERR {reason.name}\n")
+        listener.EndReason(end) => fail end
+        error.Error(failure) => {
+          Log.line("can't serve the printer {printer}: {failure}")
+          return connection.send("ERR down\n")
+        }
+      }
+    }
+  }
+}
+
+// Returns the printer's name, or none if it was turned away.
+fn sign_in(edit connection: listener.Connection, tokens: config.Tokens) -> Text? {
+  connection.mark_idle()
+  line = connection.read_line(max_line_size).utf8_lossy()
+  refusal = if line.strip_prefix("HELLO ") is some(token) {
+    match auth_throttle.verify_token_text(connection.socket, token, tokens) {
+      :valid(printer) => {
+        connection.send("OK\n")
+        return printer
+      }
+      :invalid => "bad_token"
+      :try_later => "try_later"
+    }
+  } else {
+    "bad_command"
+  }
+
+  connection.send("ERR {refusal}\n")
+  none
+}
+
+// Printing is what makes room, so these changes have to work when the disk is full.
+fn run(edit connection: listener.Connection, printer: Str, command: Command) {
+  match command {
+    :next(papers) => {
+      offered = database.change(rules.no_caller(), (state, tx) => {
+        tx.allow_when_full()
+        state.offer(printer, papers, tx.now)
+      })
+
+      send_job(edit connection, printer, offered else return connection.send("NONE\n"))
+    }
+    :report(id, report) => {
+      database.change(rules.no_caller(), (state, tx) => {
+        tx.allow_when_full()
+        state.report(printer, id, report, tx.now)
+        if report is :done { tx.log_after_commit("job {id} was printed by {printer}") }
+      })
+
+      connection.send("OK\n")
+    }
+  }
+}
+
+// This fails with a Rejection if the job is removed, or passes to another printer, on the way.
+fn send_job(edit connection: listener.Connection, printer: Str, id: JobId) {
+  job = database.state().jobs.get(id) else fail Rejection.gone
+  connection.reserve_memory(job.size())
+  files = store.read_state(database.state(), state => state.files(id)) else fail Rejection.gone
+
+  connection.send("JOB {id} {job.paper.name}\n")
+  printout.print(job, files, part => {
+    database.state().check_holder(printer, id)
+    send_part(edit connection, part)
+    _ = tasks.yield_now()
+  })
+
+  connection.send("END\n")
+}
+
+fn send_part(edit connection: listener.Connection, part: Part) {
+  match part {
+    :page(bytes) => connection.send(concat(["PAGE {bytes.size}\n", bytes]))
+    :file(format, bytes) => {
+      connection.send("FILE {format.name} {bytes.size}\n")
+      connection.send(bytes)
+    }
+  }
+}
