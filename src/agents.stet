@@ -110,7 +110,7 @@ fn send_job(edit connection: listener.Connection, printer: Str, id: JobId) {
   files = store.read_state(database.state(), state => state.files(id)) else fail Rejection.gone
 
   connection.send("JOB {id} {job.paper.name}\n")
-  printout.print(job, files, part => {
+  printout.print(job, files, Clock.now(), part => {
     database.state().check_holder(printer, id)
     send_part(edit connection, part)
     _ = tasks.yield_now()

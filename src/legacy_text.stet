@@ -12,6 +12,12 @@ pub fn decode(bytes: [u8]) -> Text {
   shown
 }
 
+// Cuts or pads a text to exactly this many characters.
+pub fn fit(text: Str, columns: Size) -> Text {
+  text.char_list().first_items(columns).map(char => "{char}").join("").pad_end(columns)
+}
+
+expect fit("Zoë", 4) == "Zoë " and fit("Zoë B", 3) == "Zoë"
 expect decode("Zoë") == "Zoë"
 expect decode(['Z', 'o', 0xeb]) == "Zoë"
 expect decode([0x1b, '[', 0x0c, '\t', '\r', 0x7f, 0x9b]) == "?[?????"

@@ -1,0 +1,65 @@
+import ./samples { add_job }
+import ./state { State }
+
+// Returns the pages of a job on paper of this size.
+fn pages_of(size: Str, lines: Str, contents: Str) -> List<Text> {
+  var spool = State(), printed = List<Text>()
+  id = add_job(edit spool, "lp=plain:{size}", "Pann\n{lines}", number: 42, contents: contents)
+  job = spool.jobs.get(id) else panic("it was just added")
+  files = spool.files(id) else panic("it was just added")
+  print(job, files, Moment.epoch() + 9h + 5m, part => {
+    :page(page) = part else panic("plain text is sent as pages")
+    printed.push(page.utf8_lossy())
+  })
+
+  printed
+}
+
+test "a job that asks for a cover sheet gets one, however many copies it has" {
+  cover = """
+    ################################
+
+      Ann Lee
+
+      Job:     Budget for the next t
+      Class:   Finance
+      From:    ann@pc
+      Number:  042 on lp
+      Printed: 1970-01-01 09:05 UTC
+    ################################
+
+    """
+  lines = "JBudget for the next ten years\nCFinance\nLAnn Lee\nfdf\nfdf\n"
+  expect pages_of("32x10", lines, "text") == [cover, "text\n", "text\n"]
+  expect pages_of("32x10", "L\nfdf\n", "")[0].contains("\n  ann\n\n  From:")
+}
+
+test "each page of headed text has the date, the title and its number" {
+  pages = pages_of("40x10", "I4\nTMinutes\npdf\nNminutes.txt\n", "x\n".repeat(9))
+  expect pages == [
+    "1970-01-01 09:05 UTC  Minutes     Page 1\n\n{"x\n".repeat(8)}",
+    "1970-01-01 09:05 UTC  Minutes     Page 2\n\nx\n",
+  ]
+  expect pages_of("40x10", "pdf\nNminutes.txt\n", "x")[0].contains("UTC  minutes.txt Page 1")
+}
+
+test "a width and an indent apply to the instructions after them" {
+  expect pages_of("20x10", "fdf\nW4\nI1\nfdf\nrdf\n", " abcde")
+    == [" abcde\n", "  ab\n cde\n", "abcde\n"]
+}
+
+test "FORTRAN output is paginated by its first column" {
+  expect pages_of("20x10", "rdf\n", "1one\r\n0two\r\n1three\r\n") == ["one\n\ntwo\n", "three\n"]
+}
+
+test "every sheet fits the smallest paper" (name: Text, contents: Text) {
+  label = name.replace("\n", " ")
+  for page in pages_of(
+    "20x10",
+    "J{label}\nC{label}\nL{label}\nT{label}\nfdf\npdf\nrdf\n",
+    contents,
+  ) {
+    expect page.count("\n") <= 10
+    expect page.lines().all(row => row.has('\r') or row.has(8) or row.char_count() <= 20)
+  }
+}
