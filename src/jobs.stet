@@ -16,3 +16,13 @@ pub data Job {
 }
 
 pub fn Job.size(self) -> Int { @file_sizes.values().sum() }
+
+// How a listing or a removal request picks jobs. `number` is the client's, and not a JobId.
+pub type Selector = number(u64) | owner(Text)
+
+pub fn Job.is_selected_by(self, selectors: [Selector]) -> Bool {
+  selectors.any(selector => match selector {
+    :number(number) => i128(number) == @control.number
+    :owner(name) => name == @control.owner
+  })
+}

@@ -2,6 +2,7 @@
 import tasks
 import server/listener
 import ./assembly { max_job_size }
+import ./listing
 import ./queues { Queue }
 import ./receiving
 import ./requests { Request }
@@ -23,17 +24,27 @@ pub fn handle_connection(edit connection: listener.Connection, offered: [Queue])
   connection.mark_idle()
   line = connection.read_line(max_line_size)
   Request { queue: name, action } = requests.parse_request(line) else return
-  queue = queues.find(offered, name)
   match action {
     :print_waiting => {}  // Printers call in for their work, so there's nothing to start.
     :receive => {
-      known = queue else return connection.send(receiving.refused)
-      receiving.receive_jobs(edit connection, known, sender)
+      queue = queues.find(offered, name) else return connection.send(receiving.refused)
+      receiving.receive_jobs(edit connection, queue, sender)
     }
-    :list => {
-      if queue is none { return connection.send("{name}: unknown queue\n") }
-      count = database.state().jobs.all().values().count(job => job.queue == name)
-      connection.send(if count == 0 { "no entries\n" } else { "{count} entries\n" })
+    :list(detail, selectors) => {
+      if not is_known(offered, name) { return connection.send("{name}: unknown queue\n") }
+      listing.list(
+        database.state(),
+        name,
+        selectors,
+        detail,
+        Clock.now(),
+        text => connection.send(text),
+      )
     }
   }
+}
+
+// A queue that's no longer set up takes no new jobs, but its old ones can still be reached.
+fn is_known(offered: [Queue], name: Str) -> Bool {
+  queues.find(offered, name) is not none or database.state().has_jobs_in(name)
 }

@@ -1,5 +1,7 @@
 // These tests run the real main on a simulated network, disk and clock.
-import server/scenarios { close, connect_to, power_loss, set_disk_fault, start, wait, write_bytes }
+import server/scenarios {
+  close, connect_to, power_loss, send_sigterm, set_disk_fault, start, wait, write_bytes,
+}
 import ./clients {
   begin, is_acked, is_refused, request, say, send_control, send_data, sign_in, submit,
 }
@@ -8,9 +10,7 @@ with scenarios
 
 fn with_server(scenario: fn()) { scenarios.run(main, settings: clients.settings, scenario) }
 
-fn is_queued(count: Int) -> Bool {
-  request(3, "lp") == if count == 0 { "no entries\n" } else { "{count} entries\n" }
-}
+fn is_queued(count: Int) -> Bool { request(4, "lp").count("[job ") == count }
 
 test "a new queue is empty, and one that wasn't set up is unknown" {
   with_server(() => {
@@ -201,5 +201,34 @@ test "an agent gets nothing without a token, and a bad command closes its connec
       reply = write_bytes("hall", "{line}\nNEXT a4\n", 10s)
       expect reply.bytes() == "ERR bad_command\n" and reply.is_closed()
     }
+  })
+}
+
+// ## Listing and removing
+
+test "a listing can pick jobs by number or by owner" {
+  with_server(() => {
+    for number, owner in ["ann", "bob", "cy"] {
+      expect submit("lp", number, "P{owner}\nfdf\nN{owner}.txt\n", "text")
+    }
+
+    expect request(3, "lp cy\t001") == """
+      Rank   Owner      Job  Files                                 Total Size
+      2nd    bob        001  bob.txt                               4 bytes
+      3rd    cy         002  cy.txt                                4 bytes
+
+      """
+  })
+}
+
+test "a job keeps its paper, and can still be listed, after its queue is dropped" {
+  with_server(() => {
+    expect submit("lp", 1, "Pann\nfdf\n", "text")
+    send_sigterm()
+    start(["--listen", "127.0.0.1:8090", "--agents", "127.0.0.1:9515", "--queue", "new=letter"])
+    expect not submit("lp", 2, "Pann\nfdf\n", "text")
+    expect is_queued(1)
+    sign_in("hall")
+    expect say("hall", "NEXT a4") == one_line(1, "text")
   })
 }

@@ -1,11 +1,13 @@
 // Parses the lines that an LPD client sends (RFC 1179, sections 5 and 6).
 import ./control { FileName }
+import ./jobs { Selector }
 import ./legacy_text
+import ./listing { Detail }
 
 // A connection begins with one of these.
 pub data Request { queue: Text, action: Action }
 
-pub type Action = print_waiting | receive | list
+pub type Action = print_waiting | receive | list(Detail, List<Selector>)
 
 // After `receive`, the client sends any number of these.
 pub type Subcommand =
@@ -20,11 +22,20 @@ pub fn parse_request(line: [u8]) -> Request? {
   action: Action = match code {
     1 => :print_waiting
     2 => :receive
-    3 | 4 => :list
+    3 => :list(:short, parse_selectors(words[1..]))
+    4 => :list(:long, parse_selectors(words[1..]))
     else => return none
   }
 
   Request { queue, action }
+}
+
+fn parse_selectors(words: [Text]) -> List<Selector> {
+  words.map(word => if word.to_u64() is some(number) {
+    Selector.number(number)
+  } else {
+    Selector.owner(word)
+  })
 }
 
 pub fn parse_subcommand(line: [u8]) -> Subcommand? {

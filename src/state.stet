@@ -24,7 +24,7 @@ data Chunk { bytes: List<u8> }
 
 pub type State {
   pub readonly jobs: store.Table<JobId, Job> = store.Table(),
-  pub readonly holds: store.Table<JobId, Hold> = store.Table(),
+  holds: store.Table<JobId, Hold> = store.Table(),
   chunks: store.Table<ChunkKey, Chunk, store.OnDisk> = store.Table(),
   last_id: JobId = 0,
 }
@@ -57,6 +57,10 @@ pub State is saved_state.Stored {
     )
     tx.guard_rule("a job that's gone leaves nothing behind", nothing_is_left)
   }
+}
+
+pub fn State.has_jobs_in(self, queue: Str) -> Bool {
+  @jobs.all().any(row => row.value().queue == queue)
 }
 
 // ## Accepting jobs
@@ -187,6 +191,12 @@ fn State.oldest_for(self, printer: Str, papers: [Name], now: Moment) -> JobId? {
 
 fn State.is_printing(self, id: JobId, printer: Str) -> Bool {
   @holds.get(id) is some(hold) and hold.printer == some(printer)
+}
+
+// The printer that has this job, unless its time has run out.
+pub fn State.active_printer(self, id: JobId, now: Moment) -> Text? {
+  hold = try @holds.get(id)
+  if hold.has_ended(now) { none } else { hold.printer }
 }
 
 // What a printer says about the job that it was given.
