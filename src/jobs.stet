@@ -17,6 +17,9 @@ pub data Job {
 
 pub fn Job.size(self) -> Int { @file_sizes.values().sum() }
 
+// What a user knows the job by.
+pub fn Job.label(self) -> Text { "{@control.number.zero_pad(3)}{@control.host}" }
+
 // How a listing or a removal request picks jobs. `number` is the client's, and not a JobId.
 pub type Selector = number(u64) | owner(Text)
 
@@ -25,4 +28,13 @@ pub fn Job.is_selected_by(self, selectors: [Selector]) -> Bool {
     :number(number) => i128(number) == @control.number
     :owner(name) => name == @control.owner
   })
+}
+
+// Who is asking to remove a job. The name is whatever the client says, and the address isn't.
+pub data Remover { name: Text, address: addr.Addr }
+
+pub fn Remover.may_remove(self, job: Job) -> Bool {
+  is_root = @name == "root"
+  if is_root and @address.scope() is :loopback { return true }
+  @address == job.sender and (is_root or @name == job.control.owner)
 }

@@ -46,7 +46,7 @@ fn short_entry(job: Job, rank: Str) -> Text {
 fn long_entry(job: Job, rank: Str, printer: Text?) -> Text {
   status = if printer is some(name) { "on {name}" } else { "waiting for {job.paper.name}" }
   summary = "{job.control.owner}: {rank}, {status}"
-  var entry = "\n{summary.pad_end(40)} [job {job.control.number.zero_pad(3)}{job.control.host}]\n"
+  var entry = "\n{summary.pad_end(40)} [job {job.label()}]\n"
   for document in job.control.documents {
     copies = if document.copies > 1 { "{document.copies} copies of " } else { "" }
     name = "{copies}{name_of(document)}"

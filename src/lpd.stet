@@ -2,9 +2,11 @@
 import tasks
 import server/listener
 import ./assembly { max_job_size }
+import ./jobs { Remover }
 import ./listing
 import ./queues { Queue }
 import ./receiving
+import ./removal
 import ./requests { Request }
 import ./state { database }
 
@@ -40,6 +42,10 @@ pub fn handle_connection(edit connection: listener.Connection, offered: [Queue])
         Clock.now(),
         text => connection.send(text),
       )
+    }
+    :remove(user, selectors) => {
+      if not is_known(offered, name) { return connection.send("{name}: unknown queue\n") }
+      removal.remove_jobs(edit connection, name, Remover { name: user, address: sender }, selectors)
     }
   }
 }

@@ -1,6 +1,7 @@
 // These tests run the real main on a simulated network, disk and clock.
 import server/scenarios {
   close, connect_to, power_loss, send_sigterm, set_disk_fault, start, wait, write_bytes,
+  write_bytes_until,
 }
 import ./clients {
   begin, is_acked, is_refused, request, say, send_control, send_data, sign_in, submit,
@@ -230,5 +231,50 @@ test "a job keeps its paper, and can still be listed, after its queue is dropped
     expect is_queued(1)
     sign_in("hall")
     expect say("hall", "NEXT a4") == one_line(1, "text")
+  })
+}
+
+test "users remove their own jobs, and root removes anyone's" {
+  with_server(() => {
+    for number, owner in ["ann", "bob", "ann", "bob"] {
+      expect submit("lp", number, "P{owner}\nfdf\n", "text")
+    }
+
+    expect request(5, "tags ann 0") == "no matching jobs\n"
+    expect request(5, "plotter ann 0") == "plotter: unknown queue\n"
+    expect request(5, "lp ann 0 1") == "job 000pc: removed\njob 001pc: permission denied\n"
+    expect request(5, "lp ann ann") == "job 002pc: removed\n"
+    expect request(5, "lp") == ""
+    expect is_queued(2)
+    expect request(5, "lp root bob") == "job 001pc: removed\njob 003pc: removed\n"
+    expect is_queued(0)
+  })
+}
+
+test "with no list, a removal is for the job that's being printed, whose printer is then told" {
+  with_server(() => {
+    for number in 1..=2 { expect submit("lp", number, "Pann\nfdf\n", "text") }
+    expect request(5, "lp ann") == "no matching jobs\n"
+    sign_in("hall")
+    expect say("hall", "NEXT a4") == one_line(1, "text")
+    expect request(5, "lp bob") == "no matching jobs\n"
+    expect request(5, "lp ann") == "job 001pc: removed\n"
+    expect say("hall", "BUSY 1") == "ERR gone\n"
+    expect is_queued(1)
+  })
+}
+
+test "a job that's removed while it's being sent stops after the current page" {
+  with_server(() => {
+    expect submit("lp", 1, "Pann\n{"fdf\n".repeat(1_000)}", "x".repeat(1_000))
+    sign_in("hall")
+
+    // The slow disk makes the agent stop reading before the job begins, so most of it is held up.
+    set_disk_fault(:slow(1s))
+    expect write_bytes("hall", "NEXT a4\n", 100ms).bytes().is_empty()
+    set_disk_fault(:ok)
+    wait(5s)
+    expect request(5, "lp ann 1") == "job 001pc: removed\n"
+    expect write_bytes("hall", "", 10s).bytes().ends_with("x\nERR gone\n")
   })
 }

@@ -7,7 +7,11 @@ import ./listing { Detail }
 // A connection begins with one of these.
 pub data Request { queue: Text, action: Action }
 
-pub type Action = print_waiting | receive | list(Detail, List<Selector>)
+pub type Action =
+  | print_waiting
+  | receive
+  | list(Detail, List<Selector>)
+  | remove(user: Text, selectors: List<Selector>)
 
 // After `receive`, the client sends any number of these.
 pub type Subcommand =
@@ -24,6 +28,7 @@ pub fn parse_request(line: [u8]) -> Request? {
     2 => :receive
     3 => :list(:short, parse_selectors(words[1..]))
     4 => :list(:long, parse_selectors(words[1..]))
+    5 => :remove(try words.get(1), parse_selectors(words[2..]))
     else => return none
   }
 

@@ -5,7 +5,7 @@ import server/store
 import ./assembly { Files, Submission }
 import ./control { FileName }
 import ./holds { Hold, time_set_aside, time_to_print }
-import ./jobs { Job, JobId }
+import ./jobs { Job, JobId, Remover }
 import ./queues { Name, Queue }
 
 const max_jobs = 10_000
@@ -231,6 +231,34 @@ pub fn State.report(edit self, printer: Str, id: JobId, report: Report, now: Mom
     :busy => @holds.put(id, Hold { printer, until: now + time_to_print })
     :give_back => @holds.put(id, Hold { printer: none, until: now + time_set_aside })
   }
+}
+
+// ## Removing jobs
+
+pub type Removal = removed | denied | gone
+
+pub fn State.remove(edit self, id: JobId, remover: Remover) -> Removal {
+  // **Rule 6.** Only its owner or root removes a job, and only from where it was sent or from here.
+  claim if result is :removed {
+    old @jobs.row(id) is some(job)
+      and (remover.name == job.control.owner or remover.name == "root")
+      and (remover.address == job.sender or remover.address.scope() is :loopback)
+  }
+
+  // The owner always can, from where it was sent.
+  claim if old @jobs.row(id) is some(job)
+      and remover.name == job.control.owner
+      and remover.address == job.sender {
+    result is :removed
+  }
+
+  claim if result is :removed { @jobs.row(id) is none } else { identical(self, old self) }
+  claim @differs_only_in(old self, id)
+
+  job = @jobs.get(id) else return :gone
+  if not remover.may_remove(job) { return :denied }
+  @delete(id)
+  :removed
 }
 
 spec fn State.differs_only_in(self, other: State, id: JobId) -> Bool {

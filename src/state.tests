@@ -64,3 +64,15 @@ test "the store refuses to change a job, or to part it from its files" {
     _ = spool.jobs.update(1, job => { job.queue = "other" })
   })
 }
+
+test "a job can be removed by its owner or root at its sender's address, or by root here" {
+  here: addr.Addr = :v4(0x7f00_0001)
+  name = each("ann", "bob", "root")
+  address = each(desk(1), desk(2), here)
+  allowed = [("ann", desk(1)), ("root", desk(1)), ("root", here)]
+
+  var spool = State {}
+  id = add_job(edit spool, lines: "Pann\nfdf\n", sender: desk(1))
+  outcome = spool.remove(id, Remover { name, address })
+  expect outcome == if allowed.has((name, address)) { :removed } else { :denied }
+}
