@@ -1,6 +1,6 @@
 // These tests run the real main on a simulated network, disk and clock.
 import server/scenarios {
-  close, connect_to, power_loss, send_sigterm, set_disk_fault, start, wait, write_bytes,
+  checkpoint, close, connect_to, power_loss, send_sigterm, set_disk_fault, start, wait, write_bytes,
   write_bytes_until,
 }
 import ./clients {
@@ -276,5 +276,106 @@ test "a job that's removed while it's being sent stops after the current page" {
     wait(5s)
     expect request(5, "lp ann 1") == "job 001pc: removed\n"
     expect write_bytes("hall", "", 10s).bytes().ends_with("x\nERR gone\n")
+  })
+}
+
+// ## Races and failures
+// `simulate` runs a test many times. With `only: []`, just the order of the server's tasks changes.
+// Otherwise each run has a crash, a power loss, a full disk or a failed sync at a different step.
+
+test "printers that ask at once never get the same job" {
+  with_server(() => {
+    expect submit("lp", 1, "Pann\nfdf\n", "text")
+    for printer in ["hall", "attic"] { sign_in(printer) }
+    replies = simulate(only: [], () => tasks.map(["hall", "attic"], name => say(name, "NEXT a4")))
+    expect replies.sorted() == [one_line(1, "text"), "NONE\n"]
+  })
+}
+
+test "jobs that are sent at once, with the same file names, aren't mixed up" {
+  with_server(() => {
+    simulate(only: [], () => {
+      expect tasks.map_index(3, i => submit("lp", i, "Pann\nfdf\n", "{i}")) == [true, true, true]
+    })
+
+    sign_in("hall")
+    var printed = List<Int>()
+    for id in 1..=3 {
+      reply = say("hall", "NEXT a4")
+      printed.extend([0, 1, 2].filter(i => reply == one_line(id, "{i}")))
+      expect say("hall", "DONE {id}") == "OK\n"
+    }
+
+    expect printed.sorted() == [0, 1, 2]
+  })
+}
+
+test "when a job is confirmed and removed at once, just one of them is told that it worked" {
+  with_server(() => {
+    expect submit("lp", 1, "Pann\nfdf\n", "text")
+    sign_in("hall")
+    expect say("hall", "NEXT a4") == one_line(1, "text")
+    (done, removal) =
+      simulate(only: [], () => tasks.all(() => say("hall", "DONE 1"), () => request(5, "lp ann 1")))
+    expect (done == "OK\n") != (removal == "job 001pc: removed\n")
+    expect is_queued(0)
+  })
+}
+
+test "whatever fails, a job is kept whole or not at all, and an acknowledged one is kept" {
+  with_server(() => {
+    expect begin("a", "lp") and send_control("a", 1, "Pann\nfone\nftwo\n")
+    expect send_data("a", "one", "1")
+    was_acked = simulate(() => send_data("a", "two", "2"))
+
+    sign_in("hall")
+    reply = say("hall", "NEXT a4")
+    expect reply == "JOB 1 a4\nPAGE 2\n1\nPAGE 2\n2\nEND\n" or (reply == "NONE\n" and not was_acked)
+  })
+}
+
+test "whatever fails, a job that a printer was sent stays that printer's, with its files" {
+  with_server(() => {
+    expect submit("lp", 1, "Pann\nfdf\n", "text")
+    sign_in("hall")
+    reply = simulate(() => say("hall", "NEXT a4"))
+
+    for printer in ["hall", "attic"] { sign_in(printer) }
+    if reply.starts_with("JOB") { expect say("attic", "NEXT a4") == "NONE\n" }
+    expect say("hall", "NEXT a4") == one_line(1, "text")
+  })
+}
+
+test "whatever fails, a confirmed job doesn't come back, and the next one is kept" {
+  with_server(() => {
+    for number in 1..=2 { expect submit("lp", number, "Pann\nfdf\n", "job {number}") }
+    sign_in("hall")
+    expect say("hall", "NEXT a4") == one_line(1, "job 1")
+    reply = simulate(() => say("hall", "DONE 1"))
+
+    sign_in("hall")
+    again = say("hall", "DONE 1")
+    expect again == "ERR gone\n" or (again == "OK\n" and reply != "OK\n")
+    expect say("hall", "NEXT a4") == one_line(2, "job 2")
+  })
+}
+
+test "a shutdown waits for a job that has begun, and not for an idle agent" {
+  with_server(() => {
+    sign_in("hall")
+    expect begin("a", "lp") and send_control("a", 1, "Pann\nfdf\n")
+    since = checkpoint()
+    (was_acked, _) = tasks.all(
+      () => {
+        wait(1s)
+        send_data("a", "df", "text")
+      },
+      () => send_sigterm(),
+    )
+    expect was_acked and since.exit_codes() == [0]
+    expect checkpoint().at - since.at < 2_000
+
+    start([])
+    expect is_queued(1)
   })
 }
