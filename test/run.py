@@ -1,0 +1,129 @@
+#!/usr/bin/env python3
+"""Drives the built spool over real sockets, at its largest sizes and with many clients.
+
+The test runner starts this in an empty folder, and sets PROGRAM and PORT.
+"""
+import os
+import random
+import socket
+import subprocess
+from concurrent.futures import ThreadPoolExecutor
+
+LPD_PORT = int(os.environ["PORT"])
+AGENT_PORT = LPD_PORT + 1
+MAX_JOB_SIZE = 64 << 20
+TOKENS = {f"printer{i}": f"token-{i}-0123456789abcdef" for i in range(4)}
+
+
+def start():
+    server = subprocess.Popen(
+        [os.environ["PROGRAM"], "--queue", "lp=a4", "--queue", "wide=fanfold",
+         "--listen", f"127.0.0.1:{LPD_PORT}", "--agents", f"127.0.0.1:{AGENT_PORT}"],
+        env={**os.environ, "PRINTERS": ",".join(f"{n}:{t}" for n, t in TOKENS.items())},
+        stdout=subprocess.PIPE,
+    )
+    for _ in range(2):
+        assert server.stdout.readline().startswith(b"listening")
+    return server
+
+
+def connect(port):
+    return socket.create_connection(("127.0.0.1", port), timeout=60)
+
+
+def submit(queue, lines, contents, gives_size=True):
+    """Sends a job whose data file is "df", and returns whether it was accepted."""
+    control = b"Hpc\nPann\n" + lines
+    with connect(LPD_PORT) as client:
+        for message in [b"\2%s\n" % queue, b"\2%d cfA001pc\n" % len(control), control + b"\0",
+                        b"\3%d df\n" % (len(contents) if gives_size else 0)]:
+            client.sendall(message)
+            if client.recv(1) != b"\0":
+                return False
+        client.sendall(contents)
+        if gives_size:
+            client.sendall(b"\0")
+        else:
+            client.shutdown(socket.SHUT_WR)
+        return client.recv(1) == b"\0"
+
+
+def request(line):
+    with connect(LPD_PORT) as client:
+        client.sendall(line + b"\n")
+        return client.makefile("rb").read()
+
+
+class Agent:
+    def __init__(self, printer):
+        self.socket = connect(AGENT_PORT)
+        self.replies = self.socket.makefile("rb")
+        assert self.say(f"HELLO {TOKENS[printer]}") == ["OK"]
+
+    def read_words(self):
+        return self.replies.readline().decode().split()
+
+    def say(self, line):
+        self.socket.sendall(line.encode() + b"\n")
+        return self.read_words()
+
+    def print_next(self, paper):
+        """Collects and confirms a job, and returns its parts, or None if there's no job."""
+        job = self.say(f"NEXT {paper}")
+        if job == ["NONE"]:
+            return None
+        parts = []
+        while (header := self.read_words()) != ["END"]:
+            parts.append(self.replies.read(int(header[-1])))
+        assert self.say(f"DONE {job[1]}") == ["OK"]
+        return parts
+
+
+def check_largest_jobs(raw, text):
+    agent = Agent("printer0")
+    assert agent.print_next("a4") == [raw]
+    pages = agent.print_next("fanfold")
+    assert b"".join(pages) == text
+    assert all(page.count(b"\n") == 60 for page in pages[:-1])
+    assert request(b"\3lp") == b"no entries\n"
+
+
+def check_many_clients():
+    """Each of 400 jobs is printed once, by four printers that work at the same time."""
+    texts = [b"job %d\n" % i for i in range(400)]
+
+    def print_all(printer):
+        agent = Agent(printer)
+        return [parts[0] for parts in iter(lambda: agent.print_next("a4"), None)]
+
+    with ThreadPoolExecutor(8) as pool:
+        assert all(pool.map(lambda text: submit(b"lp", b"fdf\n", text), texts))
+        assert request(b"\3lp").count(b"\n") == 1 + len(texts)
+        assert sorted(sum(pool.map(print_all, TOKENS), [])) == sorted(texts)
+
+
+def main():
+    raw = random.Random(1).randbytes(MAX_JOB_SIZE)
+    text = b"".join(b"line %058d\n" % i for i in range(MAX_JOB_SIZE // 64))
+    server = start()
+    try:
+        assert not submit(b"lp", b"ldf\n", raw + b"x")
+        assert not submit(b"lp", b"ldf\n", raw + b"x", gives_size=False)
+        assert submit(b"lp", b"ldf\n", raw, gives_size=False)
+        assert submit(b"wide", b"fdf\n", text)
+
+        server.kill()
+        server.wait()
+        server = start()
+        check_largest_jobs(raw, text)
+        check_many_clients()
+
+        assert submit(b"lp", b"ldf\n", raw)
+        assert request(b"\5lp ann 1") == b"job 001pc: removed\n"
+        server.terminate()
+        assert server.wait(30) == 0
+    finally:
+        server.kill()
+
+
+main()
