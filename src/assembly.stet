@@ -20,10 +20,10 @@ pub fn Assembly.new() -> Assembly { Assembly {} }
 
 pub fn Assembly.is_empty(self) -> Bool { @control is none and @files.is_empty() }
 
+pub fn Assembly.size(self) -> Int { @files.values().sum(contents => contents.size) }
+
 // The largest data file that may arrive next.
-pub fn Assembly.room(self) -> Int {
-  max_job_size - @files.values().sum(contents => contents.size)
-}
+pub fn Assembly.room(self) -> Int { max_job_size - @size() }
 
 pub fn Assembly.add_control(edit self, take control: Control) fails Refusal {
   claim succeeds == (old @control is none)

@@ -12,12 +12,12 @@ import ./state { database }
 
 const max_line_size = 4_096
 
-// A connection holds a job in memory until all of it has arrived.
 pub const options: listener.Options = listener.Options {
   request_read_timeout: 10m,
   shutdown_timeout: 4s,
   files_per_connection: 0,
-  memory_per_connection: max_job_size,
+  memory_per_connection: 2 * receiving.max_small_job_size,
+  max_per_address: 32,
   limits: tasks.Limits { cpu: :per_slice(10s), memory: 6 * max_job_size },
 }
 

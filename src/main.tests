@@ -110,6 +110,31 @@ test "a job that can't be saved is refused" {
   })
 }
 
+test "one sender's large jobs take turns, and don't hold up small ones" {
+  with_server(() => {
+    for client in ["a", "b", "c", "d"] { expect begin(client, "lp") }
+    expect is_acked("a", "\u{3}2000000 df\n") and is_acked("b", "\u{3}0 df\n")
+    expect not is_acked("c", "\u{3}2000000 df\n")
+    expect submit("lp", 1, "Pann\nfdf\n", "small")
+
+    close("a")
+    expect is_acked("c", "")
+    expect not is_acked("d", "\u{3}2000000 df\n")
+    for client in ["b", "c"] { expect not is_acked(client, "more") }
+    wait(30s)
+    expect is_refused("d", "")
+  })
+}
+
+test "a large job that trickles in is cut off after ten minutes, and isn't printed" {
+  with_server(() => {
+    expect begin("a", "lp") and send_control("a", 1, "Pann\nfdf\n") and is_acked("a", "\u{3}0 df\n")
+    for _ in 0..11 { expect not write_bytes("a", "x", 50s).is_closed() }
+    expect write_bytes("a", "x", 55s).is_closed()
+    expect is_queued(0)
+  })
+}
+
 // ## Printing
 
 // What a printer is sent for a job of one short line.

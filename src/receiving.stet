@@ -2,21 +2,29 @@
 // disk, since the client then deletes its own copy.
 import addr
 import error
+import tasks
 import server/listener
 import server/rules
+import server/slots
 import ./assembly { Assembly }
 import ./control
 import ./queues { Queue }
-import ./requests
+import ./requests { Subcommand }
 import ./state { database }
 
 const max_control_size = 64 << 10
 const max_line_size = 512
 
+// A job is held in memory until all of it has arrived, so only a few at once may be large.
+pub const max_small_job_size = 1 << 20
+const large_jobs_at_once = 4
+const time_for_large_job = 10m
+
 pub const accepted: [u8; 1] = [0]
 pub const refused: [u8; 1] = [1]
 
 type Malformed = bad_subcommand | control_file_too_large | bad_end_of_file
+data Busy {}
 
 // After a refusal, the connection ends, since the client may send the file anyway.
 pub fn receive_jobs(edit connection: listener.Connection, queue: Queue, sender: addr.Addr) {
@@ -31,6 +39,7 @@ pub fn receive_jobs(edit connection: listener.Connection, queue: Queue, sender: 
         fail end
       }
       Malformed(why) => "{why}"
+      Busy(_) => "too many large jobs are arriving"
       control.Malformed(why) => "{why}"
       assembly.Refusal(why) => "{why}"
       state.NoRoom(why) => "{why}"
@@ -49,21 +58,48 @@ fn receive_until_end(
   sender: addr.Addr,
 ) {
   loop {
-    connection.send(accepted)
-    connection.flush()
+    subcommand = ack_and_read_next(edit connection, arrived)
+    if not makes_job_large(subcommand, arrived) {
+      follow(edit connection, edit arrived, subcommand, queue, sender)
+      continue
+    }
 
-    // A shutdown waits for a job that has begun, and not for a client that's between jobs.
-    if arrived.is_empty() { connection.mark_idle() }
-    receive_next(edit connection, edit arrived)
-    job = arrived.take_job() else continue
-    id = database.change(rules.no_caller(), (state, _) => state.accept(job, queue, sender))
-    Log.line("accepted job {id} for {queue.name}")
+    // A large job waits for a slot, and keeps it for as long as its files are in memory.
+    slots.run_when_free("large jobs", () => large_jobs_at_once, 1m, max_per_tenant: 2, () => {
+      tasks.limit_waits(time_for_large_job, () => {
+        follow(edit connection, edit arrived, subcommand, queue, sender)
+        while not arrived.is_empty() {
+          next = ack_and_read_next(edit connection, arrived)
+          follow(edit connection, edit arrived, next, queue, sender)
+        }
+      })
+    }) else fail Busy {}
   }
 }
 
-fn receive_next(edit connection: listener.Connection, edit arrived: Assembly) {
-  line = connection.read_line(max_line_size)
-  match requests.parse_subcommand(line) else fail Malformed.bad_subcommand {
+fn makes_job_large(subcommand: Subcommand, arrived: Assembly) -> Bool {
+  subcommand is :data_file(size, _)
+    and (size == 0 or i128(size) + arrived.size() > max_small_job_size)
+}
+
+fn ack_and_read_next(edit connection: listener.Connection, arrived: Assembly) -> Subcommand {
+  connection.send(accepted)
+  connection.flush()
+
+  // A shutdown waits for a job that has begun, and not for a client that's between jobs.
+  if arrived.is_empty() { connection.mark_idle() }
+  requests.parse_subcommand(connection.read_line(max_line_size)) else fail Malformed.bad_subcommand
+}
+
+// Carries out a subcommand, and saves the job if that makes it whole.
+fn follow(
+  edit connection: listener.Connection,
+  edit arrived: Assembly,
+  subcommand: Subcommand,
+  queue: Queue,
+  sender: addr.Addr,
+) {
+  match subcommand {
     :abort => arrived = Assembly()
     :control_file(size, name) => {
       if size > max_control_size { fail Malformed.control_file_too_large }
@@ -83,6 +119,10 @@ fn receive_next(edit connection: listener.Connection, edit arrived: Assembly) {
       arrived.add_file(name, Frozen.of(contents))
     }
   }
+
+  job = arrived.take_job() else return
+  id = database.change(rules.no_caller(), (state, _) => state.accept(job, queue, sender))
+  Log.line("accepted job {id} for {queue.name}")
 }
 
 // A client that couldn't read all of its file sends something other than 0 after it.

@@ -96,7 +96,7 @@ def check_many_clients():
         agent = Agent(printer)
         return [parts[0] for parts in iter(lambda: agent.print_next("a4"), None)]
 
-    with ThreadPoolExecutor(8) as pool:
+    with ThreadPoolExecutor(30) as pool:
         assert all(pool.map(lambda text: submit(b"lp", b"fdf\n", text), texts))
         assert request(b"\3lp").count(b"\n") == 1 + len(texts)
         assert sorted(sum(pool.map(print_all, TOKENS), [])) == sorted(texts)
