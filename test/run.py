@@ -6,6 +6,7 @@ The test runner starts this in an empty folder, and sets PROGRAM and PORT.
 import os
 import random
 import socket
+import struct
 import subprocess
 from concurrent.futures import ThreadPoolExecutor
 
@@ -88,6 +89,20 @@ def check_largest_jobs(raw, text):
     assert request(b"\3lp") == b"no entries\n"
 
 
+def check_reset():
+    """A file of unknown size ends at a close, but a reset means that it was cut off."""
+    with connect(LPD_PORT) as client:
+        for message in [b"\2lp\n", b"\00213 cfA002pc\n", b"Hpc\nPann\nfdf\n\0", b"\0030 df\n"]:
+            client.sendall(message)
+            assert client.recv(1) == b"\0"
+        client.sendall(b"the first half")
+        client.setsockopt(socket.SOL_SOCKET, socket.SO_LINGER, struct.pack("ii", 1, 0))
+    assert submit(b"lp", b"fdf\n", b"whole\n")
+    agent = Agent("printer0")
+    assert agent.print_next("a4") == [b"whole\n"]
+    assert agent.print_next("a4") is None
+
+
 def check_many_clients():
     """Each of 400 jobs is printed once, by four printers that work at the same time."""
     texts = [b"job %d\n" % i for i in range(400)]
@@ -116,6 +131,7 @@ def main():
         server.wait()
         server = start()
         check_largest_jobs(raw, text)
+        check_reset()
         check_many_clients()
 
         assert submit(b"lp", b"ldf\n", raw)
