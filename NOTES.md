@@ -17,3 +17,34 @@ SPEC.md is a short brief, and RFC 1179 wasn't at hand to check against. These we
 4. Pagination never drops or repeats a line of my text.
 5. While one printer has my job, no other is given it.
 6. Nobody but me or `root` can remove my job.
+
+## Other rules
+**Receiving**
+- A job's files have to come on one connection, which may carry several jobs. A second control file is refused while the first still lacks a file. An unfinished job is dropped when its connection ends.
+- A data file belongs to the first job that's completed with it. Until then, sending its name again replaces it.
+- A job that's sent twice is printed twice, even with the same number.
+- A data file of size 0 runs until the client closes the connection, as in the RFC. So a client that sends an empty file and then waits for an answer times out. One that dies partway but closes cleanly has its partial file printed.
+- A refusal is the byte 1, and ends the connection. The log says why, unless the queue was unknown.
+- A control file needs `H`, `P` and something to print. An unknown lower-case line or a `W` or `I` that isn't a number is refused, and other unknown lines are ignored. No mail is sent for `M`.
+- Names that aren't UTF-8 are read as Latin-1, control characters in them become `?`, and they're cut to 131 bytes.
+- A request to print waiting jobs does nothing, since printers call in.
+
+**Limits**
+- A job may have 64 MiB of data in 100 files, and a control file of 64 KiB with 100 instructions, not counting copies. A client that announces a huge size because it doesn't count its bytes is refused.
+- One address may have 1,000 jobs or 1 GiB waiting, and the spool 10,000 jobs. Jobs never expire.
+- Four jobs of over 1 MiB or of unknown size may arrive at once, and two from one address. Another waits up to a minute, and is then refused. Each has ten minutes to arrive.
+
+**Printing**
+- `f`, `p` and `r` files are paginated. Every other format, including `l`, goes to the printer untouched.
+- `T`, `W` and `I` apply to the instructions after them. The width is 132 by default, and is reduced to the paper's, which `W0` also means. The indent is reduced to half of the width.
+- A line that's too wide goes on in the next row, and so does one with over 2,048 bytes of overprinting. Tabs stop every eight columns. Backspaces and carriage returns overprint, and other control characters are discarded.
+- Each character takes one column, even a wide one. In a file that isn't UTF-8, each byte is a character.
+- Each copy of a file starts on a new sheet. Cover sheets and headings show when the job was collected, in UTC.
+- In FORTRAN output, a line that doesn't begin with a carriage control is printed whole.
+
+**Listing and removing**
+- Users see the client's three-digit job number, which several jobs may share, and a removal by number covers each that the user may remove. A word of digits is always a number, and not a name.
+- Anyone may list a queue.
+- "The spool's own machine" means a loopback address.
+- A removal with no list is for the oldest job in that queue that a printer has and that the user may remove.
+- A queue that's no longer set up takes no new jobs, but its old ones can still be printed, listed and removed.
