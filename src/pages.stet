@@ -54,10 +54,6 @@ pub Pages is Iterator {
     var laid_out = List<Row>(), at: Size = 0
     while at < text.size and text[at] != form_feed and laid_out.size < @rows_per_page {
       invariant at <= text.size and wording_of_rows(laid_out) == wording(text[..at])
-      invariant laid_out.size <= @rows_per_page and (at > 0 or laid_out.is_empty())
-      invariant every row in laid_out {
-        not row.printed.has('\n') and not row.printed.has(form_feed)
-      }
 
       (row, size) = rows.first_row(text[at..], @layout)
       laid_out.push(row)

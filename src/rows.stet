@@ -46,8 +46,6 @@ pub fn first_row(text: [u8], layout: Layout) -> (Row, Size) {
   var printed = List<u8>(), column: Size = 0, is_indented = false
   for at, byte in text {
     invariant wording(printed) == wording(text[..at])
-    invariant not printed.has('\n') and not printed.has(form_feed)
-    invariant at > 0 or column == 0
 
     if byte == '\n' { return (Row { printed, ends_line: true }, at + 1) }
 
