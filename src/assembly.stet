@@ -11,6 +11,15 @@ pub type Submission { pub readonly control: Control, pub readonly files: Files }
   // **Rule 1.** Every file that the job names is there.
   claim every document in @control.documents { @files.has(document.file) }
 
+pub fn Submission.file_sizes(self) -> Map<FileName, Size> {
+  claim every name: FileName { result.get(name) == @files.get(name)?.size }
+  claim result.values().sum() == @files.values().sum(file => file.size)
+
+  var sizes = Map<FileName, Size>()
+  for name, contents in @files { sizes[name] = contents.size }
+  sizes
+}
+
 // What has arrived on one connection, and isn't part of a whole job yet.
 pub type Assembly { pub readonly control: Control? = none, pub readonly files: Files = Map() }
 
@@ -36,6 +45,11 @@ pub fn Assembly.add_control(edit self, take control: Control) fails Refusal {
 
 // A file that's sent again replaces the first one.
 pub fn Assembly.add_file(edit self, name: FileName, take contents: Frozen<List<u8>>) fails Refusal {
+  // It's refused only if the job would have over 64 MiB or 100 files.
+  claim succeeds
+    == (old @files.values().sum(file => file.size) + old contents.size <= 64 << 20
+      and (old @files.size < 100 or (old @files).has(name)))
+
   claim if succeeds { @files.get(name) == some(old contents) }
   claim every other: FileName {
     if other != name { @files.get(other) == (old @files).get(other) }

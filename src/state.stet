@@ -69,16 +69,23 @@ pub type NoRoom = spool_full | over_quota
 
 pub fn State.accept(edit self, job: Submission, queue: Queue, sender: addr.Addr) -> JobId
     fails NoRoom {
-  // The job is saved as it was sent, for its queue's paper, and takes no other job's place.
+  // The job is saved as it was sent, with its sender, queue and paper, and takes no other job's
+  // place.
   claim if succeeds {
     old @jobs.row(result) is none
       and @differs_only_in(old self, result)
       and @jobs.row(result) is some(saved)
+      and saved.queue == queue.name
       and saved.paper == queue.paper
+      and saved.sender == sender
       and saved.control == job.control
   }
 
-  file_sizes = Map.of_pairs(job.files.map((name, contents) => (name, Size(contents.size))))
+  // A job is refused only for lack of room, and then nothing changes.
+  claim succeeds == (old self).has_room_for(sender, job.files.values().sum(file => file.size))
+  claim if fails { identical(self, old self) }
+
+  file_sizes = job.file_sizes()
   row = Job { queue: queue.name, paper: queue.paper, sender, control: job.control, file_sizes }
   @check_room_for(row)
 
@@ -94,13 +101,37 @@ pub fn State.accept(edit self, job: Submission, queue: Queue, sender: addr.Addr)
   id
 }
 
+// The limits are written out as NOTES.md gives them, so that a slip in a constant is caught too.
+spec fn State.has_room_for(self, sender: addr.Addr, size: Int) -> Bool {
+  @jobs.count_in(:all) < 10_000
+    and count_from(@jobs.entries(), sender) < 1_000
+    and bytes_from(@jobs.entries(), sender) + size <= 1 << 30
+}
+
+spec fn count_from(rows: [(JobId, Job)], sender: addr.Addr) -> Int {
+  rows.count(row => row.1.sender == sender)
+}
+
+spec fn bytes_from(rows: [(JobId, Job)], sender: addr.Addr) -> Int {
+  rows.sum(row => if row.1.sender == sender { size_of(row.1) } else { 0 })
+}
+
+spec fn size_of(job: Job) -> Int { job.file_sizes.values().sum() }
+
 fn State.check_room_for(self, job: Job) fails NoRoom {
+  claim succeeds == @has_room_for(job.sender, size_of(job))
+
   if @jobs.size() >= max_jobs { fail NoRoom.spool_full }
   var count = 1, size = job.size()
-  for row in @jobs.all() {
-    if row.value().sender == job.sender {
+  for done, id in @jobs.all().keys() {
+    invariant count == 1 + count_from(@jobs.entries()[..done], job.sender)
+    invariant size == size_of(job) + bytes_from(@jobs.entries()[..done], job.sender)
+
+    other = @jobs.get(id) else panic("its key was just listed")
+    prove identical(other, @jobs.entries()[done].1)
+    if other.sender == job.sender {
       count += 1
-      size += row.value().size()
+      size += other.size()
     }
   }
 
@@ -145,9 +176,7 @@ pub fn State.offer(edit self, printer: Str, papers: [Name], now: Moment) -> JobI
   // **Rules 2 and 5.** The job is for that paper, and no other printer's time with it is running.
   claim if result is some(id) { (old self).suits(id, printer, papers, now) }
   claim if result is some(id) {
-    @holds.row(id) is some(hold)
-      and hold.printer == some(printer)
-      and hold.until == now + time_to_print
+    @holds.row(id) is some(hold) and hold.printer == some(printer) and hold.until == now + 10m
   }
 
   // No job that suits is passed over, for a newer one or for none at all.
@@ -222,7 +251,13 @@ pub fn State.report(edit self, printer: Str, id: JobId, report: Report, now: Mom
 
   // A printer that's still busy keeps the job.
   claim if succeeds and report is :busy {
-    @is_held_by(id, printer) and @holds.row(id)?.until == some(now + time_to_print)
+    @is_held_by(id, printer) and @holds.row(id)?.until == some(now + 10m)
+  }
+
+  // A job that's given back is nobody's. It suits no printer for a minute, and then any that has
+  // its paper.
+  claim if succeeds and report is :give_back {
+    @holds.row(id) is some(hold) and hold.printer is none and hold.until == now + 1m
   }
 
   @check_holder(printer, id)
@@ -237,19 +272,25 @@ pub fn State.report(edit self, printer: Str, id: JobId, report: Report, now: Mom
 
 pub type Removal = removed | denied | gone
 
+spec fn is_entitled(remover: Remover, job: Job) -> Bool {
+  (remover.name == job.control.owner and remover.address == job.sender)
+    or (remover.name == "root" and remover.address == job.sender)
+    or (remover.name == "root" and remover.address.scope() is :loopback)
+}
+
 pub fn State.remove(edit self, id: JobId, remover: Remover) -> Removal {
-  // **Rule 6.** Only its owner or root removes a job, and only from where it was sent or from here.
-  claim if result is :removed {
-    old @jobs.row(id) is some(job)
-      and (remover.name == job.control.owner or remover.name == "root")
-      and (remover.address == job.sender or remover.address.scope() is :loopback)
+  // **Rule 6.** A job is removed exactly when its owner or root asks from where it was sent, or
+  // root asks from this machine.
+  claim match old @jobs.row(id) {
+    some(job) => result == if is_entitled(remover, job) { :removed } else { :denied }
+    none => result is :gone
   }
 
-  // The owner always can, from where it was sent.
+  // Giving the owner's name is no use from anywhere else, not even from this machine.
   claim if old @jobs.row(id) is some(job)
-      and remover.name == job.control.owner
-      and remover.address == job.sender {
-    result is :removed
+      and remover.address != job.sender
+      and remover.name != "root" {
+    @jobs.row(id) is not none
   }
 
   claim if result is :removed { @jobs.row(id) is none } else { identical(self, old self) }
