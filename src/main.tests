@@ -45,6 +45,21 @@ test "a job is queued when its last file arrives, whichever that is" {
   })
 }
 
+test "a job of 100 files is printed whole after a power failure" {
+  with_server(() => {
+    names = List.filled_by(100, i => "df{i}")
+    expect begin("a", "lp")
+    for name in reverse names { expect send_data("a", name, "<{name}>") }
+    expect send_control("a", 1, "Pann\n{names.map(name => "l{name}\n").join("")}")
+    power_loss()
+    start([])
+
+    sign_in("hall")
+    parts = names.map(name => "FILE raw {name.size + 2}\n<{name}>")
+    expect say("hall", "NEXT a4") == "JOB 1 a4\n{parts.join("")}END\n"
+  })
+}
+
 test "a job can't be finished with another connection's file, or one from before an abort" {
   with_server(() => {
     expect submit("lp", 1, "Pann\nfdf\n", "whole")

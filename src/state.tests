@@ -15,6 +15,14 @@ test "a file is kept in chunks until its job is confirmed" {
   expect spool.report("hall", id, :done, noon) fails :gone
 }
 
+test "a file reads back as it was sent, wherever it ends in a chunk" {
+  size = each(0..=2) * chunk_size + each(0, 1, chunk_size - 1)
+  contents = "0123456789a".repeat(size / 11 + 1).first_bytes(size)
+  var spool = State {}
+  id = add_job(edit spool, contents: contents)
+  expect spool.files(id) is some(files) and files["df"] == Frozen.of(copy contents.bytes)
+}
+
 test "a silent printer loses its job after ten minutes, but only if another asks" {
   var spool = State {}
   id = add_job(edit spool)
