@@ -53,24 +53,51 @@ test "there are limits on a sender's bytes, and on all senders' jobs" {
   expect add_job(edit spool, sender: desk(2)) fails NoRoom.spool_full
 }
 
-// Returns whether the store's rules allow this edit, in a spool that has job 1.
-fn is_allowed(make_edit: fn(edit State)) -> Bool {
+// Returns the name of the rule that refuses this edit at noon, or "" if none does. The spool has
+// job 1, which the printer "hall" was just given.
+fn refusal(make_edit: fn(edit State)) -> Text {
   var before = State {}
   _ = add_job(edit before)
+  _ = before.offer("hall", ["a4"], noon)
   var after = copy before, tx = saved_state.fake_tx("", noon)
   make_edit(edit after)
   saved_state.run_rules(before, after, edit tx)
-  tx.broken_rule is none
+  tx.broken_rule?.text() else ""
 }
 
 test "the store refuses to change a job, or to part it from its files" {
-  expect is_allowed(spool => spool.delete(1))
-  expect not is_allowed(spool => spool.jobs.remove(1))
-  expect not is_allowed(spool => spool.chunks.remove((1, "df", 0)))
-  expect not is_allowed(spool => spool.chunks.put((1, "df", each(0, 1)), Chunk { bytes: "new" }))
-  expect not is_allowed(spool => {
+  parted = "a job's files come and go only with the job"
+  expect refusal(spool => spool.delete(1)) == ""
+  expect refusal(spool => spool.jobs.remove(1)) == "a job that's gone leaves nothing behind"
+  expect refusal(spool => spool.chunks.remove((1, "df", 0))) == parted
+  expect refusal(spool => spool.chunks.put((1, "df", each(0, 1)), Chunk { bytes: "new" })) == parted
+  expect refusal(spool => {
     _ = spool.jobs.update(1, job => { job.queue = "other" })
+  }) == "a job is never edited"
+}
+
+// Like `refusal`, for a change that adds job 2, whose file has two chunks, and then makes the edit.
+fn refusal_of_new_job(make_edit: fn(edit State)) -> Text {
+  refusal(spool => {
+    _ = add_job(edit spool, contents: "x".repeat(chunk_size + 2)) catch _ { panic("it has room") }
+    make_edit(edit spool)
   })
+}
+
+test "the store refuses a new job that lacks any part of a file" {
+  lacking = "a new job has all of its files"
+  last: ChunkKey = (2, "df", 1)
+  expect refusal_of_new_job(_ => {}) == ""
+  expect refusal_of_new_job(spool => spool.chunks.remove((2, "df", each(0, 1)))) == lacking
+  expect refusal_of_new_job(spool => spool.chunks.put(last, Chunk { bytes: "x" })) == lacking
+  expect refusal_of_new_job(spool => { _ = spool.jobs.update(2, job => job.file_sizes.clear()) })
+    == lacking
+}
+
+test "the store refuses a change that could lead to an id being used again" {
+  reused = "a job's id is never used again"
+  expect refusal(spool => { spool.last_id = 0 }) == reused
+  expect refusal_of_new_job(spool => { spool.last_id = 1 }) == reused
 }
 
 test "a job can be removed by its owner or root at its sender's address, or by root here" {
