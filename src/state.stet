@@ -22,11 +22,16 @@ pub const options: saved_state.Options = saved_state.Options {
 type ChunkKey = (JobId, FileName, Int)
 data Chunk { bytes: List<u8> }
 
+// Why a job is being deleted, and at whose word.
+type Exit = confirmed(printer: Text) | removed(Remover)
+
 pub type State {
   pub readonly jobs: store.Table<JobId, Job> = store.Table(),
   holds: store.Table<JobId, Hold> = store.Table(),
   chunks: store.Table<ChunkKey, Chunk, store.OnDisk> = store.Table(),
   last_id: JobId = 0,
+  // The latest deletion, for the rules to judge. It isn't saved.
+  exits: store.Table<JobId, Exit, store.Unsaved> = store.Table(),
 }
 
 pub State is store.Tables
@@ -59,7 +64,15 @@ pub State is saved_state.Stored {
     kept_jobs_are_whole = tx.keeps_rule("a new job has all of its files", jobs_are_whole)
     proved require kept_jobs_are_whole
 
-    // **Rule 3.**
+    // **Rules 3 and 6.**
+    exits_are_fair = after.jobs.all_changes(
+      before.jobs,
+      (id, _, now) => now is not none or before.allows(id, after.exits.get(id)),
+    )
+    kept_exits_are_fair =
+      tx.keeps_rule("a job is deleted only when it's confirmed or removed", exits_are_fair)
+    proved require kept_exits_are_fair
+
     files_follow_jobs = after.chunks.all_changes(before.chunks, ((id, _, _), was, now) => {
       (was is not none) == before.jobs.has(id)
         and (now is not none) == after.jobs.has(id)
@@ -77,6 +90,20 @@ pub State is saved_state.Stored {
     )
     kept_nothing_is_left = tx.keeps_rule("a job that's gone leaves nothing behind", nothing_is_left)
     proved require kept_nothing_is_left
+  }
+}
+
+fn State.allows(self, id: JobId, exit: Exit?) -> Bool {
+  claim result == match exit {
+    some(:confirmed(printer)) => @is_held_by(id, printer)
+    some(:removed(remover)) => @jobs.row(id) is some(job) and is_entitled(remover, job)
+    none => false
+  }
+
+  match exit {
+    some(:confirmed(printer)) => @is_printing(id, printer)
+    some(:removed(remover)) => @jobs.get(id) is some(job) and remover.may_remove(job)
+    none => false
   }
 }
 
@@ -375,7 +402,7 @@ pub fn State.report(edit self, printer: Str, id: JobId, report: Report, now: Mom
 
   @check_holder(printer, id)
   match report {
-    :done => @delete(id)
+    :done => @delete(id, :confirmed(printer))
     :busy => @holds.put(id, Hold { printer, until: now + time_to_print })
     :give_back => @holds.put(id, Hold { printer: none, until: now + time_set_aside })
   }
@@ -411,7 +438,7 @@ pub fn State.remove(edit self, id: JobId, remover: Remover) -> Removal {
 
   job = @jobs.get(id) else return :gone
   if not remover.may_remove(job) { return :denied }
-  @delete(id)
+  @delete(id, :removed(remover))
   :removed
 }
 
@@ -421,9 +448,11 @@ spec fn State.differs_only_in(self, other: State, id: JobId) -> Bool {
     and every key: ChunkKey { key.0 == id or @chunks.row(key) == other.chunks.row(key) }
 }
 
-fn State.delete(edit self, id: JobId) {
+fn State.delete(edit self, id: JobId, take exit: Exit) {
   claim @jobs.row(id) is none and @differs_only_in(old self, id)
 
+  @exits.clear()
+  @exits.put(id, exit)
   @jobs.remove(id)
   @holds.remove(id)
   _ = @chunks.remove_range(:under(id))

@@ -67,13 +67,33 @@ fn refusal(make_edit: fn(edit State)) -> Text {
 
 test "the store refuses to change a job, or to part it from its files" {
   parted = "a job's files come and go only with the job"
-  expect refusal(spool => spool.delete(1)) == ""
-  expect refusal(spool => spool.jobs.remove(1)) == "a job that's gone leaves nothing behind"
+  expect refusal(spool => {
+    spool.exits.put(1, :confirmed("hall"))
+    spool.jobs.remove(1)
+  }) == "a job that's gone leaves nothing behind"
+
   expect refusal(spool => spool.chunks.remove((1, "df", 0))) == parted
   expect refusal(spool => spool.chunks.put((1, "df", each(0, 1)), Chunk { bytes: "new" })) == parted
   expect refusal(spool => {
     _ = spool.jobs.update(1, job => { job.queue = "other" })
   }) == "a job is never edited"
+}
+
+test "the store lets a job go only at the word of its printer, its owner or root" {
+  unfair = "a job is deleted only when it's confirmed or removed"
+  ann = Remover { name: "ann", address: desk(1) }
+  expect refusal(spool => spool.delete(1, :confirmed("hall"))) == ""
+  expect refusal(spool => spool.delete(1, :removed(ann))) == ""
+  expect refusal(spool => spool.delete(1, :removed(Remover { ..ann, name: "root" }))) == ""
+
+  expect refusal(spool => spool.delete(1, :confirmed("attic"))) == unfair
+  expect refusal(spool => spool.delete(1, :removed(Remover { ..ann, name: "bob" }))) == unfair
+  expect refusal(spool => spool.delete(1, :removed(Remover { ..ann, address: desk(2) }))) == unfair
+  expect refusal(spool => {
+    spool.jobs.remove(1)
+    spool.holds.remove(1)
+    _ = spool.chunks.remove_range(:under(1))
+  }) == unfair
 }
 
 // Like `refusal`, for a change that adds job 2, whose file has two chunks, and then makes the edit.
