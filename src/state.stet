@@ -90,6 +90,16 @@ pub State is saved_state.Stored {
     )
     kept_nothing_is_left = tx.keeps_rule("a job that's gone leaves nothing behind", nothing_is_left)
     proved require kept_nothing_is_left
+
+    // **Rule 5.**
+    holds_are_honored = after.holds.all_changes(before.holds, (_, was, now) => {
+      held = was else return true
+      now?.printer is none or now?.printer == held.printer or held.until <= tx.now
+    })
+
+    kept_holds_are_honored =
+      tx.keeps_rule("a job that's held isn't given to another printer", holds_are_honored)
+    proved require kept_holds_are_honored
   }
 }
 

@@ -96,6 +96,12 @@ test "the store lets a job go only at the word of its printer, its owner or root
   }) == unfair
 }
 
+test "the store refuses to give a job to another printer while it's held" {
+  expect refusal(spool => spool.holds.put(1, Hold { printer: "hall", until: noon + 1h })) == ""
+  expect refusal(spool => spool.holds.put(1, Hold { printer: "attic", until: noon + 10m }))
+    == "a job that's held isn't given to another printer"
+}
+
 // Like `refusal`, for a change that adds job 2, whose file has two chunks, and then makes the edit.
 fn refusal_of_new_job(make_edit: fn(edit State)) -> Text {
   refusal(spool => {
