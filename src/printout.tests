@@ -52,6 +52,17 @@ test "FORTRAN output is paginated by its first column" {
   expect pages_of("20x10", "rdf\n", "1one\r\n0two\r\n1three\r\n") == ["one\n\ntwo\n", "three\n"]
 }
 
+test "a long file of numbered lines comes out whole, in each paginated format" {
+  format = each("f", "p", "r")
+  lines = List.filled_by(3_000, i => "line {i}")
+  indent = if format == "r" { " " } else { "" }
+  pages = pages_of("20x10", "{format}df\n", lines.map(line => "{indent}{line}\n").join(""))
+
+  top = if format == "p" { 2 } else { 0 }
+  expect pages.map(page => page.lines()[top..].join("\n"))
+    == lines.chunks(10 - top).map(page => page.join("\n"))
+}
+
 test "every sheet fits the smallest paper" (name: Text, contents: Text) {
   label = name.replace("\n", " ")
   for page in pages_of(
