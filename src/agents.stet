@@ -7,8 +7,9 @@ import server/listener
 import server/rules
 import server/store
 import ./assembly { Files, max_job_size }
+import ./feed { Part }
 import ./jobs { Job, JobId }
-import ./printout { Part }
+import ./printout
 import ./queues { Name }
 import ./state { database, Rejection, Report }
 
@@ -110,9 +111,9 @@ fn send_job(edit connection: listener.Connection, printer: Str, id: JobId) {
   files = store.read_state(database.state(), state => state.files(id)) else fail Rejection.gone
 
   connection.send("JOB {id} {job.paper.name}\n")
-  printout.print(job, files, Clock.now(), part => {
+  _ = printout.print(job, files, Clock.now(), fed => {
     database.state().check_holder(printer, id)
-    send_part(edit connection, part)
+    send_part(edit connection, fed.part)
     _ = tasks.yield_now()
   })
 
@@ -121,10 +122,15 @@ fn send_job(edit connection: listener.Connection, printer: Str, id: JobId) {
 
 fn send_part(edit connection: listener.Connection, part: Part) {
   match part {
-    :page(bytes) => connection.send(concat(["PAGE {bytes.size}\n", bytes]))
+    :cover(text) => send_sheet(edit connection, text)
+    :page(heading, body) => send_sheet(edit connection, concat([heading, body.bytes()]))
     :file(format, bytes) => {
       connection.send("FILE {format.name} {bytes.size}\n")
       connection.send(bytes)
     }
   }
+}
+
+fn send_sheet(edit connection: listener.Connection, bytes: [u8]) {
+  connection.send(concat(["PAGE {bytes.size}\n", bytes]))
 }

@@ -5,7 +5,9 @@ pub type RowCount = Size where it >= 1
 
 pub data Page { rows: List<Row> }
 
-spec fn wording_of_rows(laid_out: [Row]) -> [u8] { laid_out.flat_map(row => wording_of_row(row)) }
+pub spec fn wording_of_rows(laid_out: [Row]) -> [u8] {
+  laid_out.flat_map(row => wording_of_row(row))
+}
 
 // The page as a printer gets it, with a line feed after each row.
 pub fn Page.bytes(self) -> List<u8> {

@@ -2,54 +2,106 @@
 import time
 import ./assembly { Files }
 import ./control { Document, Format }
+import ./feed { Fed, Feed }
 import ./fortran
 import ./jobs { Job }
 import ./legacy_text { fit }
-import ./pages { Pages }
+import ./pages { Pages, RowCount }
 import ./queues { Paper }
-import ./rows { Layout }
+import ./rows { Layout, wording }
 
 const heading_rows = 2
 
-// A page is one sheet of plain text. A file is in a printer's own language, and is left as it came.
-pub type Part = page(List<u8>) | file(Format, [u8])
+// What a printer has to be fed for one copy of a document.
+spec fn text_of_copy(format: Format, contents: [u8]) -> [u8] {
+  match format {
+    :text | :headed_text => wording(contents)
+    :fortran => fortran.wording_of(contents)
+    else => contents
+  }
+}
+
+spec fn repeated(text: [u8], times: Int) -> [u8] {
+  if times <= 0 { [] } else { repeated(text, times - 1) + text }
+}
+
+spec fn text_of_documents(documents: [Document], files: Files) -> [u8] {
+  documents.flat_map(document => match files.get(document.file) {
+    some(contents) => repeated(text_of_copy(document.format, contents), document.copies)
+    none => []
+  })
+}
 
 // Passes each part to `emit`, in the order that they're to be printed.
-pub fn print<E>(job: Job, files: Files, now: Moment, emit: fn(Part) fails E) fails E {
-  if job.control.cover_for is some(name) { emit(:page(cover_sheet(job, name, now).into_bytes())) }
-  for document in job.control.documents {
-    contents = files.get(document.file) else panic("a job has every file that it names")
-    for _ in 0..document.copies { print_document(document, contents, job.paper, now, emit) }
+pub fn print<E>(job: Job, files: Files, now: Moment, emit: fn(Fed) fails E) -> Feed fails E {
+  // **Rule 4.** The printer is fed every copy of every document, in order, and no other text.
+  claim if succeeds {
+    result.text == text_of_documents(job.control.documents, files)
   }
+
+  claim Feed.new.calls.size <= 1
+
+  var out = Feed()
+  if job.control.cover_for is some(name) { out.put(:cover(cover_sheet(job, name, now)), emit) }
+  for done, document in job.control.documents {
+    invariant out.text == text_of_documents(job.control.documents[..done], files)
+
+    contents = files.get(document.file) else panic("a job has every file that it names")
+    spec earlier = out.text
+    for copies in 0..document.copies {
+      invariant out.text == earlier + repeated(text_of_copy(document.format, contents), copies)
+
+      print_document(edit out, document, contents, job.paper, now, emit)
+    }
+  }
+
+  out
 }
 
 // As in the RFC, an indent applies only to `:text`, and a width doesn't apply to `:fortran`.
 fn print_document<E>(
+  edit out: Feed,
   document: Document,
   contents: [u8],
   paper: Paper,
   now: Moment,
-  emit: fn(Part) fails E,
+  emit: fn(Fed) fails E,
 ) fails E {
+  claim if succeeds {
+    out.text == old out.text + text_of_copy(document.format, contents)
+  }
+
   match document.format {
     :text => {
       layout = layout_for(contents, paper, document.width, document.indent)
-      for page in Pages(contents, layout, paper.lines) { emit(:page(page.bytes())) }
+      print_pages(edit out, Pages(contents, layout, paper.lines), _ => "", emit)
     }
     :headed_text => {
       layout = layout_for(contents, paper, document.width)
       title = if document.title.is_empty() { document.source } else { document.title }
-      for index, page in Pages(contents, layout, paper.lines - heading_rows) {
-        emit(:page(concat([heading(title, index + 1, paper, now), page.bytes()])))
-      }
+      body = Pages(contents, layout, paper.lines - heading_rows)
+      print_pages(edit out, body, number => heading(title, number, paper, now), emit)
     }
     :fortran => {
       plain = fortran.to_plain(contents)
       layout = layout_for(plain, paper, paper.columns)
-      for page in Pages(plain, layout, paper.lines) { emit(:page(page.bytes())) }
+      print_pages(edit out, Pages(plain, layout, paper.lines), _ => "", emit)
     }
     :raw | :postscript | :cif | :dvi | :plot | :ditroff | :troff | :raster =>
-      emit(:file(document.format, contents))
+      out.put(:file(document.format, contents), emit)
+  }
+}
+
+// `heading_for` is given each page's number, from 1.
+fn print_pages<E>(edit out: Feed, body: Pages, heading_for: fn(Int) -> Text, emit: fn(Fed) fails E)
+    fails E {
+  claim if succeeds { out.text == old out.text + wording(body.rest) }
+
+  spec whole = out.text + wording(body.rest)
+  for index, page in copy body {
+    invariant out.text + wording(_rest.rest) == whole
+
+    out.put(:page(heading_for(index + 1), page), emit)
   }
 }
 
