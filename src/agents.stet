@@ -106,12 +106,20 @@ fn run(edit connection: listener.Connection, printer: Str, command: Command) {
 
 // This fails with a Rejection if the job is removed, or passes to another printer, on the way.
 fn send_job(edit connection: listener.Connection, printer: Str, id: JobId) {
+  // The job is printed once, and to its end unless this fails.
+  claim printout.print.calls.size <= 1
+  claim if succeeds { printout.print returned _ }
+
   job = database.state().jobs.get(id) else fail Rejection.gone
   connection.reserve_memory(job.size())
   files = store.read_state(database.state(), state => state.files(id)) else fail Rejection.gone
 
   connection.send("JOB {id} {job.paper.name}\n")
   _ = printout.print(job, files, Clock.now(), fed => {
+    claim if succeeds {
+      send_part.calls.size == 1 and send_part(part: fed.part) returned _
+    }
+
     database.state().check_holder(printer, id)
     send_part(edit connection, fed.part)
     _ = tasks.yield_now()
@@ -120,7 +128,26 @@ fn send_job(edit connection: listener.Connection, printer: Str, id: JobId) {
   connection.send("END\n")
 }
 
+spec fn is_sheet_sent(sheet: [u8]) -> Bool {
+  listener.Connection.send.calls.size == 1
+    and any listener.Connection.send(_, bytes) returned _ { bytes == "PAGE {sheet.size}\n" + sheet }
+}
+
 fn send_part(edit connection: listener.Connection, part: Part) {
+  // A part is sent once, as its line in the protocol and then exactly its bytes.
+  claim if succeeds {
+    match part {
+      :cover(text) => is_sheet_sent(text.bytes)
+      :page(heading, body) =>
+        is_sheet_sent(heading.bytes + body.rows.flat_map(row => row.printed + ['\n']))
+      :file(format, bytes) => listener.Connection.send.calls.size == 2
+        and (any listener.Connection.send(_, line) returned _ {
+          line == "FILE {format.name} {bytes.size}\n"
+        })
+        and (last listener.Connection.send(_, sent) returned _ and sent == bytes)
+    }
+  }
+
   match part {
     :cover(text) => send_sheet(edit connection, text)
     :page(heading, body) => send_sheet(edit connection, concat([heading, body.bytes()]))

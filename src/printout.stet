@@ -6,7 +6,7 @@ import ./feed { Fed, Feed }
 import ./fortran
 import ./jobs { Job }
 import ./legacy_text { fit }
-import ./pages { Pages, RowCount }
+import ./pages { Pages }
 import ./queues { Paper }
 import ./rows { Layout, wording }
 
@@ -40,6 +40,13 @@ pub fn print<E>(job: Job, files: Files, now: Moment, emit: fn(Fed) fails E) -> F
   }
 
   claim Feed.new.calls.size <= 1
+
+  // No line is lost off the bottom of a sheet, even under a heading.
+  claim before Feed.put(_, part) {
+    if part is :page(top, body) {
+      body.rows.size + (if top.is_empty() { 0 } else { 2 }) <= job.paper.lines
+    }
+  }
 
   var out = Feed()
   if job.control.cover_for is some(name) { out.put(:cover(cover_sheet(job, name, now)), emit) }
