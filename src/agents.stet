@@ -11,7 +11,7 @@ import ./feed { Part }
 import ./jobs { Job, JobId }
 import ./printout
 import ./queues { Name }
-import ./state { database, Rejection, Report }
+import ./state { database, Rejection, Report, State }
 
 const max_line_size = 1_024
 
@@ -42,6 +42,11 @@ fn parse_command(line: [u8]) -> Command? {
 }
 
 pub fn handle_connection(edit connection: listener.Connection, tokens: config.Tokens) {
+  // Only a printer that has signed in is served, in its own name and as its latest line asks.
+  claim before run(_, printer, command) {
+    sign_in returned some(printer) and last parse_command returned some(command)
+  }
+
   printer = sign_in(edit connection, tokens) else return
   loop {
     connection.mark_idle()
@@ -62,6 +67,10 @@ pub fn handle_connection(edit connection: listener.Connection, tokens: config.To
 
 // Returns the printer's name, or none if it was turned away.
 fn sign_in(edit connection: listener.Connection, tokens: config.Tokens) -> Text? {
+  claim if succeeds and result is some(name) {
+    auth_throttle.verify_token_text returned :valid(name)
+  }
+
   connection.mark_idle()
   line = connection.read_line(max_line_size).utf8_lossy()
   refusal = if line.strip_prefix("HELLO ") is some(token) {
@@ -83,6 +92,13 @@ fn sign_in(edit connection: listener.Connection, tokens: config.Tokens) -> Text?
 
 // Printing is what makes room, so these changes have to work when the disk is full.
 fn run(edit connection: listener.Connection, printer: Str, command: Command) {
+  claim before State.offer(_, name, papers, _) { name == printer and command == :next(papers) }
+  claim before State.report(_, name, id, report, _) {
+    name == printer and command == :report(id, report)
+  }
+
+  claim before send_job(_, name, id) { name == printer and State.offer returned some(id) }
+
   match command {
     :next(papers) => {
       offered = database.change(rules.no_caller(), (state, tx) => {

@@ -12,7 +12,19 @@ import server/saved_state_disk
 import ./agents
 import ./lpd
 import ./queues { Queue }
-import ./state { database }
+import ./removal
+import ./state { database, State }
+
+// Whatever is added later, only a printer's agent is given a job's files, or takes or confirms a
+// job.
+claim never uses State.files except [agents.send_job]
+claim never uses State.read_file except [State.files]
+claim never uses State.offer except [agents.run]
+claim never uses State.report except [agents.run]
+claim never uses State.remove except [removal.remove_jobs]
+claim never uses State.delete except [State.report, State.remove]
+claim never uses agents.send_job except [agents.run]
+claim never uses agents.run except [agents.handle_connection]
 
 // A print spool. Clients send jobs by LPD, and printer agents collect them.
 data Options {

@@ -5,12 +5,13 @@ import error
 import tasks
 import server/listener
 import server/rules
+import server/saved_state
 import server/slots
-import ./assembly { Assembly }
+import ./assembly { Assembly, Submission }
 import ./control
 import ./queues { Queue }
 import ./requests { Subcommand }
-import ./state { database }
+import ./state { database, State }
 
 const max_control_size = 64 << 10
 const max_line_size = 512
@@ -99,6 +100,30 @@ fn follow(
   queue: Queue,
   sender: addr.Addr,
 ) {
+  // **Rule 3.** This only returns once a whole job is on disk, and says nothing to the client about
+  // it meanwhile.
+  claim if succeeds {
+    Assembly.take_job called and after Assembly.take_job(_) returned some(_) { save returned _ }
+  }
+
+  claim before listener.Connection.send(_, _) { not Assembly.take_job called }
+
+  // A data file is kept as it was read, under the name that the client gave it.
+  claim before Assembly.add_file(_, name, contents) {
+    subcommand is :data_file(_, given)
+      and name == given
+      and ((any read_file(_, _) returned bytes { bytes == contents[..] })
+        or (any read_to_end(_, _) returned bytes { bytes == contents[..] }))
+  }
+
+  // What's saved is the job that was put together, for this connection's queue and sender.
+  claim before save(job, its_queue, its_sender) {
+    its_queue == queue
+      and its_sender == sender
+      and last Assembly.take_job returned some(taken)
+      and identical(taken, job)
+  }
+
   match subcommand {
     :abort => arrived = Assembly()
     :control_file(size, name) => {
@@ -120,19 +145,36 @@ fn follow(
     }
   }
 
-  job = arrived.take_job() else return
-  id = database.change(rules.no_caller(), (state, _) => state.accept(job, queue, sender))
+  save(arrived.take_job() else return, queue, sender)
+}
+
+fn save(job: Submission, queue: Queue, sender: addr.Addr) {
+  claim if succeeds { saved_state.Database.change returned _ }
+
+  id = database.change(rules.no_caller(), (state, _) => {
+    claim if succeeds { State.accept(queue: queue, sender: sender) returned _ }
+
+    state.accept(job, queue, sender)
+  })
+
   Log.line("accepted job {id} for {queue.name}")
 }
 
 // A client that couldn't read all of its file sends something other than 0 after it.
 fn read_file(edit connection: listener.Connection, size: Size) -> List<u8> {
+  // The file is exactly the next `size` bytes from the client, however they were split up.
+  claim if succeeds {
+    result.size == size and connection.consumed == old connection.consumed + result + [0]
+  }
+
   contents = connection.read_exact(size)
   if connection.read_exact(1) != [0] { fail Malformed.bad_end_of_file }
   contents
 }
 
 fn read_to_end(edit connection: listener.Connection, max_size: Int) -> List<u8> {
+  claim if succeeds { connection.consumed == old connection.consumed + result }
+
   var contents = List<u8>()
   loop {
     more = connection.read_some(64 << 10) catch :closed { return contents }
