@@ -102,8 +102,13 @@ fn job_number(name: [u8]) -> Size? {
   Size.of(try (try name.slice(3, 6)).parse_digits(10))
 }
 
-// The longest label that the RFC allows is a source file's name, at 131 bytes.
-fn label(operand: [u8]) -> Text { legacy_text.decode(operand.trim()).first_bytes(131) }
+// The longest label that the RFC allows is a source file's name.
+pub const max_label_size = 131
+
+// A name as the spool keeps it. Names in requests are read this way too, so that they match.
+pub fn label(operand: [u8]) -> Text {
+  legacy_text.decode(operand.trim()).first_bytes(max_label_size)
+}
 
 fn count(operand: [u8]) -> Size fails Malformed {
   number = operand.trim().parse_digits(10) else fail Malformed.bad_number

@@ -2,7 +2,6 @@
 import tasks
 import server/listener
 import ./assembly { max_job_size }
-import ./jobs { Remover }
 import ./listing
 import ./queues { Queue }
 import ./receiving
@@ -43,9 +42,9 @@ pub fn handle_connection(edit connection: listener.Connection, offered: [Queue])
         text => connection.send(text),
       )
     }
-    :remove(user, selectors) => {
+    :remove(operands) => {
       if not is_known(offered, name) { return connection.send("{name}: unknown queue\n") }
-      removal.remove_jobs(edit connection, name, Remover { name: user, address: sender }, selectors)
+      removal.remove_jobs(edit connection, name, sender, operands)
     }
   }
 }

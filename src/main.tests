@@ -291,6 +291,19 @@ test "users remove their own jobs, and root removes anyone's" {
   })
 }
 
+test "a user whose name has spaces removes their own jobs, and not those of a shorter name" {
+  with_server(() => {
+    for (number, owner) in [(2, "Ann"), (2, "Ann Lee"), (3, "Ann Lee"), (4, "Ann Lee")] {
+      expect submit("lp", number, "P{owner}\nfdf\n", "text")
+    }
+
+    expect request(5, "lp Ann 3") == "job 003pc: permission denied\n"
+    expect request(5, "lp Ann Lee 2") == "job 002pc: permission denied\njob 002pc: removed\n"
+    expect request(5, "lp Ann Lee Ann Lee") == "job 003pc: removed\njob 004pc: removed\n"
+    expect request(4, "lp").contains("Ann: 1st") and is_queued(1)
+  })
+}
+
 test "with no list, a removal is for the job that's being printed, whose printer is then told" {
   with_server(() => {
     for number in 1..=2 { expect submit("lp", number, "Pann\nfdf\n", "text") }

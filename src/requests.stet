@@ -11,7 +11,7 @@ pub type Action =
   | print_waiting
   | receive
   | list(Detail, List<Selector>)
-  | remove(user: Text, selectors: List<Selector>)
+  | remove(operands: List<u8>)  // Only the spool's jobs can say where a name with spaces ends.
 
 // After `receive`, the client sends any number of these.
 pub type Subcommand =
@@ -21,25 +21,32 @@ pub type Subcommand =
 
 pub fn parse_request(line: [u8]) -> Request? {
   code = try line.first()
-  words = line[1..].words().map(word => legacy_text.decode(word))
-  queue = try words.first()
+  (queue, operands) = cut_word(line[1..])
+  if queue.is_empty() { return none }
   action: Action = match code {
     1 => :print_waiting
     2 => :receive
-    3 => :list(:short, parse_selectors(words[1..]))
-    4 => :list(:long, parse_selectors(words[1..]))
-    5 => :remove(try words.get(1), parse_selectors(words[2..]))
+    3 => :list(:short, parse_selectors(operands))
+    4 => :list(:long, parse_selectors(operands))
+    5 if not operands.trim().is_empty() => :remove(copy operands.trim())
     else => return none
   }
 
-  Request { queue, action }
+  Request { queue: legacy_text.decode(queue), action }
 }
 
-fn parse_selectors(words: [Text]) -> List<Selector> {
-  words.map(word => if word.to_u64() is some(number) {
+// Returns the first word, and all that follows it.
+pub fn cut_word(bytes: [u8]) -> ([u8], [u8]) {
+  text = bytes.trim_start()
+  end = text.find_where(byte => byte.is_space()) else text.size
+  (text[..end], text[end..])
+}
+
+pub fn parse_selectors(list: [u8]) -> List<Selector> {
+  list.words().map(word => if word.to_u64() is some(number) {
     Selector.number(number)
   } else {
-    Selector.owner(word)
+    Selector.owner(control.label(word))
   })
 }
 

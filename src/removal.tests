@@ -1,0 +1,41 @@
+import ./samples { add_job, desk }
+
+// Reads a request from desk 1, in a spool where each of these users sent a job from there.
+fn order(owners: [Str], operands: Str) -> (Text, List<Selector>) {
+  var spool = State()
+  for owner in owners { _ = add_job(edit spool, lines: "P{owner}\nfdf\n") }
+  Order { remover, selectors } = read_order(spool, "lp", desk(1), operands)
+  (remover.name, selectors)
+}
+
+test "the user is the longest owner's name that the words spell, or else the first word" {
+  expect order([], "Ann Lee 2") == ("Ann", [:owner("Lee"), :number(2)])
+  expect order(["Ann", "Ann Lee"], "Ann Lee 2\t3") == ("Ann Lee", [:number(2), :number(3)])
+  expect order(["Ann", "Ann Lee"], "Ann Lee") == ("Ann Lee", [])
+  expect order(["Ann Lee"], "Ann Leeson") == ("Ann", [:owner("Leeson")])
+}
+
+test "a number at the end is a job's, even if it could end a name" {
+  expect order(["Room", "Room 12"], "Room 12") == ("Room", [:number(12)])
+  expect order(["Room", "Room 12"], "Room 12 12") == ("Room 12", [:number(12)])
+  expect order(["7"], "7 7") == ("7", [:number(7)])
+}
+
+test "a job in another queue, or from another address, doesn't change who is asking" {
+  var spool = State()
+  _ = add_job(edit spool, "tags=a4", "PAnn Lee\nfdf\n")
+  _ = add_job(edit spool, lines: "PAnn Lee\nfdf\n", sender: desk(2))
+  expect read_order(spool, "lp", desk(1), "Ann Lee 2").remover.name == "Ann"
+}
+
+test "an owner can remove a job by number or by name, with the name that it was sent under" {
+  name = each("ann", "Ann  Lee", "Ann\tLee", " Zoë B ", "root beer", "x".repeat(200))[..]
+  var spool = State()
+  id = add_job(edit spool, lines: "P{name}\nfdf\n", number: 2)
+  request = requests.parse_request("\u{5}lp {name} {each("2", name)}") else panic("it's a request")
+  :remove(operands) = request.action else panic("it's a removal")
+
+  Order { remover, selectors } = read_order(spool, request.queue, desk(1), operands)
+  expect requested(spool, request.queue, remover, selectors, Moment.epoch()) == [id]
+  expect spool.remove(id, remover) is :removed
+}
