@@ -21,6 +21,20 @@ pub const options: listener.Options = listener.Options {
 }
 
 pub fn handle_connection(edit connection: listener.Connection, offered: [Queue]) {
+  // A request is carried out for the queue that it names, and for the address that it came from.
+  claim before removal.remove_jobs(_, name, address, operands) {
+    listener.Connection.address returned some(address)
+      and any requests.parse_request(_) returned some(request) {
+        request.queue == name and request.action is :remove(given) and given == operands
+      }
+  }
+
+  claim before receiving.receive_jobs(_, queue, address) {
+    listener.Connection.address returned some(address)
+      and offered.has(queue)
+      and any requests.parse_request(_) returned some(request) { request.queue == queue.name }
+  }
+
   sender = connection.address() else return
   connection.mark_idle()
   line = connection.read_line(max_line_size)

@@ -3,7 +3,8 @@ import addr
 import server/listener
 import server/rules
 import ./control { label, max_label_size }
-import ./jobs { JobId, Remover, Selector }
+import ./jobs { Job, JobId, Remover, Selector }
+import ./legacy_text
 import ./requests
 import ./state { database, State }
 
@@ -13,12 +14,37 @@ data Order { remover: Remover, selectors: List<Selector> }
 // The operands are a user's name and then a list. LPD doesn't allow for a name with spaces, but
 // clients send them. So the name is the first word, unless more of the words spell an owner's name.
 fn read_order(spool: State, queue: Str, address: addr.Addr, operands: [u8]) -> Order {
+  claim result.remover.address == address
+
+  // One word and then a number, as in "root 2", is that user asking for that number.
+  claim every end in 1..operands.size {
+    if requests.is_word(operands[..end])
+        and operands[end] == ' '
+        and operands[end + 1..].to_u64() is some(number) {
+      result.remover.name == label(operands[..end]) and result.selectors == [:number(number)]
+    }
+  }
+
+  // A job's owner, followed by a number, is understood as that owner asking for that number.
+  claim every id: JobId {
+    every end in 1..min(operands.size, 132) {
+      if spool.jobs.row(id) is some(job)
+          and job.queue == queue
+          and job.sender == address
+          and label(operands[..end]) == job.control.owner
+          and operands[end] == ' '
+          and operands[end + 1..].to_u64() is some(number) {
+        result.remover.name == job.control.owner and result.selectors == [:number(number)]
+      }
+    }
+  }
+
   end = owner_end(owners_at(spool, queue, address), operands)
     else requests.cut_word(operands).0.size
   (name, list) = (label(operands[..end]), operands[end..])
 
   // `lprm -` gives the user's own name as the list.
-  is_own_name = label(list) == name and name.to_u64() is none
+  is_own_name = label(list) == name and not ends_in_number(list)
   selectors: List<Selector> = if is_own_name {
     [:owner(name)]
   } else {
@@ -29,6 +55,12 @@ fn read_order(spool: State, queue: Str, address: addr.Addr, operands: [u8]) -> O
 }
 
 fn owners_at(spool: State, queue: Str, address: addr.Addr) -> Set<Text> {
+  claim every id: JobId {
+    if spool.jobs.row(id) is some(job) and job.queue == queue and job.sender == address {
+      result.has(job.control.owner)
+    }
+  }
+
   var owners = Set<Text>()
   for row in spool.jobs.all() {
     job = row.value()
@@ -41,6 +73,14 @@ fn owners_at(spool: State, queue: Str, address: addr.Addr) -> Set<Text> {
 // Where the longest of these names that the operands begin with ends. A number at the very end is
 // always a job's, and never part of the name.
 fn owner_end(owners: Set<Text>, operands: [u8]) -> Size? {
+  claim every end in 1..min(operands.size, 132) {
+    if owners.has(label(operands[..end]))
+        and operands[end] == ' '
+        and operands[end + 1..].to_u64() is not none {
+      result == some(end)
+    }
+  }
+
   for end in reverse 1..min(operands.size, max_label_size) + 1 {
     can_end = if operands.get(end) is some(next) {
       next.is_space()
@@ -54,7 +94,23 @@ fn owner_end(owners: Set<Text>, operands: [u8]) -> Size? {
   none
 }
 
-fn ends_in_number(operands: [u8]) -> Bool { operands.words().last()?.to_u64() is not none }
+fn ends_in_number(operands: [u8]) -> Bool {
+  claim every end in 0..operands.size {
+    if operands[end] == ' ' and operands[end + 1..].to_u64() is not none { result }
+  }
+
+  start = operands.find_last_where(byte => byte.is_space()) else -1
+  operands[start + 1..].to_u64() is not none
+}
+
+spec fn is_named(job: Job, selectors: [Selector]) -> Bool {
+  any selector in selectors {
+    match selector {
+      :number(number) => number == job.control.number
+      :owner(name) => name == job.control.owner
+    }
+  }
+}
 
 // With no selectors, the request is for the job that's being printed. If several are, it's for the
 // oldest that this user may remove.
@@ -65,6 +121,23 @@ fn requested(
   selectors: [Selector],
   now: Moment,
 ) -> List<JobId> {
+  // A list picks exactly the jobs in this queue that it names.
+  claim every id: JobId {
+    if selectors.size > 0 {
+      result.has(id)
+        == (spool.jobs.row(id) is some(job) and job.queue == queue and is_named(job, selectors))
+    }
+  }
+
+  // With no list, it's at most one job, which a printer has.
+  claim if selectors.size == 0 {
+    result.size <= 1 and every id in result {
+      spool.jobs.row(id) is some(job)
+        and job.queue == queue
+        and spool.active_printer(id, now) is not none
+    }
+  }
+
   var ids = List<JobId>()
   for row in spool.jobs.all() {
     (id, job) = (row.key(), row.value())
@@ -78,6 +151,48 @@ fn requested(
   ids
 }
 
+spec fn picks_as_owner(spool: State, id: JobId, queue: Str, order: Order, now: Moment) -> Bool {
+  spool.jobs.row(id) is some(job)
+    and order.remover.name == job.control.owner
+    and order.remover.address == job.sender
+    and requested(spool, queue, order.remover, order.selectors, now).has(id)
+}
+
+// **Rule 6, from the request line.** "\5QUEUE OWNER NUMBER", from the address that sent the job,
+// picks that job in its owner's name, which is all that `State.remove` asks.
+pub proof fn owner_is_understood(
+  spool: State,
+  id: JobId,
+  queue: [u8],
+  owner: [u8],
+  digits: [u8],
+  now: Moment,
+) {
+  require queue.size + digits.size <= 4_096 and requests.is_word(queue)
+  require 1 <= owner.size <= 131 and not owner[0].is_space()
+
+  spec line = [5] + queue + [' '] + owner + [' '] + digits
+  claim if spool.jobs.row(id) is some(job)
+      and legacy_text.decode(queue) == job.queue
+      and label(owner) == job.control.owner
+      and digits.to_u64() is some(number)
+      and number == job.control.number {
+    requests.parse_request(line) is some(request)
+      and request.action is :remove(operands)
+      and picks_as_owner(
+        spool,
+        id,
+        request.queue,
+        read_order(spool, request.queue, job.sender, operands),
+        now,
+      )
+  }
+
+  operands = owner + [' '] + digits
+  prove line[1..queue.size + 1] == queue and line[queue.size + 2..] == operands
+  prove operands[..owner.size] == owner and operands[owner.size + 1..] == digits
+}
+
 // Each job is a change of its own, since a change holds the files that it removes in memory.
 pub fn remove_jobs(
   edit connection: listener.Connection,
@@ -85,6 +200,19 @@ pub fn remove_jobs(
   address: addr.Addr,
   operands: [u8],
 ) {
+  // Only the jobs that the request picked are removed, and in the name of whoever made it.
+  claim before read_order(_, its_queue, its_address, its_operands) {
+    its_queue == queue and its_address == address and its_operands == operands
+  }
+
+  claim before State.remove(_, id, remover) {
+    remover.address == address
+      and (any read_order(_, _, _, _) returned order {
+        order.remover == remover and requested(queue: queue, selectors: order.selectors) called
+      })
+      and any requested(_, _, _, _, _) returned ids { ids.has(id) }
+  }
+
   Order { remover, selectors } = read_order(database.state(), queue, address, operands)
   ids = requested(database.state(), queue, remover, selectors, Clock.now())
   if ids.is_empty() { connection.send("no matching jobs\n") }

@@ -19,7 +19,26 @@ pub type Subcommand =
   | control_file(size: u64, name: List<u8>)
   | data_file(size: u64, name: FileName)  // A size of 0 means that the client doesn't know it.
 
+pub spec fn is_word(bytes: [u8]) -> Bool {
+  bytes.size > 0 and every byte in bytes { not byte.is_space() }
+}
+
 pub fn parse_request(line: [u8]) -> Request? {
+  // A removal request is passed on with its queue and all of its operands.
+  claim every end in 1..line.size - 1 {
+    spec operands = line[end + 1..]
+    if line[0] == 5
+        and is_word(line[1..end])
+        and line[end] == ' '
+        and not operands[0].is_space()
+        and not line[line.size - 1].is_space() {
+      result is some(request)
+        and request.queue == legacy_text.decode(line[1..end])
+        and request.action is :remove(given)
+        and given == operands
+    }
+  }
+
   code = try line.first()
   (queue, operands) = cut_word(line[1..])
   if queue.is_empty() { return none }
@@ -43,6 +62,16 @@ pub fn cut_word(bytes: [u8]) -> ([u8], [u8]) {
 }
 
 pub fn parse_selectors(list: [u8]) -> List<Selector> {
+  claim if list.size > 0 and list[0] == ' ' and list[1..].to_u64() is some(number) {
+    result == [:number(number)]
+  }
+
+  prove if list.size > 0 and list[0] == ' ' and list[1..].to_u64() is not none {
+    list.word_list() == [list[1..]]
+  } by {
+    prove is_word(list[1..])
+  }
+
   list.words().map(word => if word.to_u64() is some(number) {
     Selector.number(number)
   } else {
