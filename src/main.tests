@@ -262,6 +262,20 @@ test "a listing can pick jobs by number or by owner" {
   })
 }
 
+test "nothing that an LPD client is told depends on what's in a job's files" {
+  with_server(() => {
+    expect submit("lp", 1, "Pann\nfdf\n", each("raise", "fired"))
+    expect request(3, "lp").ends_with("001  (standard input)                      5 bytes\n")
+    expect request(4, "lp") == """
+
+      ann: 1st, waiting for a4                 [job 001pc]
+              (standard input)                 5 bytes
+
+      """
+    expect request(5, "lp bob 1") == "job 001pc: permission denied\n"
+  })
+}
+
 test "a job keeps its paper, and can still be listed, after its queue is dropped" {
   with_server(() => {
     expect submit("lp", 1, "Pann\nfdf\n", "text")
@@ -410,6 +424,21 @@ test "whatever fails, a confirmed job doesn't come back, and the next one is kep
     again = say("hall", "DONE 1")
     expect again == "ERR gone\n" or (again == "OK\n" and reply != "OK\n")
     expect say("hall", "NEXT a4") == one_line(2, "job 2")
+  })
+}
+
+test "whatever fails, a removed job doesn't come back, and another user's is kept whole" {
+  with_server(() => {
+    for number, owner in ["ann", "bob"] { expect submit("lp", number, "P{owner}\nfdf\n", owner) }
+    reply = simulate(() => write_bytes("lprm", "\u{5}lp ann 0 1\n", 10s).bytes().utf8_lossy())
+
+    sign_in("hall")
+    if not is_queued(1) {
+      expect not reply.contains("job 000pc: removed")
+      expect say("hall", "NEXT a4") == one_line(1, "ann") and say("hall", "DONE 1") == "OK\n"
+    }
+
+    expect say("hall", "NEXT a4") == one_line(2, "bob")
   })
 }
 

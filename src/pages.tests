@@ -47,6 +47,13 @@ test "numbered lines come out once each, in order, on full pages" (sizes: List<S
   expect paginate(lines.join("\n")) == folded.chunks(3).map(page => page.join(""))
 }
 
+// The proofs leave spaces out, since an indent or a tab adds some.
+test "spaces are kept, even at a fold" (lines: List<List<Bool>>) {
+  texts = lines.map(line => line.map(is_blank => if is_blank { " " } else { "x" }).join(""))
+  printed = paginate(texts.join("\n"), width: 3).join("")
+  expect printed.replace("\n", "") == texts.join("")
+}
+
 type Key = letter | space | tab | enter | back | carriage | eject | escape
 
 test "the carriage stays between the indent and the edge" (

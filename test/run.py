@@ -28,8 +28,8 @@ def start():
     return server
 
 
-def connect(port):
-    return socket.create_connection(("127.0.0.1", port), timeout=60)
+def connect(port, source="127.0.0.1"):
+    return socket.create_connection(("127.0.0.1", port), timeout=60, source_address=(source, 0))
 
 
 def submit(queue, lines, contents, gives_size=True):
@@ -49,8 +49,8 @@ def submit(queue, lines, contents, gives_size=True):
         return client.recv(1) == b"\0"
 
 
-def request(line):
-    with connect(LPD_PORT) as client:
+def request(line, source="127.0.0.1"):
+    with connect(LPD_PORT, source) as client:
         client.sendall(line + b"\n")
         return client.makefile("rb").read()
 
@@ -103,6 +103,13 @@ def check_reset():
     assert agent.print_next("a4") is None
 
 
+def check_removal_from_elsewhere():
+    """From another of this machine's addresses, the owner's name isn't enough, but root's is."""
+    assert submit(b"lp", b"fdf\n", b"text\n")
+    assert request(b"\5lp ann 1", "127.0.0.2") == b"job 001pc: permission denied\n"
+    assert request(b"\5lp root 1", "127.0.0.2") == b"job 001pc: removed\n"
+
+
 def check_many_clients():
     """Each of 400 jobs is printed once, by four printers that work at the same time."""
     texts = [b"job %d\n" % i for i in range(400)]
@@ -132,6 +139,7 @@ def main():
         server = start()
         check_largest_jobs(raw, text)
         check_reset()
+        check_removal_from_elsewhere()
         check_many_clients()
 
         assert submit(b"lp", b"ldf\n", raw)
