@@ -46,13 +46,35 @@ A printer has its job for ten minutes from `NEXT` or its last `BUSY`, even if th
 `ERR gone` means that the job was removed or already confirmed, and `ERR not_yours` that this printer doesn't have it. Either can answer any line about a job, or come in place of a job or its next part. The spool closes the connection after any other error. Those include `ERR bad_command`, and `ERR down`, which means that the disk failed and the line should be sent again later.
 
 ## What's proved
-- **Assembly.** A job is put together exactly when its control file and every file that it names have arrived, and it gets the files that arrived under those names. Nothing else can be saved as a job. Reading the files off the connection, and parsing the control file, are only tested.
-- **Paper.** A job is saved with its queue's paper. A printer that asks is given the oldest free job for a paper that it named, and none only if there isn't one.
-- **One printer at a time.** A job isn't given to a printer while another's time with it is running, and only the printer that has it can confirm it, keep it or give it back.
-- **Keeping jobs.** Accepting, offering, confirming or removing one job never changes another job or its files. A job is deleted only when its printer confirms it or it's removed.
-- **Removal.** A job is removed only in its owner's name or root's, and only from its sender's address or the spool's own machine. Its owner always can, from that address.
-- **Pagination.** Each page, followed by the text that's left, has exactly the visible characters and line ends of the text before, in order. The pages end only when the text does, and none has more rows than it's allowed. Spaces, tabs, the width of rows and sending each page once are only tested.
+**Every change to the store,** including any that's added later, keeps these rules. They're also checked as the spool runs, and nothing is saved if one is broken.
+- A new job has every file that it names, at its full size, and an id that no job has had.
+- A job is never edited, its files come and go only with it, and it leaves nothing behind.
+- A job is deleted only in the name of the printer that has it, or of someone who may remove it.
+- No change hands a job to a printer while another's time with it is running.
 
-The proofs take the store's tables on trust. Three more rules are checked on every change, and nothing is saved if one is broken: a job is never edited, its files come and go only with it, and it leaves nothing behind.
+**Receiving**
+- A data file is exactly the bytes that were read from the client, under the name that it gave. A job is put together exactly when its control file and every file that it names have arrived, and nothing else can be saved as a job.
+- The job is saved with those files, its sender's address, its queue and that queue's paper. The step that completes a job doesn't return until the store has said that it's saved.
+- A file is added to a job unless that would pass 64 MiB or 100 files, and a whole job is taken unless the spool has 10,000 jobs, or its sender would pass 1,000 jobs or 1 GiB. The disk can still refuse it.
+- Only tested: parsing subcommands and control files, when acknowledgements are sent, and the limits on control files and on large jobs at once.
 
-The rest is only tested. That includes both protocols, that a file reads back as it was sent, cover sheets, headings, FORTRAN output, listings, quotas, and that an acknowledged job survives a crash, a power loss or a full disk. The tests' LPD client is our own, and no real `lpr` has been tried.
+**Printers**
+- Only an agent whose token was accepted is served, and only in its own printer's name. No other code can call the function that reads a job's files.
+- A printer that asks is given the oldest free job for a paper that it named, and none only if there isn't one. It has the job for ten minutes, and only it can confirm the job, keep it for ten more, or give it back. A job that's given back is nobody's, and is set aside for a minute.
+- Accepting, confirming or removing one job never changes another or its files, and offering one changes no job or file.
+- Only tested: parsing an agent's lines, and the replies around a job's parts.
+
+**What's printed**
+- A file that's read from the store is the one that was saved, byte for byte.
+- A job's parts hold each copy of each document, once and in order. For `f`, `p` and `r` files that means every visible character and line end, with FORTRAN's first column turned into line ends. For other formats it means every byte.
+- No page of text has more rows than its paper, allowing two for a heading. Each part is sent once, with its size and exactly its bytes, unless the sending stops with an error.
+- Only tested: that the job and files that were read are the ones passed on for printing, spaces, tabs, the width of rows, where pages break, and the text of cover sheets and headings.
+
+**Removal**
+- A job that a request picks is removed exactly when its owner or root asks from its sender's address, or root asks from the spool's own machine. The address is the connection's.
+- The line `\5QUEUE OWNER NUMBER`, from the sender's address, picks the job in its owner's name, even if that name has spaces, for names of up to 131 bytes. A list picks exactly the jobs in that queue that it names, and no other job is removed.
+- Only tested: decoding names, reading a list that isn't a single number, which job a request with no list picks, and that each job that was picked is then tried.
+
+The proofs take the store and the listener on trust, and most are about calls that don't panic. Names in LPD are believed, since it has no sign-in.
+
+Listings are only tested. So are races, and that an acknowledged job survives a crash, a power loss or a full disk. The tests' LPD client is our own, and no real `lpr` has been tried.
