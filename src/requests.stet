@@ -68,8 +68,6 @@ pub fn parse_selectors(list: [u8]) -> List<Selector> {
 
   prove if list.size > 0 and list[0] == ' ' and list[1..].to_u64() is not none {
     list.word_list() == [list[1..]]
-  } by {
-    prove is_word(list[1..])
   }
 
   list.words().map(word => if word.to_u64() is some(number) {
