@@ -29,6 +29,9 @@ data Busy {}
 
 // After a refusal, the connection ends, since the client may send the file anyway.
 pub fn receive_jobs(edit connection: listener.Connection, queue: Queue, sender: addr.Addr) {
+  // Every job is saved for this connection's queue and sender.
+  claim before save(_, its_queue, its_sender) { its_queue == queue and its_sender == sender }
+
   var arrived = Assembly()
   receive_until_end(edit connection, edit arrived, queue, sender) catch e {
     reason: LogLine = match e {
@@ -116,12 +119,9 @@ fn follow(
         or (any read_to_end(_, _) returned bytes { bytes == contents[..] }))
   }
 
-  // What's saved is the job that was put together, for this connection's queue and sender.
-  claim before save(job, its_queue, its_sender) {
-    its_queue == queue
-      and its_sender == sender
-      and last Assembly.take_job returned some(taken)
-      and identical(taken, job)
+  // What's saved is the job that was just put together.
+  claim before save(job, _, _) {
+    last Assembly.take_job returned some(taken) and identical(taken, job)
   }
 
   match subcommand {
