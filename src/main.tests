@@ -318,6 +318,19 @@ test "a user whose name has spaces removes their own jobs, and not those of a sh
   })
 }
 
+test "a user who has no job left doesn't remove those of a shorter name" {
+  with_server(() => {
+    for number, owner in ["Ann", "Ann", "Ann Lee"] {
+      expect submit("lp", number, "P{owner}\nfdf\n", "text")
+    }
+
+    expect request(5, "lp Ann Lee Ann Lee") == "job 002pc: removed\n"
+    expect request(5, "lp Ann Lee Ann Lee") == "no matching jobs\n"
+    expect request(5, "lp Ann Lee 1") == "job 001pc: permission denied\n"
+    expect is_queued(2)
+  })
+}
+
 test "with no list, a removal is for the job that's being printed, whose printer is then told" {
   with_server(() => {
     for number in 1..=2 { expect submit("lp", number, "Pann\nfdf\n", "text") }
