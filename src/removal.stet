@@ -11,10 +11,24 @@ import ./state { database, State }
 // Who is asking, and for which jobs.
 data Order { remover: Remover, selectors: List<Selector> }
 
+// Whether the operands are this user's name, and then just job numbers or the name again. Only
+// root has a use for any other list.
+spec fn could_be_from(name: Str, operands: [u8]) -> Bool {
+  any end in 0..=operands.size {
+    label(operands[..end]) == name
+      and (label(operands[end..]) == name
+        or every byte in operands[end..] { byte.is_digit() or byte.is_space() })
+  }
+}
+
 // The operands are a user's name and then a list. LPD doesn't allow for a name with spaces, but
 // clients send them. So the name is the first word, unless more of the words spell an owner's name.
 fn read_order(spool: State, queue: Str, address: addr.Addr, operands: [u8]) -> Order {
   claim result.remover.address == address
+
+  // **Rule 6.** Whatever is in the spool, a request isn't taken for that of a user who accounts for
+  // only some of its words.
+  claim result.remover.name == "root" or could_be_from(result.remover.name, operands)
 
   // One word and then a number, as in "root 2", is that user asking for that number.
   claim every end in 1..operands.size {

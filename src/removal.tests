@@ -39,3 +39,30 @@ test "an owner can remove a job by number or by name, with the name that it was 
   expect requested(spool, request.queue, remover, selectors, Moment.epoch()) == [id]
   expect spool.remove(id, remover) is :removed
 }
+
+type User = ann | ann_lee | ann_lee_jones | ann_ann | lee | lee_ann
+
+fn User.text(self) -> Text { @name.replace("_", " ") }
+
+test "whoever has jobs, a request picks all of its user's that it names, and nobody else's" (
+  owners: List<User>,
+  user: User,
+  is_by_name: Bool,
+) {
+  var spool = State(), own = List<JobId>(), removed = List<JobId>()
+  for owner in owners {
+    id = add_job(edit spool, lines: "P{owner.text()}\nfdf\n", number: 2)
+    if owner == user { own.push(id) }
+  }
+
+  // Ann's `lprm -` is the same line as Ann Ann's request with no list.
+  if user is :ann and is_by_name and owners.has(:ann_ann) { return }
+
+  operands = "{user.text()} {if is_by_name { user.text() } else { "2" }}"
+  Order { remover, selectors } = read_order(spool, "lp", desk(1), operands)
+  for id in requested(spool, "lp", remover, selectors, Moment.epoch()) {
+    if spool.remove(id, remover) is :removed { removed.push(id) }
+  }
+
+  expect removed == own
+}
