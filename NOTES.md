@@ -8,7 +8,7 @@ SPEC.md is a short brief, and RFC 1179 wasn't at hand to check against. These we
 - **Does an abort take back jobs that were already acknowledged on that connection?** No, it drops only the unfinished one. The RFC's words could cover them all, but their sender has been told that they're safe.
 - **Who is `root`?** LPD has no sign-in, so anyone can give any name. A removal therefore only reaches jobs that were sent from the same address, unless it's by `root` on the spool's own machine.
 - **May a user remove their own jobs by name?** Yes, since `lprm -` does that. The RFC can be read as letting only `root` use a name.
-- **Where does a name with spaces end?** LPD can't say, so `Ann Lee 2` could be from Ann or from Ann Lee. It's taken to be from Ann Lee if she has a job in that queue from the same address, and otherwise from Ann.
+- **Where does a name with spaces end?** LPD can't say. `Ann Lee 2` is taken to be from Ann Lee, since Ann has no use for another's name. But `Room 12 5` is from Room, and removes Room's jobs 12 and 5, unless Room 12 has a job in that queue from the same address. And `root Ann Lee` removes the jobs of Ann and of Lee, and not those of Ann Lee. The alternative is to refuse jobs from names with spaces.
 - **Does every job get a cover sheet?** Only one whose control file asks for it with an `L` line, as in the RFC.
 
 ## Rules that must always hold
@@ -45,7 +45,7 @@ SPEC.md is a short brief, and RFC 1179 wasn't at hand to check against. These we
 
 **Listing and removing**
 - Users see the client's three-digit job number, which several jobs may share, and a removal by number covers each that the user may remove. A word of digits is always a number, and not a name.
-- A removal's user is its first word, unless more of its words spell the owner of a job that its address has in that queue. Then it's the longest such name, of up to 131 bytes, though a number at the end of the line is always a job's. A list can't pick another user whose name has spaces.
+- A removal's user is its first word, unless more of its words spell the owner of a job that its address has in that queue. Then it's the longest such name, of up to 131 bytes, though a number at the end of the line is always a job's. Anyone but `root` may list either numbers or just their own name. With any other list, their name is taken to run up to the numbers at the end. A list can't pick another user whose name has spaces.
 - Anyone may list a queue.
 - "The spool's own machine" means a loopback address.
 - A removal with no list is for the oldest job in that queue that a printer has and that the user may remove.

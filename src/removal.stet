@@ -21,8 +21,7 @@ spec fn could_be_from(name: Str, operands: [u8]) -> Bool {
   }
 }
 
-// The operands are a user's name and then a list. LPD doesn't allow for a name with spaces, but
-// clients send them. So the name is the first word, unless more of the words spell an owner's name.
+// The operands are a user's name and then a list.
 fn read_order(spool: State, queue: Str, address: addr.Addr, operands: [u8]) -> Order {
   claim result.remover.address == address
 
@@ -53,12 +52,11 @@ fn read_order(spool: State, queue: Str, address: addr.Addr, operands: [u8]) -> O
     }
   }
 
-  end = owner_end(owners_at(spool, queue, address), operands)
-    else requests.cut_word(operands).0.size
+  end = name_end(owners_at(spool, queue, address), operands)
   (name, list) = (label(operands[..end]), operands[end..])
 
   // `lprm -` gives the user's own name as the list.
-  is_own_name = label(list) == name and not ends_in_number(list)
+  is_own_name = label(list) == name and not is_numbers(list)
   selectors: List<Selector> = if is_own_name {
     [:owner(name)]
   } else {
@@ -66,6 +64,40 @@ fn read_order(spool: State, queue: Str, address: addr.Addr, operands: [u8]) -> O
   }
 
   Order { remover: Remover { name, address }, selectors }
+}
+
+// LPD doesn't allow for a name with spaces, but clients send them. So the name is the first word,
+// unless more of the words spell an owner's name. If the list that this leaves is no use to that
+// user, the request is from someone with a longer name.
+fn name_end(owners: Set<Text>, operands: [u8]) -> Size {
+  claim result <= operands.size and is_list_for(label(operands[..result]), operands[result..])
+
+  // The name runs up to a single number, if it's one word or an owner's.
+  claim every end in 1..operands.size {
+    if operands[end] == ' '
+        and operands[end + 1..].to_u64() is not none
+        and (requests.is_word(operands[..end])
+          or (end < 132 and owners.has(label(operands[..end])))) {
+      result == end and is_numbers(operands[end..])
+    }
+  }
+
+  end = owner_end(owners, operands) else requests.cut_word(operands).0.size
+  if is_list_for(label(operands[..end]), operands[end..]) { end } else { numbers_start(operands) }
+}
+
+fn is_list_for(name: Str, list: [u8]) -> Bool {
+  name == "root" or is_numbers(list) or label(list) == name
+}
+
+fn is_numbers(list: [u8]) -> Bool { list.all(byte => byte.is_digit() or byte.is_space()) }
+
+// Where the last word that isn't a number ends.
+fn numbers_start(operands: [u8]) -> Size {
+  claim result <= operands.size and is_numbers(operands[result..])
+
+  last = operands.find_last_where(byte => not byte.is_digit() and not byte.is_space()) else return 0
+  last + (operands[last..].find_where(byte => byte.is_space()) else operands.size - last)
 }
 
 fn owners_at(spool: State, queue: Str, address: addr.Addr) -> Set<Text> {

@@ -9,10 +9,18 @@ fn order(owners: [Str], operands: Str) -> (Text, List<Selector>) {
 }
 
 test "the user is the longest owner's name that the words spell, or else the first word" {
-  expect order([], "Ann Lee 2") == ("Ann", [:owner("Lee"), :number(2)])
+  expect order([], "Ann 2 3") == ("Ann", [:number(2), :number(3)])
   expect order(["Ann", "Ann Lee"], "Ann Lee 2\t3") == ("Ann Lee", [:number(2), :number(3)])
   expect order(["Ann", "Ann Lee"], "Ann Lee") == ("Ann Lee", [])
-  expect order(["Ann Lee"], "Ann Leeson") == ("Ann", [:owner("Leeson")])
+  expect order([], "root Ann 2") == ("root", [:owner("Ann"), :number(2)])
+  expect order(["Room", "Room 12"], "Room 12 Room 12") == ("Room 12", [:owner("Room 12")])
+}
+
+test "words that only root could use as a list are part of the user's name" {
+  expect order([], "Ann Lee 2") == ("Ann Lee", [:number(2)])
+  expect order(["Ann Lee"], "Ann Leeson") == ("Ann Leeson", [])
+  expect order(["Room"], "Room 12 B7 3 4") == ("Room 12 B7", [:number(3), :number(4)])
+  expect order(["Room"], "Room 12 Room 12") == ("Room 12 Room", [:number(12)])
 }
 
 test "a number at the end is a job's, even if it could end a name" {
@@ -23,9 +31,9 @@ test "a number at the end is a job's, even if it could end a name" {
 
 test "a job in another queue, or from another address, doesn't change who is asking" {
   var spool = State()
-  _ = add_job(edit spool, "tags=a4", "PAnn Lee\nfdf\n")
-  _ = add_job(edit spool, lines: "PAnn Lee\nfdf\n", sender: desk(2))
-  expect read_order(spool, "lp", desk(1), "Ann Lee 2").remover.name == "Ann"
+  _ = add_job(edit spool, "tags=a4", "PRoom 12\nfdf\n")
+  _ = add_job(edit spool, lines: "PRoom 12\nfdf\n", sender: desk(2))
+  expect read_order(spool, "lp", desk(1), "Room 12 2").remover.name == "Room"
 }
 
 test "an owner can remove a job by number or by name, with the name that it was sent under" {
