@@ -331,6 +331,17 @@ test "a user who has no job left doesn't remove those of a shorter name" {
   })
 }
 
+test "a removal is carried out in full, even if its client doesn't wait for a reply" {
+  with_server(() => {
+    for number in 1..=5 { expect submit("lp", number, "Pann\nfdf\n", "text") }
+    set_disk_fault(:slow(200ms))
+    _ = write_bytes("lprm", "\u{5}lp ann ann\n", 100ms)
+    close("lprm")
+    wait(10s)
+    expect is_queued(0)
+  })
+}
+
 test "with no list, a removal is for the job that's being printed, whose printer is then told" {
   with_server(() => {
     for number in 1..=2 { expect submit("lp", number, "Pann\nfdf\n", "text") }

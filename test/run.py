@@ -8,6 +8,7 @@ import random
 import socket
 import struct
 import subprocess
+import time
 from concurrent.futures import ThreadPoolExecutor
 
 LPD_PORT = int(os.environ["PORT"])
@@ -110,6 +111,18 @@ def check_removal_from_elsewhere():
     assert request(b"\5lp root 1", "127.0.0.2") == b"job 001pc: removed\n"
 
 
+def check_removal_without_reply():
+    """RFC 1179 gives a removal no reply, so a client may hang up as soon as it has asked."""
+    for _ in range(10):
+        assert submit(b"lp", b"fdf\n", b"text\n")
+    with connect(LPD_PORT) as client:
+        client.sendall(b"\5lp ann ann\n")
+    deadline = time.monotonic() + 20
+    while request(b"\3lp") != b"no entries\n":
+        assert time.monotonic() < deadline
+        time.sleep(0.05)
+
+
 def check_many_clients():
     """Each of 400 jobs is printed once, by four printers that work at the same time."""
     texts = [b"job %d\n" % i for i in range(400)]
@@ -140,6 +153,7 @@ def main():
         check_largest_jobs(raw, text)
         check_reset()
         check_removal_from_elsewhere()
+        check_removal_without_reply()
         check_many_clients()
 
         assert submit(b"lp", b"ldf\n", raw)
