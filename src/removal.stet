@@ -2,11 +2,12 @@
 import addr
 import server/listener
 import server/rules
+import server/saved_state
 import ./control { label, max_label_size }
 import ./jobs { Job, JobId, Remover, Selector }
 import ./legacy_text
 import ./requests
-import ./state { database, State }
+import ./state { database, Removal, State }
 
 // Who is asking, and for which jobs.
 data Order { remover: Remover, selectors: List<Selector> }
@@ -239,7 +240,6 @@ pub proof fn owner_is_understood(
   prove operands[..owner.size] == owner and operands[owner.size + 1..] == digits
 }
 
-// Each job is a change of its own, since a change holds the files that it removes in memory.
 pub fn remove_jobs(
   edit connection: listener.Connection,
   queue: Str,
@@ -259,19 +259,19 @@ pub fn remove_jobs(
       and any requested(_, _, _, _, _) returned ids { ids.has(id) }
   }
 
+  // Each of them is tried, whatever becomes of the connection, unless the store fails.
+  claim after requested(_, _, _, _, _) returned ids {
+    remove_job failed or every picked in ids { remove_job(id: picked) returned _ }
+  }
+
   Order { remover, selectors } = read_order(database.state(), queue, address, operands)
   ids = requested(database.state(), queue, remover, selectors, Clock.now())
+  labels = ids.map(id => database.state().jobs.get(id)?.label() else panic("it was just picked"))
   if ids.is_empty() { connection.send("no matching jobs\n") }
-  for id in ids {
-    job = database.state().jobs.get(id) else continue
-    outcome = database.change(rules.no_caller(), (state, tx) => {
-      tx.allow_when_full()
-      result = state.remove(id, remover)
-      if result is :removed { tx.log_after_commit("job {id} was removed") }
-      result
-    }) catch e {
+  for position, id in ids {
+    outcome = remove_job(id, remover) catch e {
       Log.line("can't remove job {id}: {e}")
-      return connection.send("job {job.label()}: it may not have been removed, so try again\n")
+      return connection.send("job {labels[position]}: it may not have been removed, so try again\n")
     }
 
     verdict = match outcome {
@@ -280,6 +280,20 @@ pub fn remove_jobs(
       :gone => "already gone"
     }
 
-    connection.send("job {job.label()}: {verdict}\n")
+    connection.send("job {labels[position]}: {verdict}\n")
   }
+}
+
+// Each job is a change of its own, since a change holds the files that it removes in memory.
+fn remove_job(id: JobId, remover: Remover) -> Removal {
+  claim if succeeds { saved_state.Database.change returned _ }
+
+  database.change(rules.no_caller(), (state, tx) => {
+    claim State.remove(id: id, remover: remover) returned _
+
+    tx.allow_when_full()
+    outcome = state.remove(id, remover)
+    if outcome is :removed { tx.log_after_commit("job {id} was removed") }
+    outcome
+  })
 }
