@@ -22,7 +22,7 @@ pub const options: listener.Options = listener.Options {
 
 pub fn handle_connection(edit connection: listener.Connection, offered: [Queue]) {
   // A request is carried out for the queue that it names, and for the address that it came from.
-  claim before removal.remove_jobs(_, name, address, operands) {
+  claim before removal.remove_jobs(name, address, operands) {
     listener.Connection.address returned some(address)
       and any requests.parse_request(_) returned some(request) {
         request.queue == name and request.action is :remove(given) and given == operands
@@ -58,7 +58,7 @@ pub fn handle_connection(edit connection: listener.Connection, offered: [Queue])
     }
     :remove(operands) => {
       if not is_known(offered, name) { return connection.send("{name}: unknown queue\n") }
-      removal.remove_jobs(edit connection, name, sender, operands)
+      connection.send(removal.remove_jobs(name, sender, operands))
     }
   }
 }

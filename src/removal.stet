@@ -1,6 +1,5 @@
 // Carries out a request to remove jobs.
 import addr
-import server/listener
 import server/rules
 import server/saved_state
 import ./control { label, max_label_size }
@@ -240,12 +239,8 @@ pub proof fn owner_is_understood(
   prove operands[..owner.size] == owner and operands[owner.size + 1..] == digits
 }
 
-pub fn remove_jobs(
-  edit connection: listener.Connection,
-  queue: Str,
-  address: addr.Addr,
-  operands: [u8],
-) {
+// Returns the reply. It's only sent afterward, since the client needn't stay to read it.
+pub fn remove_jobs(queue: Str, address: addr.Addr, operands: [u8]) -> Text {
   // Only the jobs that the request picked are removed, and in the name of whoever made it.
   claim before read_order(_, its_queue, its_address, its_operands) {
     its_queue == queue and its_address == address and its_operands == operands
@@ -259,7 +254,7 @@ pub fn remove_jobs(
       and any requested(_, _, _, _, _) returned ids { ids.has(id) }
   }
 
-  // Each of them is tried, whatever becomes of the connection, unless the store fails.
+  // Each of them is tried, unless the store fails.
   claim after requested(_, _, _, _, _) returned ids {
     remove_job failed or every picked in ids { remove_job(id: picked) returned _ }
   }
@@ -267,11 +262,15 @@ pub fn remove_jobs(
   Order { remover, selectors } = read_order(database.state(), queue, address, operands)
   ids = requested(database.state(), queue, remover, selectors, Clock.now())
   labels = ids.map(id => database.state().jobs.get(id)?.label() else panic("it was just picked"))
-  if ids.is_empty() { connection.send("no matching jobs\n") }
+  if ids.is_empty() { return "no matching jobs\n" }
+
+  var reply = ""
   for position, id in ids {
+    invariant every picked in ids[..position] { remove_job(id: picked) returned _ }
+
     outcome = remove_job(id, remover) catch e {
       Log.line("can't remove job {id}: {e}")
-      return connection.send("job {labels[position]}: it may not have been removed, so try again\n")
+      return "{reply}job {labels[position]}: it may not have been removed, so try again\n"
     }
 
     verdict = match outcome {
@@ -280,8 +279,10 @@ pub fn remove_jobs(
       :gone => "already gone"
     }
 
-    connection.send("job {labels[position]}: {verdict}\n")
+    reply.add("job {labels[position]}: {verdict}\n")
   }
+
+  reply
 }
 
 // Each job is a change of its own, since a change holds the files that it removes in memory.
