@@ -53,6 +53,11 @@ test "FORTRAN output is paginated by its first column" {
   expect pages_of("20x10", "rdf\n", "1one\r\n0two\r\n1three\r\n") == ["one\n\ntwo\n", "three\n"]
 }
 
+test "a wide line's bold type isn't printed over the rest of that line" {
+  expect pages_of("20x10", "rdf\n", " ACCOUNT 1234        PAID IN FULL\n+ACCOUNT 1234\n next\n")
+    == ["ACCOUNT 1234        \nPAID IN FULL\nACCOUNT 1234\nnext\n"]
+}
+
 test "a long file of numbered lines comes out whole, in each paginated format" {
   format = each("f", "p", "r")
   lines = List.filled_by(3_000, i => "line {i}")
