@@ -77,3 +77,36 @@ test "the carriage stays between the indent and the edge" (
     }
   }
 }
+
+type Stroke = letter | word | back | carriage | enter
+type Narrow = Size where 1 <= it <= 6
+
+// Each letter is chosen by its column on an endlessly wide sheet, so that the same ones overprint.
+test "letters are printed over each other only if the text has them in the same column" (
+  strokes: List<Stroke>,
+  width: Narrow,
+) {
+  var text = List<u8>(), column = 0
+  for key in strokes
+      .map(stroke => ["x", "xxxxx", "\u{8}", "\r", "\n"][Int(stroke)])
+      .join("").bytes {
+    text.push(if key == 'x' { 'a' + u8(column % 26) } else { key })
+    column = column_after(column, key)
+  }
+
+  for row in paginate(text, width).join("").lines() {
+    var ink = Map<Int, u8>(), at = 0
+    for byte in row.bytes {
+      if byte.is_letter() { expect ink.get_or_insert(at, byte) == byte }
+      at = column_after(at, byte)
+    }
+  }
+}
+
+fn column_after(column: Int, byte: u8) -> Int {
+  match byte {
+    '\n' | '\r' => 0
+    8 => max(column - 1, 0)
+    else => column + 1
+  }
+}
