@@ -38,7 +38,7 @@ SPEC.md is a short brief, and RFC 1179 wasn't at hand to check against. These we
 **Printing**
 - `f`, `p` and `r` files are paginated. Every other format, including `l`, goes to the printer untouched.
 - `T`, `W` and `I` apply to the instructions after them. The width is 132 by default, and is reduced to the paper's, which `W0` also means. The indent is reduced to half of the width.
-- A line that's too wide goes on in the next row, and so does one with over 2,048 bytes of overprinting. Tabs stop every eight columns. Backspaces and carriage returns overprint, and other control characters are discarded.
+- A line that's too wide goes on in the next row, and so does one with over 2,048 bytes of overprinting. Tabs stop every eight columns. Backspaces and carriage returns overprint, but what would overprint an earlier row of a folded line gets a row of its own. Other control characters are discarded.
 - Each character takes one column, even a wide one. In a file that isn't UTF-8, each byte is a character.
 - Each copy of a file starts on a new sheet. Cover sheets and headings show when the job was collected, in UTC.
 - In FORTRAN output, a line that doesn't begin with a carriage control is printed whole.

@@ -22,8 +22,13 @@ pub fn Page.bytes(self) -> List<u8> {
   bytes
 }
 
-// `rest` is the text that isn't on a page yet.
-pub type Pages { pub readonly rest: [u8], layout: Layout, pub readonly rows_per_page: RowCount }
+// `rest` is the text that isn't on a page yet, and `start` is how far along its line that begins.
+pub type Pages {
+  pub readonly rest: [u8],
+  start: Size = 0,
+  layout: Layout,
+  pub readonly rows_per_page: RowCount,
+}
 
 pub fn Pages.new(text: [u8], layout: Layout, rows_per_page: RowCount) -> Pages {
   claim result.rest == text and result.rows_per_page == rows_per_page
@@ -57,7 +62,8 @@ pub Pages is Iterator {
     while at < text.size and text[at] != form_feed and laid_out.size < @rows_per_page {
       invariant at <= text.size and wording_of_rows(laid_out) == wording(text[..at])
 
-      (row, size) = rows.first_row(text[at..], @layout)
+      (row, size) = rows.first_row(text[at..], @layout, @start)
+      @start = row.next_start
       laid_out.push(row)
       at += size
     }

@@ -30,6 +30,13 @@ test "tabs become spaces, overprinting is kept, and other control characters are
   expect paginate("bold\rbold\n", indent: 1) == [" bold\r bold\n"]
 }
 
+test "what would overprint an earlier row gets a row of its own, even on a new page" {
+  expect paginate("\n\n0123456789ab\r__\r==\n") == ["\n\n0123456789\n", "ab\n__\r==\n"]
+  expect paginate("01234567word\u{8}\u{8}\u{8}\u{8}bold") == ["01234567wo\nrd\u{8}\u{8}\nbold\n"]
+  expect paginate("0123456789a\u{8}_\r\r\nb\r_") == ["0123456789\na\u{8}_\nb\r_\n"]
+  expect paginate("0123456789a\u{c}b\r_") == ["0123456789\na\n", "b\r_\n"]
+}
+
 test "a character takes one column, in UTF-8 or in an older encoding" {
   expect paginate("é€😀x", width: 3) == ["é€😀\nx\n"]
   expect paginate([0xa3, 0xa3, 0xa3], width: 2) == ["\u{fffd}\u{fffd}\n\u{fffd}\n"]
