@@ -27,6 +27,13 @@ test "a source's name may come before its instruction, and lines may end in CR L
     == ["dfA raw a", "dfB postscript b", "dfA raw a"]
 }
 
+fn sources_of(lines: Str) -> List<Text> { parse_lines(lines).documents.map(each => each.source) }
+
+test "a file isn't given another's name, when one has no name or has it on each copy" {
+  expect sources_of("fa\nUa\npb\nUb\nNb.txt\n") == ["", "b.txt"]
+  expect sources_of("Na.txt\nfa\nNa.txt\nfa\nNb.txt\nfb\n") == ["a.txt", "b.txt"]
+}
+
 test "a control file that lacks what the RFC requires is refused" {
   expect parse("cfA042pc", "Pann\nfdfA\n") fails :no_host
   expect parse("cfA042pc", "Hpc\nP \nfdfA\n") fails :no_owner
