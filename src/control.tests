@@ -34,6 +34,30 @@ test "a file isn't given another's name, when one has no name or has it on each 
   expect sources_of("Na.txt\nfa\nNa.txt\nfa\nNb.txt\nfb\n") == ["a.txt", "b.txt"]
 }
 
+type Copies = Size where 1 <= it <= 3
+type Naming = before | after | before_each_copy | after_each_copy
+
+test "each file has its own name, wherever its client puts N lines" (
+  files: List<(Copies, Bool)>,
+  naming: Naming,
+) {
+  var lines = "", wanted = List<Text>()
+  for i, (copies, has_name) in files.first_items(100) {
+    // If names come first, "fa Nb fb" can't be told from a client whose names come after.
+    is_named = has_name or (i == 0 and naming is :before | :before_each_copy)
+    (name, print) = (if is_named { "N{i}.txt\n" } else { "" }, "fdf{i}\n")
+    wanted.push(if is_named { "{i}.txt" } else { "" })
+    lines.add(match naming {
+      :before => name + print.repeat(copies)
+      :after => print.repeat(copies) + name
+      :before_each_copy => (name + print).repeat(copies)
+      :after_each_copy => (print + name).repeat(copies)
+    })
+  }
+
+  if not files.is_empty() { expect sources_of(lines) == wanted }
+}
+
 test "a control file that lacks what the RFC requires is refused" {
   expect parse("cfA042pc", "Pann\nfdfA\n") fails :no_host
   expect parse("cfA042pc", "Hpc\nP \nfdfA\n") fails :no_owner
