@@ -63,7 +63,8 @@ pub fn file_name(bytes: [u8]) -> FileName? {
 pub fn parse(name: [u8], contents: [u8]) -> Control fails Malformed {
   number = job_number(name) else fail Malformed.bad_name
   var control = Control { number, host: "", owner: "", documents: [] }
-  var sources = List<Text>(), title = "", width: Size = default_width, indent: Size = 0
+  var sources = List<Source>(), printed = List<FileName>()
+  var title = "", width: Size = default_width, indent: Size = 0
   for whole_line in contents.split('\n') {
     line = whole_line.strip_suffix("\r") else whole_line
     command = line.first() else continue
@@ -74,7 +75,7 @@ pub fn parse(name: [u8], contents: [u8]) -> Control fails Malformed {
       'J' => control.job_name = label(operand)
       'C' => control.class = label(operand)
       'L' => control.cover_for = label(operand)
-      'N' => sources.push(label(operand))
+      'N' => sources.push(Source { name: label(operand), after: printed.size })
       'T' => title = label(operand)
       'W' => width = count(operand)
       'I' => indent = count(operand)
@@ -82,6 +83,7 @@ pub fn parse(name: [u8], contents: [u8]) -> Control fails Malformed {
         format =
           Format.all.first_where(each => each.letter == command) else fail Malformed.unknown_format
         file = file_name(operand) else fail Malformed.bad_file_name
+        printed.push(file)
         control.add(Document { file, format, title, width, indent })
       }
       // The rest are about mail, fonts or files on the client, or are some vendor's own.
@@ -92,7 +94,7 @@ pub fn parse(name: [u8], contents: [u8]) -> Control fails Malformed {
   if control.host.is_empty() { fail Malformed.no_host }
   if control.owner.is_empty() { fail Malformed.no_owner }
   if control.documents.is_empty() { fail Malformed.nothing_to_print }
-  control.name_sources(sources)
+  control.name_sources(sources, printed)
   control
 }
 
@@ -126,14 +128,28 @@ fn Control.add(edit self, take document: Document) fails Malformed {
   @documents.push(document)
 }
 
-// Some clients put a file's N line before its instruction and some after, so go by their order.
-fn Control.name_sources(edit self, sources: [Text]) {
-  for position, file in @file_names() {
-    source = sources.get(position) else return
-    for edit document in @documents {
-      if document.file == file { document.source = source }
+// An N line, and the number of instructions that came before it.
+data Source { name: Text, after: Size }
+
+// Some clients put a file's N line before its instruction and some after, and the first one shows
+// which. N lines that come together go by their order. `printed` has each instruction's file.
+fn Control.name_sources(edit self, sources: [Source], printed: [FileName]) {
+  come_first = sources.first()?.after == 0
+  come_together = Set.of(sources.map(source => source.after)).size < sources.size
+  files = @file_names()
+  var names = Map<FileName, Text>()
+  for position, source in sources {
+    beside = if come_first and source.after < printed.size {
+      source.after
+    } else {
+      source.after - 1
     }
+
+    file = if come_together { files.get(position) else break } else { printed[beside] }
+    if not names.has(file) { names[file] = source.name }
   }
+
+  for edit document in @documents { document.source = names.get(document.file) else "" }
 }
 
 // Each data file that the job prints, once, in the order that they're first named.

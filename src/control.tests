@@ -34,6 +34,11 @@ test "a file isn't given another's name, when one has no name or has it on each 
   expect sources_of("Na.txt\nfa\nNa.txt\nfa\nNb.txt\nfb\n") == ["a.txt", "b.txt"]
 }
 
+test "names may also come together, or on different sides" {
+  lines = each("Na\nNb\nfa\nfb\n", "fa\nfb\nNa\nNb\nNc\n", "fa\nNa\nNb\nfb\n", "Na\nfa\nfb\nNb\n")
+  expect sources_of(lines) == ["a", "b"]
+}
+
 type Copies = Size where 1 <= it <= 3
 type Naming = before | after | before_each_copy | after_each_copy
 
