@@ -42,3 +42,12 @@ test "there's a limit on the number of files, and on their total size" {
   assembly.add_text("last", "")
   expect assembly.add_text("one more", "") fails :too_many_files
 }
+
+test "a file that's sent again doesn't need room beside the one that it replaces" {
+  var assembly = Assembly()
+  assembly.add_file("large", Frozen.of(List.filled(max_job_size - 3, u8(0))))
+  assembly.add_text("small", "ab")
+  assembly.add_text("small", "cde")
+  expect assembly.add_text("small", "fghi") fails :too_large
+  expect assembly.files.get("small") == some(Frozen.of("cde"))
+}

@@ -90,6 +90,17 @@ def check_largest_jobs(raw, text):
     assert request(b"\3lp") == b"no entries\n"
 
 
+def check_resending(raw):
+    """The largest file can be sent again, and replaces the first."""
+    with connect(LPD_PORT) as client:
+        header = b"\3%d df\n" % len(raw)
+        for message in [b"\2lp\n", header, bytes(len(raw) + 1), header, raw + b"\0",
+                        b"\00213 cfA002pc\n", b"Hpc\nPann\nldf\n\0"]:
+            client.sendall(message)
+            assert client.recv(1) == b"\0"
+    assert Agent("printer0").print_next("a4") == [raw]
+
+
 def check_reset():
     """A file of unknown size ends at a close, but a reset means that it was cut off."""
     with connect(LPD_PORT) as client:
@@ -151,6 +162,7 @@ def main():
         server.wait()
         server = start()
         check_largest_jobs(raw, text)
+        check_resending(raw)
         check_reset()
         check_removal_from_elsewhere()
         check_removal_without_reply()
