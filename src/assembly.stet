@@ -43,13 +43,19 @@ pub fn Assembly.add_control(edit self, take control: Control) fails Refusal {
   @control = control
 }
 
+// Whether these files come to at most 64 MiB, once the one with this name has this size.
+pub spec fn would_fit(files: Files, name: FileName, size: Int) -> Bool {
+  files.values().sum(file => file.size) - (files.get(name)?.size else 0) + size <= 64 << 20
+}
+
 // A file that's sent again replaces the first one.
 pub fn Assembly.add_file(edit self, name: FileName, take contents: Frozen<List<u8>>) fails Refusal {
   // It's refused only if the job would have over 64 MiB or 100 files.
   claim succeeds
-    == (old @files.values().sum(file => file.size) + old contents.size <= 64 << 20
+    == (would_fit(old @files, name, old contents.size)
       and (old @files.size < 100 or (old @files).has(name)))
 
+  claim if succeeds { @files.values().sum(file => file.size) <= 64 << 20 }
   claim if succeeds { @files.get(name) == some(old contents) }
   claim every other: FileName {
     if other != name { @files.get(other) == (old @files).get(other) }

@@ -111,6 +111,12 @@ fn follow(
 
   claim before listener.Connection.send(_, _) { not Assembly.take_job called }
 
+  // A client is told to go ahead with any data file that would fit.
+  claim if subcommand is :data_file(size, name)
+      and assembly.would_fit(old arrived.files, name, size) {
+    listener.Connection.send called
+  }
+
   // A data file is kept as it was read, under the name that the client gave it.
   claim before Assembly.add_file(_, name, contents) {
     subcommand is :data_file(_, given)
