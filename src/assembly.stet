@@ -31,8 +31,10 @@ pub fn Assembly.is_empty(self) -> Bool { @control is none and @files.is_empty() 
 
 pub fn Assembly.size(self) -> Int { @files.values().sum(contents => contents.size) }
 
-// The largest data file that may arrive next.
-pub fn Assembly.room(self) -> Int { max_job_size - @size() }
+// The largest data file that may arrive next under this name.
+pub fn Assembly.room_for(self, name: FileName) -> Int {
+  max_job_size - @size() + (@files.get(name)?.size else 0)
+}
 
 pub fn Assembly.add_control(edit self, take control: Control) fails Refusal {
   claim succeeds == (old @control is none)
@@ -63,7 +65,7 @@ pub fn Assembly.add_file(edit self, name: FileName, take contents: Frozen<List<u
 
   claim @control == old @control
 
-  if contents.size > @room() { fail Refusal.too_large }
+  if contents.size > @room_for(name) { fail Refusal.too_large }
   if @files.size >= max_files and not @files.has(name) { fail Refusal.too_many_files }
   @files[name] = contents
 }

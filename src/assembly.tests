@@ -35,8 +35,8 @@ test "a job leaves the files that it doesn't name, and the next job can't reuse 
 test "there's a limit on the number of files, and on their total size" {
   var assembly = Assembly()
   for i in 0..99 { assembly.add_text("{i}", "xy") }
-  expect assembly.room() == max_job_size - 198
-  too_much = Frozen.of(List.filled(assembly.room() + 1, u8(0)))
+  expect assembly.room_for("large") == max_job_size - 198
+  too_much = Frozen.of(List.filled(assembly.room_for("large") + 1, u8(0)))
   expect assembly.add_file("large", too_much) fails :too_large
 
   assembly.add_text("last", "")

@@ -138,7 +138,7 @@ fn follow(
       arrived.add_control(control.parse(name, read_file(edit connection, Int(size))))
     }
     :data_file(size, name) => {
-      room = arrived.room()
+      room = arrived.room_for(name)
       if i128(size) > room { fail assembly.Refusal.too_large }
       connection.send(accepted)
       contents = if size == 0 {
