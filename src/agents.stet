@@ -102,6 +102,9 @@ fn run(edit connection: listener.Connection, printer: Str, command: Command) {
   match command {
     :next(papers) => {
       offered = database.change(rules.no_caller(), (state, tx) => {
+        // A hold runs from the time of the change.
+        claim before State.offer(_, _, _, now) { now == old tx.now }
+
         tx.allow_when_full()
         state.offer(printer, papers, tx.now)
       })
@@ -110,6 +113,8 @@ fn run(edit connection: listener.Connection, printer: Str, command: Command) {
     }
     :report(id, report) => {
       database.change(rules.no_caller(), (state, tx) => {
+        claim before State.report(_, _, _, _, now) { now == old tx.now }
+
         tx.allow_when_full()
         state.report(printer, id, report, tx.now)
         if report is :done { tx.log_after_commit("job {id} was printed by {printer}") }
