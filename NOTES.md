@@ -10,6 +10,11 @@ SPEC.md is a short brief, and RFC 1179 wasn't at hand to check against. These we
 - **May a user remove their own jobs by name?** Yes, since `lprm -` does that. The RFC can be read as letting only `root` use a name.
 - **Where does a name with spaces end?** LPD can't say. `Ann Lee 2` is taken to be from Ann Lee, since Ann has no use for another's name. But `Room 12 5` is from Room, and removes Room's jobs 12 and 5, unless Room 12 has a job in that queue from the same address. And `root Ann Lee` removes the jobs of Ann and of Lee, and not those of Ann Lee. The alternative is to refuse jobs from names with spaces.
 - **Does every job get a cover sheet?** Only one whose control file asks for it with an `L` line, as in the RFC.
+- **Is a data file of size 0 empty, or of unknown size?** Unknown, as in the RFC. So a job with an empty file is never acknowledged, and if its client then closes, the job may be queued all the same. Taking it as empty would shut out clients that stream.
+- **Should a client that announces a huge size, because it doesn't count its bytes, be served?** It's refused. It could be read as a file of unknown size.
+- **Should there be a limit on copies?** There's none but the control file's size, so one job can be 21,000 copies of 64 MiB. It would hold up its printer until someone removes it.
+- **Should control files count toward a sender's quota?** They don't, and they're kept in memory. About 7,200 of the largest, from at least eight addresses, fill a spool that has 1 GB. It then refuses all jobs, and can't send large ones.
+- **Does a carriage return by itself end a line?** No, it overprints, as in the RFC. So text with old Macintosh line ends is printed over itself.
 
 ## Rules that must always hold
 1. A job is offered only when every file that it names has arrived.
@@ -32,14 +37,14 @@ SPEC.md is a short brief, and RFC 1179 wasn't at hand to check against. These we
 - A request to print waiting jobs does nothing, since printers call in.
 
 **Limits**
-- A job may have 64 MiB of data in 100 files, and a control file of 64 KiB with 100 instructions, not counting copies. A client that announces a huge size because it doesn't count its bytes is refused.
+- A job may have 64 MiB of data in 100 files, and a control file of 64 KiB with 100 instructions, not counting one that repeats the one before. A client that announces a huge size because it doesn't count its bytes is refused.
 - One address may have 1,000 jobs or 1 GiB waiting, and the spool 10,000 jobs. Jobs never expire.
 - Four jobs of over 1 MiB or of unknown size may arrive at once, and two from one address. Another waits up to a minute, and is then refused. Each has ten minutes to arrive.
 
 **Printing**
 - `f`, `p` and `r` files are paginated. Every other format, including `l`, goes to the printer untouched.
 - `T`, `W` and `I` apply to the instructions after them. The width is 132 by default, and is reduced to the paper's, which `W0` also means. The indent is reduced to half of the width.
-- A line that's too wide goes on in the next row, and so does one with over 2,048 bytes of overprinting. Tabs stop every eight columns. Backspaces and carriage returns overprint, but what would overprint an earlier row of a folded line gets a row of its own. Other control characters are discarded.
+- A line that's too wide goes on in the next row, and so does one with over 2,048 bytes of overprinting. Tabs stop every eight columns. Backspaces and carriage returns overprint, but what would overprint an earlier row of a folded line gets a row of its own. Other ASCII control characters are discarded, though they still make a row, so a Ctrl-Z after a last page that's full or ejected adds a blank sheet.
 - Each character takes one column, even a wide one. In a file that isn't UTF-8, each byte is a character.
 - Each copy of a file starts on a new sheet. Cover sheets and headings show when the job was collected, in UTC.
 - In FORTRAN output, a line that doesn't begin with a carriage control is printed whole.

@@ -50,13 +50,13 @@ A printer has its job for ten minutes from `NEXT` or its last `BUSY`, even if th
 - A new job has every file that it names, at its full size, and an id that no job has had.
 - A job is never edited, its files come and go only with it, and it leaves nothing behind.
 - A job is deleted only in the name of the printer that has it, or of someone who may remove it.
-- No change hands a job to a printer while another's time with it is running.
+- No change hands a job to a printer while another's time with it is running. A change that's added later could still cut that time short.
 
 **Receiving**
 - A data file is exactly the bytes that were read from the client, under the name that it gave. A job is put together exactly when its control file and every file that it names have arrived, and nothing else can be saved as a job.
 - The job is saved with those files, its sender's address, its queue and that queue's paper. The step that completes a job doesn't return until the store has said that it's saved.
 - A file is added to a job unless that would pass 64 MiB or 100 files, and a whole job is taken unless the spool has 10,000 jobs, or its sender would pass 1,000 jobs or 1 GiB. The disk can still refuse it.
-- Only tested: parsing lines and control files, finding where a file ends, when acknowledgements are sent, and the limits on control files and on large jobs at once.
+- Only tested: parsing lines and control files, finding where a file ends, when acknowledgements are sent, and the limits on control files, on files of unknown size and on large jobs at once.
 
 **Printers**
 - Only an agent whose token was accepted is served, and only in its own printer's name. No other code can call the function that reads a job's files.
@@ -67,13 +67,15 @@ A printer has its job for ten minutes from `NEXT` or its last `BUSY`, even if th
 **What's printed**
 - A file that's read from the store is the one that was saved, byte for byte.
 - A job's parts hold each copy of each document, once and in order. For `f`, `p` and `r` files that means every visible character and line end, with FORTRAN's first column turned into line ends. For other formats it means every byte.
-- No page of text has more rows than its paper, allowing two for a heading. Each part is sent once, with its size and exactly its bytes, unless the sending stops with an error.
-- Only tested: that the job and files that were read are the ones passed on for printing, spaces, tabs, the width of rows, where pages break, and the text of cover sheets and headings.
+- No page of text has more rows than its paper, allowing two for a heading. A part that's passed on for sending is sent once, with its size and exactly its bytes, unless the sending stops with an error.
+- Only tested: that the job and files that were read are the ones passed on for printing, that each part is passed on for sending, spaces, tabs, where overprinting lands, the width of rows, where pages break, and the text of cover sheets and headings.
 
 **Removal**
 - A job that a request picks is removed exactly when its owner or root asks from its sender's address, or root asks from the spool's own machine. The address is the connection's.
 - The line `\5QUEUE OWNER NUMBER`, from the sender's address, picks the job in its owner's name, even if that name has spaces, for names of up to 131 bytes. A list picks exactly the jobs in that queue that it names, and no other job is removed.
-- Only tested: decoding names, reading a list that isn't a single number, which job a request with no list picks, and that each job that was picked is then tried.
+- A request is taken to be from a user other than root only if it's that user's name, followed by nothing but numbers or the name again. NOTES.md has the lines that can still be read in two ways.
+- Each job that was picked is tried, unless the store fails.
+- Only tested: decoding names, reading a list that isn't a single number, which job a request with no list picks, and that a client needn't wait for the reply.
 
 The proofs take the store and the listener on trust, and most are about calls that don't panic. Names in LPD are believed, since it has no sign-in.
 
