@@ -30,6 +30,7 @@ SPEC.md is a short brief, and RFC 1179 wasn't at hand to check against. These we
 - A data file belongs to the first job that's completed with it. Until then, sending its name again replaces it.
 - A job that's sent twice is printed twice, even with the same number.
 - A data file of size 0 runs until the client closes the connection, as in the RFC. So a client that sends an empty file and then waits for an answer times out. One that dies partway but closes cleanly has its partial file printed.
+- A client that's silent for a minute is disconnected, even partway through a file of unknown size.
 - A refusal is the byte 1, and ends the connection. The log says why, unless the queue was unknown.
 - A control file needs `H`, `P` and something to print. An unknown lower-case line or a `W` or `I` that isn't a number is refused, and other unknown lines are ignored. No mail is sent for `M`.
 - An `N` line names the file of the instruction before it, or of the one after it if the first `N` comes before them all. If two `N` lines have no instruction between them, the names go to the files in order.

@@ -53,10 +53,10 @@ A printer has its job for ten minutes from `NEXT` or its last `BUSY`, even if th
 - No change hands a job to a printer while another's time with it is running. A change that's added later could still cut that time short.
 
 **Receiving**
-- A data file is exactly the bytes that were read from the client, under the name that it gave. A job is put together exactly when its control file and every file that it names have arrived, and nothing else can be saved as a job.
+- A data file is exactly the bytes that were read from the client, under the name that it gave. One of unknown size ends only when the client closes the connection. A job is put together exactly when its control file and every file that it names have arrived, and nothing else can be saved as a job.
 - The job is saved with those files, its sender's address, its queue and that queue's paper. The step that completes a job doesn't return until the store has said that it's saved.
 - A file is added to a job unless that would pass 64 MiB or 100 files, and a whole job is taken unless the spool has 10,000 jobs, or its sender would pass 1,000 jobs or 1 GiB. The disk can still refuse it.
-- Only tested: parsing lines and control files, finding where a file ends, when acknowledgements are sent, and the limits on control files, on files of unknown size and on large jobs at once.
+- Only tested: parsing lines and control files, passing on the size that a line announced, when acknowledgements are sent, and the limits on control files, on files of unknown size and on large jobs at once.
 
 **Printers**
 - Only an agent whose token was accepted is served, and only in its own printer's name. No other code can call the function that reads a job's files.

@@ -96,6 +96,24 @@ test "a file of unknown size ends when the connection does" {
   })
 }
 
+test "a file of unknown size isn't ended by its client's silence, or by a shutdown" {
+  is_shutdown = each(false, true)
+  with_server(() => {
+    expect begin("a", "lp") and send_control("a", 1, "Pann\nfdf\n")
+    expect is_acked("a", "\u{3}0 df\n") and not is_acked("a", "the first half")
+    if is_shutdown {
+      send_sigterm()
+      start([])
+    } else {
+      expect not write_bytes("a", "", 45s).is_closed()
+      reply = write_bytes("a", "", 10s)
+      expect reply.is_closed() and reply.bytes().is_empty()
+    }
+
+    expect is_queued(0)
+  })
+}
+
 test "an unknown queue, a bad line and a file that's too large are refused" {
   with_server(() => {
     expect is_refused("a", "\u{2}plotter\n")

@@ -181,6 +181,10 @@ fn read_file(edit connection: listener.Connection, size: Size) -> List<u8> {
 fn read_to_end(edit connection: listener.Connection, max_size: Int) -> List<u8> {
   claim if succeeds { connection.consumed == old connection.consumed + result }
 
+  // **Rule 1.** Only the client's close ends the file. After a reset, a silence or a shutdown, the
+  // rest of it is missing.
+  claim if succeeds { listener.Connection.read_some failed :closed }
+
   var contents = List<u8>()
   loop {
     more = connection.read_some(64 << 10) catch :closed { return contents }
