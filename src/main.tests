@@ -133,6 +133,13 @@ test "an unknown queue, a bad line and a file that's too large are refused" {
   })
 }
 
+test "a control file may have exactly 64 KiB" {
+  with_server(() => {
+    lines = "Pann\nfdf\nU".pad_end((64 << 10) - "Hpc\n".size, 'x')
+    expect submit("lp", 1, lines, "text") and is_queued(1)
+  })
+}
+
 test "a job that can't be saved is refused" {
   with_server(() => {
     set_disk_fault(:full)
@@ -156,6 +163,17 @@ test "one sender's large jobs take turns, and don't hold up small ones" {
     for client in ["b", "c"] { expect not is_acked(client, "more") }
     wait(30s)
     expect is_refused("d", "")
+  })
+}
+
+test "a job is large once its files come to over 1 MiB, however small each is" {
+  with_server(() => {
+    for client in ["a", "b", "c"] { expect begin(client, "lp") }
+    for client in ["a", "b"] { expect is_acked(client, "\u{3}0 df\n") }
+    expect send_data("c", "one", "1") and send_data("c", "two", "2".repeat((1 << 20) - 1))
+    expect not is_acked("c", "\u{3}1 three\n")
+    close("a")
+    expect is_acked("c", "")
   })
 }
 

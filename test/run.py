@@ -5,6 +5,7 @@ The test runner starts this in an empty folder, and sets PROGRAM and PORT.
 """
 import os
 import random
+import select
 import socket
 import struct
 import subprocess
@@ -115,6 +116,24 @@ def check_reset():
     assert agent.print_next("a4") is None
 
 
+def check_large_jobs_take_turns():
+    """Four large jobs may arrive at once, from whatever addresses, and a fifth waits for one."""
+    clients = [connect(LPD_PORT, f"127.0.0.{i}") for i in range(2, 7)]
+    for client in clients:
+        client.sendall(b"\2lp\n")
+        assert client.recv(1) == b"\0"
+    *arriving, fifth = clients
+    for client in arriving:
+        client.sendall(b"\0032000000 df\n")
+        assert client.recv(1) == b"\0"
+    fifth.sendall(b"\0032000000 df\n")
+    assert select.select([fifth], [], [], 1)[0] == []
+    arriving[0].close()
+    assert fifth.recv(1) == b"\0"
+    for client in clients:
+        client.close()
+
+
 def check_removal_from_elsewhere():
     """From another of this machine's addresses, the owner's name isn't enough, but root's is."""
     assert submit(b"lp", b"fdf\n", b"text\n")
@@ -164,6 +183,7 @@ def main():
         check_largest_jobs(raw, text)
         check_resending(raw)
         check_reset()
+        check_large_jobs_take_turns()
         check_removal_from_elsewhere()
         check_removal_without_reply()
         check_many_clients()
