@@ -61,6 +61,7 @@ A printer has its job for ten minutes from `NEXT` or its last `BUSY`, even if th
 **Printers**
 - Only an agent whose token was accepted is served, and only in its own printer's name. No other code can call the function that reads a job's files.
 - A printer that asks is given the oldest free job for a paper that it named, and none only if there isn't one. It has the job for ten minutes, and only it can confirm the job, keep it for ten more, or give it back. A job that's given back is nobody's, and is set aside for a minute.
+- Each part of a job is sent only after a new check that the printer still has that job, and no other job's files are read for it.
 - Accepting, confirming or removing one job never changes another or its files, and offering one changes no job or file.
 - Only tested: parsing an agent's lines, and the replies around a job's parts.
 

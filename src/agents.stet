@@ -131,6 +131,9 @@ fn send_job(edit connection: listener.Connection, printer: Str, id: JobId) {
   claim printout.print.calls.size <= 1
   claim if succeeds { printout.print returned _ }
 
+  // No other job's files are read for it.
+  claim before State.files(_, its_id) { its_id == id }
+
   job = database.state().jobs.get(id) else fail Rejection.gone
   connection.reserve_memory(job.size())
   files = store.read_state(database.state(), state => state.files(id)) else fail Rejection.gone
@@ -140,6 +143,9 @@ fn send_job(edit connection: listener.Connection, printer: Str, id: JobId) {
     claim if succeeds {
       send_part.calls.size == 1 and send_part(part: fed.part) returned _
     }
+
+    // **Rule 5.** Each part waits for a new check that the job is still this printer's.
+    claim before send_part(_, _) { State.check_holder(printer: printer, id: id) returned _ }
 
     database.state().check_holder(printer, id)
     send_part(edit connection, fed.part)

@@ -193,6 +193,14 @@ fn one_line(id: Int, line: Str, paper: Str = "a4") -> Text {
   "JOB {id} {paper}\nPAGE {line.size + 1}\n{line}\nEND\n"
 }
 
+// The slow disk makes the agent stop reading before the job begins, so most of it is held up.
+fn ask_without_reading(printer: Str) {
+  set_disk_fault(:slow(1s))
+  expect write_bytes(printer, "NEXT a4\n", 100ms).bytes().is_empty()
+  set_disk_fault(:ok)
+  wait(5s)
+}
+
 test "a printer gets the oldest job for its paper" {
   with_server(() => {
     expect submit("tags", 1, "Pann\nfdf\n", "tag")
@@ -251,6 +259,21 @@ test "another printer gets a job whose printer fell silent, or changed its paper
 
     expect say("attic", "NEXT letter") == "NONE\n"
     expect say("hall", "NEXT a4") == one_line(1, "text")
+  })
+}
+
+test "a printer that's slow to read its job isn't sent the rest, once another has it" {
+  with_server(() => {
+    expect submit("lp", 1, "Pann\n{"fdf\n".repeat(1_000)}", "x".repeat(1_000))
+    for printer in ["hall", "attic"] { sign_in(printer) }
+    ask_without_reading("hall")
+
+    // On a second connection, the printer changes its paper, and so gives the job up.
+    connect_to("hall-again", 9515)
+    expect say("hall-again", "HELLO hall-0123456789abcdef") == "OK\n"
+    expect say("hall-again", "NEXT letter") == "NONE\n"
+    expect say("attic", "NEXT a4").ends_with("x\nEND\n")
+    expect write_bytes("hall", "", 10s).bytes().ends_with("x\nERR not_yours\n")
   })
 }
 
@@ -395,12 +418,7 @@ test "a job that's removed while it's being sent stops after the current page" {
   with_server(() => {
     expect submit("lp", 1, "Pann\n{"fdf\n".repeat(1_000)}", "x".repeat(1_000))
     sign_in("hall")
-
-    // The slow disk makes the agent stop reading before the job begins, so most of it is held up.
-    set_disk_fault(:slow(1s))
-    expect write_bytes("hall", "NEXT a4\n", 100ms).bytes().is_empty()
-    set_disk_fault(:ok)
-    wait(5s)
+    ask_without_reading("hall")
     expect request(5, "lp ann 1") == "job 001pc: removed\n"
     expect write_bytes("hall", "", 10s).bytes().ends_with("x\nERR gone\n")
   })

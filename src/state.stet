@@ -384,6 +384,8 @@ pub type Report = done | busy | give_back
 pub type Rejection = gone | not_yours
 
 pub fn State.check_holder(self, printer: Str, id: JobId) fails Rejection {
+  claim succeeds == (@jobs.row(id) is not none and @is_held_by(id, printer))
+
   if not @jobs.has(id) { fail Rejection.gone }
   if not @is_printing(id, printer) { fail Rejection.not_yours }
 }
