@@ -520,6 +520,20 @@ test "whatever fails, a removed job doesn't come back, and another user's is kep
   })
 }
 
+test "on a full disk, jobs can still be printed and removed" {
+  with_server(() => {
+    for number in 1..=2 { expect submit("lp", number, "Pann\nfdf\n", "text") }
+    scenarios.main_host().edit_disk(disk => { disk.free_bytes = 0 })
+    expect not submit("lp", 3, "Pann\nldf\n", "x".repeat(1 << 20))
+
+    sign_in("hall")
+    expect say("hall", "NEXT a4") == one_line(1, "text")
+    expect say("hall", "DONE 1") == "OK\n"
+    expect request(5, "lp ann 2") == "job 002pc: removed\n"
+    expect is_queued(0)
+  })
+}
+
 test "a shutdown waits for a job that has begun, and not for an idle agent" {
   with_server(() => {
     sign_in("hall")
