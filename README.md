@@ -74,9 +74,10 @@ A printer has its job for ten minutes from `NEXT` or its last `BUSY`, even if th
 **Removal**
 - A job that a request picks is removed exactly when its owner or root asks from its sender's address, or root asks from the spool's own machine. The address is the connection's.
 - The line `\5QUEUE OWNER NUMBER`, from the sender's address, picks the job in its owner's name, even if that name has spaces, for names of up to 131 bytes. A list picks exactly the jobs in that queue that it names, and no other job is removed.
+- A request with no list picks the oldest job in that queue that a printer has and that the user may remove, and none only if there isn't one.
 - A request is taken to be from a user other than root only if it's that user's name, followed by nothing but numbers or the name again. NOTES.md has the lines that can still be read in two ways.
 - Each job that was picked is tried, unless the store fails.
-- Only tested: decoding names, reading a list that isn't a single number, which job a request with no list picks, and that a client needn't wait for the reply.
+- Only tested: decoding names, reading a list that isn't a single number, and that a client needn't wait for the reply.
 
 The proofs take the store and the listener on trust, and most are about calls that don't panic. Names in LPD are believed, since it has no sign-in.
 

@@ -414,6 +414,19 @@ test "with no list, a removal is for the job that's being printed, whose printer
   })
 }
 
+test "with no list, a removal is for the oldest of the user's jobs that are being printed" {
+  with_server(() => {
+    for number in 1..=2 { expect submit("lp", number, "Pann\nfdf\n", "text") }
+    for position, printer in ["hall", "attic"] {
+      sign_in(printer)
+      expect say(printer, "NEXT a4") == one_line(position + 1, "text")
+    }
+
+    expect request(5, "lp ann") == "job 001pc: removed\n"
+    expect say("attic", "DONE 2") == "OK\n"
+  })
+}
+
 test "a job that's removed while it's being sent stops after the current page" {
   with_server(() => {
     expect submit("lp", 1, "Pann\n{"fdf\n".repeat(1_000)}", "x".repeat(1_000))

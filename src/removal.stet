@@ -158,6 +158,14 @@ spec fn is_named(job: Job, selectors: [Selector]) -> Bool {
   }
 }
 
+// Whether a request with no list could be for this job.
+spec fn is_candidate(spool: State, id: JobId, queue: Str, remover: Remover, now: Moment) -> Bool {
+  spool.jobs.row(id) is some(job)
+    and job.queue == queue
+    and spool.active_printer(id, now) is not none
+    and state.is_entitled(remover, job)
+}
+
 // With no selectors, the request is for the job that's being printed. If several are, it's for the
 // oldest that this user may remove.
 fn requested(
@@ -175,12 +183,15 @@ fn requested(
     }
   }
 
-  // With no list, it's at most one job, which a printer has.
+  // With no list, it's at most one job, which a printer has and the user may remove.
   claim if selectors.size == 0 {
-    result.size <= 1 and every id in result {
-      spool.jobs.row(id) is some(job)
-        and job.queue == queue
-        and spool.active_printer(id, now) is not none
+    result.size <= 1 and every id in result { is_candidate(spool, id, queue, remover, now) }
+  }
+
+  // No such job is passed over, for a newer one or for none at all.
+  claim every id: JobId {
+    if selectors.size == 0 and is_candidate(spool, id, queue, remover, now) {
+      result.size == 1 and result[0] <= id
     }
   }
 

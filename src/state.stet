@@ -374,6 +374,9 @@ fn State.is_printing(self, id: JobId, printer: Str) -> Bool {
 
 // The printer that has this job, unless its time has run out.
 pub fn State.active_printer(self, id: JobId, now: Moment) -> Text? {
+  claim result
+    == if @holds.row(id) is some(hold) and now < hold.until { hold.printer } else { none }
+
   hold = try @holds.get(id)
   if hold.has_ended(now) { none } else { hold.printer }
 }
@@ -424,7 +427,7 @@ pub fn State.report(edit self, printer: Str, id: JobId, report: Report, now: Mom
 
 pub type Removal = removed | denied | gone
 
-spec fn is_entitled(remover: Remover, job: Job) -> Bool {
+pub spec fn is_entitled(remover: Remover, job: Job) -> Bool {
   (remover.name == job.control.owner and remover.address == job.sender)
     or (remover.name == "root" and remover.address == job.sender)
     or (remover.name == "root" and remover.address.scope() is :loopback)
