@@ -8,7 +8,7 @@ SPEC.md is a short brief, and RFC 1179 wasn't at hand to check against. These we
 - **Does an abort take back jobs that were already acknowledged on that connection?** No, it drops only the unfinished one. The RFC's words could cover them all, but their sender has been told that they're safe.
 - **Who is `root`?** LPD has no sign-in, so anyone can give any name. A removal therefore only reaches jobs that were sent from the same address, unless it's by `root` on the spool's own machine.
 - **May a user remove their own jobs by name?** Yes, since `lprm -` does that. The RFC can be read as letting only `root` use a name.
-- **Where does a name with spaces end?** LPD can't say. `Ann Lee 2` is taken to be from Ann Lee, since Ann has no use for another's name. But `Room 12 5` is from Room, and removes Room's jobs 12 and 5, unless Room 12 has a job in that queue from the same address. And `root Ann Lee` removes the jobs of Ann and of Lee, and not those of Ann Lee. The alternative is to refuse jobs from names with spaces.
+- **Where does a name with spaces end?** LPD can't say. `Ann Lee 2` is taken to be from Ann Lee, since Ann has no use for another's name. But `Room 12 5` is from Room, and removes Room's jobs 12 and 5, unless Room 12 has a job in that queue from the same address. And `root Ann Lee` removes the jobs of Ann and of Lee, and not those of Ann Lee. `root beer 2` is root's, unless the user `root beer` has a job there. The alternative is to refuse jobs from names with spaces.
 - **Does every job get a cover sheet?** Only one whose control file asks for it with an `L` line, as in the RFC.
 - **Is a data file of size 0 empty, or of unknown size?** Unknown, as in the RFC. So a job with an empty file is never acknowledged, and if its client then closes, the job may be queued all the same. Taking it as empty would shut out clients that stream.
 - **Should a client that announces a huge size, because it doesn't count its bytes, be served?** It's refused. It could be read as a file of unknown size.

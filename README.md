@@ -3,7 +3,7 @@
 A print spool that accepts jobs by LPD (RFC 1179), paginates plain text, adds cover sheets, and answers listing and removal requests. Printer agents call in on a second port, collect the jobs that suit their paper, and confirm each one. Jobs are kept on disk until then.
 
 ## Running it
-Build it with `stet build`, and give it at least 1 GB of memory.
+Build it with `stet build`, and give it at least 1 GB of memory. Beside the jobs themselves, allow 3 GB of disk for the store's log and its reserve.
 
     export PRINTERS=hall:change-this-hall-token,attic:change-this-attic-token
     tmp/main --listen 127.0.0.1:5515 --agents 127.0.0.1:5516 --queue lp=a4 --queue tags=labels:40x12
@@ -43,7 +43,7 @@ A job is the line `JOB id paper`, then its parts in order, and then `END`. A par
 
 A printer has its job for ten minutes from `NEXT` or its last `BUSY`, even if the connection drops or the spool restarts. After that, another may be given it. So read the whole job before printing it, and send `BUSY` every few minutes. A printer has one job at a time, and `NEXT` gives up any that it hasn't confirmed, so it may be sent the same id again.
 
-`ERR gone` means that the job was removed or already confirmed, and `ERR not_yours` that this printer doesn't have it. Either can answer any line about a job, or come in place of a job or its next part. The spool closes the connection after any other error. Those include `ERR bad_command`, and `ERR down`, which means that the disk failed and the line should be sent again later.
+`ERR gone` means that the job was removed or already confirmed, and `ERR not_yours` that this printer doesn't have it. Either can answer any line about a job, or come in place of a job or its next part. The spool closes the connection after any other error. Those include `ERR bad_command`, and `ERR down`, which means that the disk failed and the line should be sent again later. It also closes one that's idle for 15 minutes, or that stops reading a job for a minute.
 
 ## What's proved
 **Every change to the store,** including any that's added later, keeps these rules. They're also checked as the spool runs, and nothing is saved if one is broken.
