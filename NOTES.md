@@ -3,18 +3,9 @@
 ## Open questions
 SPEC.md is a short brief, and RFC 1179 wasn't at hand to check against. These were decided without the owner.
 
-- **How does a job say which paper it needs?** LPD has no field for it, so each queue has one paper, and a job keeps the paper that its queue had when it arrived.
-- **Does a removal request beat "its files remain until printing is confirmed"?** Yes. A job that its owner removes is gone, even if a printer has it.
-- **Does an abort take back jobs that were already acknowledged on that connection?** No, it drops only the unfinished one. The RFC's words could cover them all, but their sender has been told that they're safe.
-- **Who is `root`?** LPD has no sign-in, so anyone can give any name. A removal therefore only reaches jobs that were sent from the same address, unless it's by `root` on the spool's own machine.
-- **May a user remove their own jobs by name?** Yes, since `lprm -` does that. The RFC can be read as letting only `root` use a name.
-- **Where does a name with spaces end?** LPD can't say. `Ann Lee 2` is taken to be from Ann Lee, since Ann has no use for another's name. But `Room 12 5` is from Room, and removes Room's jobs 12 and 5, unless Room 12 has a job in that queue from the same address. And `root Ann Lee` removes the jobs of Ann and of Lee, and not those of Ann Lee. `root beer 2` is root's, unless the user `root beer` has a job there. The alternative is to refuse jobs from names with spaces.
-- **Does every job get a cover sheet?** Only one whose control file asks for it with an `L` line, as in the RFC.
+- **Where does a name with spaces end?** LPD can't say. `Ann Lee 2` is taken to be from Ann Lee, since Ann has no use for another's name. But `Room 12 5` is from Room, and removes Room's jobs 12 and 5, unless Room 12 has a job in that queue from the same address. And `root Ann Lee` removes the jobs of Ann and of Lee, and not those of Ann Lee. `root beer 2` is root's, unless the user `root beer` has a job there.
 - **Is a data file of size 0 empty, or of unknown size?** Unknown, as in the RFC. So a job with an empty file is never acknowledged, and if its client then closes, the job may be queued all the same. Taking it as empty would shut out clients that stream.
 - **Should a client that announces a huge size, because it doesn't count its bytes, be served?** It's refused. It could be read as a file of unknown size.
-- **Should there be a limit on copies?** There's none but the control file's size, so one job can be 21,000 copies of 64 MiB. It would hold up its printer until someone removes it.
-- **Should control files count toward a sender's quota?** They don't, and they're kept in memory. About 7,200 of the largest, from at least eight addresses, fill a spool that has 1 GB. It then refuses all jobs, and can't send large ones.
-- **Does a carriage return by itself end a line?** No, it overprints, as in the RFC. So text with old Macintosh line ends is printed over itself.
 
 ## Rules that must always hold
 1. A job is offered only when every file that it names has arrived.
@@ -27,6 +18,7 @@ SPEC.md is a short brief, and RFC 1179 wasn't at hand to check against. These we
 ## Other rules
 **Receiving**
 - A job's files have to come on one connection, which may carry several jobs. A second control file is refused while the first still lacks a file. An unfinished job is dropped when its connection ends.
+- An abort drops only the unfinished job, and not those that were already acknowledged on that connection.
 - A data file belongs to the first job that's completed with it. Until then, sending its name again replaces it.
 - A job that's sent twice is printed twice, even with the same number.
 - A data file of size 0 runs until the client closes the connection, as in the RFC. So a client that sends an empty file and then waits for an answer times out. One that dies partway but closes cleanly has its partial file printed.
@@ -34,18 +26,23 @@ SPEC.md is a short brief, and RFC 1179 wasn't at hand to check against. These we
 - A refusal is the byte 1, and ends the connection. The log says why, unless the queue was unknown.
 - A control file needs `H`, `P` and something to print. An unknown lower-case line or a `W` or `I` that isn't a number is refused, and other unknown lines are ignored. No mail is sent for `M`.
 - An `N` line names the file of the instruction before it, or of the one after it if the first `N` comes before them all. If two `N` lines have no instruction between them, the names go to the files in order.
-- Names that aren't UTF-8 are read as Latin-1, control characters in them become `?`, and they're cut to 131 bytes.
+- Names that aren't UTF-8 are read as Latin-1, control characters in them become `?`, and they're cut to 131 bytes. They may have spaces.
 - A request to print waiting jobs does nothing, since printers call in.
 
 **Limits**
 - A job may have 64 MiB of data in 100 files, and a control file of 64 KiB with 100 instructions, not counting one that repeats the one before. A client that announces a huge size because it doesn't count its bytes is refused.
 - One address may have 1,000 jobs or 1 GiB waiting, and the spool 10,000 jobs. Jobs never expire.
+- Copies have no limit but the control file's size, so one job can be 21,000 copies of 64 MiB. It holds up its printer until someone removes it.
+- Control files don't count toward a sender's quota, though they're kept in memory. About 7,200 of the largest, from at least eight addresses, fill a spool that has 1 GB. It then refuses all jobs, and can't send large ones.
 - Four jobs of over 1 MiB or of unknown size may arrive at once, and two from one address. Another waits up to a minute, and is then refused. Each has ten minutes to arrive.
 
 **Printing**
+- Each queue has one paper, and a job keeps the paper that its queue had when it arrived.
+- A job gets a cover sheet only if its control file asks for one with an `L` line.
 - `f`, `p` and `r` files are paginated. Every other format, including `l`, goes to the printer untouched.
 - `T`, `W` and `I` apply to the instructions after them. The width is 132 by default, and is reduced to the paper's, which `W0` also means. The indent is reduced to half of the width.
 - A line that's too wide goes on in the next row, and so does one with over 2,048 bytes of overprinting. Tabs stop every eight columns. Backspaces and carriage returns overprint, but what would overprint an earlier row of a folded line gets a row of its own. Other ASCII control characters are discarded, though they still make a row, so a Ctrl-Z after a last page that's full or ejected adds a blank sheet.
+- A carriage return by itself doesn't end a line, so text with old Macintosh line ends is printed over itself.
 - Each character takes one column, even a wide one. In a file that isn't UTF-8, each byte is a character.
 - Each copy of a file starts on a new sheet. Cover sheets and headings show when the job was collected, in UTC.
 - In FORTRAN output, a line that doesn't begin with a carriage control is printed whole.
@@ -54,6 +51,9 @@ SPEC.md is a short brief, and RFC 1179 wasn't at hand to check against. These we
 - Users see the client's three-digit job number, which several jobs may share, and a removal by number covers each that the user may remove. A word of digits is always a number, and not a name.
 - A removal's user is its first word, unless more of its words spell the owner of a job that its address has in that queue. Then it's the longest such name, of up to 131 bytes, though a number at the end of the line is always a job's. Anyone but `root` may list either numbers or just their own name. With any other list, their name is taken to run up to the numbers at the end. A list can't pick another user whose name has spaces.
 - Anyone may list a queue.
+- Anyone can give any name, so a removal only reaches jobs that were sent from the same address, unless it's by `root` on the spool's own machine.
+- Users may remove their own jobs by name, as `lprm -` does.
+- A job that's removed is gone, even if a printer has it.
 - "The spool's own machine" means a loopback address.
 - A removal with no list is for the oldest job in that queue that a printer has and that the user may remove.
 - A queue that's no longer set up takes no new jobs, but its old ones can still be printed, listed and removed.
