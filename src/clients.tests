@@ -35,6 +35,18 @@ pub fn send_data(client: Str, name: Str, contents: [u8]) -> Bool {
   send_file(client, "\u{3}", name, contents)
 }
 
+// Sends a control file that prints "df" in this format, and is told to go ahead with that file.
+pub fn announce(client: Str, format: Str, size: u64) {
+  expect begin(client, "lp") and send_control(client, 1, "Pann\n{format}df\n")
+  expect is_acked(client, "\u{3}{size} df\n")
+}
+
+// Sends the bytes, and expects the server to say nothing and keep listening for this long.
+pub fn stays_silent(client: Str, bytes: [u8], pause: Duration) {
+  reply = write_bytes(client, bytes, pause)
+  expect reply.bytes().is_empty() and not reply.is_closed()
+}
+
 // Sends a job with one data file, whose name is "df", and returns whether it was accepted.
 pub fn submit(queue: Str, number: Int, lines: Str, contents: [u8]) -> Bool {
   client = "client-{number}"
@@ -54,4 +66,10 @@ pub fn say(agent: Str, line: Str) -> Text {
 pub fn sign_in(printer: Str) {
   connect_to(printer, 9515)
   expect say(printer, "HELLO {printer}-0123456789abcdef") == "OK\n"
+}
+
+// What the printer "hall" is sent when it calls in with A4 paper.
+pub fn next_job() -> Text {
+  sign_in("hall")
+  say("hall", "NEXT a4")
 }

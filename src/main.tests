@@ -4,7 +4,8 @@ import server/scenarios {
   write_bytes_until,
 }
 import ./clients {
-  begin, is_acked, is_refused, request, say, send_control, send_data, sign_in, submit,
+  announce, begin, is_acked, is_refused, next_job, request, say, send_control, send_data, sign_in,
+  stays_silent, submit,
 }
 
 with scenarios
@@ -114,6 +115,48 @@ test "a file of unknown size isn't ended by its client's silence, or by a shutdo
   })
 }
 
+test "an empty file is acknowledged after two seconds, and its job is kept" {
+  with_server(() => {
+    expect begin("a", "lp") and is_acked("a", "\u{3}0 dfA001pc\n")
+    expect write_bytes("a", [0], 1.9s).bytes().is_empty()
+    expect write_bytes("a", "", 200ms).bytes() == [0]
+    expect send_data("a", "dfB001pc", "real\n")
+    expect send_control("a", 1, "Pann\nfdfA001pc\nfdfB001pc\n")
+    power_loss()
+    start([])
+
+    expect is_queued(1) and request(3, "lp").ends_with(" 5 bytes\n")
+    expect next_job() == one_line(1, "real")
+  })
+}
+
+test "an empty file prints no sheet if it's text, and is otherwise a part of size 0" {
+  (format, parts) = each(("f", ""), ("p", ""), ("r", ""), ("l", "FILE raw 0\n"))
+  with_server(() => {
+    announce("a", format, 0)
+    stays_silent("a", [0], 100ms)
+    close("a")
+    expect next_job() == "JOB 1 a4\n{parts}END\n"
+  })
+}
+
+test "a file of unknown size may begin and end with zeros" {
+  with_server(() => {
+    announce("a", "l", 0)
+    stays_silent("a", [0, 0, 'A'], 3s)
+    expect next_job() == "NONE\n"
+    stays_silent("a", "B", 100ms)
+    close("a")
+    expect next_job() == raw_job(1, [0, 0, 'A', 'B']) and say("hall", "DONE 1") == "OK\n"
+
+    announce("b", "l", 0)
+    stays_silent("b", [0], 500ms)
+    stays_silent("b", ['A', 0], 100ms)
+    close("b")
+    expect next_job() == raw_job(2, [0, 'A', 0])
+  })
+}
+
 test "an unknown queue, a bad line and a file that's too large are refused" {
   with_server(() => {
     expect is_refused("a", "\u{2}plotter\n")
@@ -191,6 +234,10 @@ test "a large job that trickles in is cut off after ten minutes, and isn't print
 // What a printer is sent for a job of one short line.
 fn one_line(id: Int, line: Str, paper: Str = "a4") -> Text {
   "JOB {id} {paper}\nPAGE {line.size + 1}\n{line}\nEND\n"
+}
+
+fn raw_job(id: Int, contents: [u8]) -> Text {
+  "JOB {id} a4\nFILE raw {contents.size}\n{contents.utf8_lossy()}END\n"
 }
 
 // The slow disk makes the agent stop reading before the job begins, so most of it is held up.
