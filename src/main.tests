@@ -157,6 +157,34 @@ test "a file of unknown size may begin and end with zeros" {
   })
 }
 
+// A client sends a byte and then pauses for 200 ms, or is silent for three seconds.
+type Beat = zero | letter | stall
+type Beats = List<Beat> where it.size <= 6
+
+test "however its bytes are timed, a file is all that was sent, unless it's a lone 0" (
+  beats: Beats,
+) {
+  with_server(() => {
+    var sent = List<u8>()
+    announce("a", "l", 0)
+    for beat in beats {
+      if beat is not :stall {
+        sent.push(if beat is :zero { 0 } else { 'A' })
+        stays_silent("a", sent.last_items(1), 200ms)
+      } else if sent == [0] {
+        expect write_bytes("a", "", 3s).bytes() == [0] and is_queued(1)
+        break
+      } else {
+        stays_silent("a", "", 3s)
+        expect is_queued(0)
+      }
+    }
+
+    close("a")
+    expect next_job() == raw_job(1, if sent == [0] { [] } else { sent })
+  })
+}
+
 test "an unknown queue, a bad line and a file that's too large are refused" {
   with_server(() => {
     expect is_refused("a", "\u{2}plotter\n")
