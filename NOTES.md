@@ -4,16 +4,16 @@
 SPEC.md is a short brief, and RFC 1179 wasn't at hand to check against. These were decided without the owner.
 
 - **Where does a name with spaces end?** LPD can't say. `Ann Lee 2` is taken to be from Ann Lee, since Ann has no use for another's name. But `Room 12 5` is from Room, and removes Room's jobs 12 and 5, unless Room 12 has a job in that queue from the same address. And `root Ann Lee` removes the jobs of Ann and of Lee, and not those of Ann Lee. `root beer 2` is root's, unless the user `root beer` has a job there.
-- **Is a data file of size 0 empty, or of unknown size?** Unknown, as in the RFC. So a job with an empty file is never acknowledged, and if its client then closes, the job may be queued all the same. Taking it as empty would shut out clients that stream.
 - **Should a client that announces a huge size, because it doesn't count its bytes, be served?** It's refused. It could be read as a file of unknown size.
 
 ## Rules that must always hold
 1. A job is offered only when every file that it names has arrived.
 2. A job goes only to a printer that has its paper loaded.
-3. Once the spool has accepted my job, it keeps the job and its files until the printer confirms it or I remove it, even through a crash.
+3. Once the spool has accepted my job, it keeps the job and its files until the printer confirms it or I remove it, even through a crash, and even if one of its files is empty.
 4. Pagination never drops or repeats a line of my text.
 5. While one printer has my job, no other is given it.
 6. Nobody but me or `root` can remove my job.
+7. Apart from an empty file's lone 0, only the client's close ends a file of unknown size, and it keeps every byte.
 
 ## Other rules
 **Receiving**
@@ -21,7 +21,7 @@ SPEC.md is a short brief, and RFC 1179 wasn't at hand to check against. These we
 - An abort drops only the unfinished job, and not those that were already acknowledged on that connection.
 - A data file belongs to the first job that's completed with it. Until then, sending its name again replaces it.
 - A job that's sent twice is printed twice, even with the same number.
-- A data file of size 0 runs until the client closes the connection, as in the RFC. So a client that sends an empty file and then waits for an answer times out. One that dies partway but closes cleanly has its partial file printed.
+- A client that dies partway through a file of unknown size, but closes cleanly, has its partial file printed.
 - A client that's silent for a minute is disconnected, even partway through a file of unknown size.
 - A refusal is the byte 1, and ends the connection. The log says why, unless the queue was unknown.
 - A control file needs `H`, `P` and something to print. An unknown lower-case line or a `W` or `I` that isn't a number is refused, and other unknown lines are ignored. No mail is sent for `M`.
@@ -34,12 +34,12 @@ SPEC.md is a short brief, and RFC 1179 wasn't at hand to check against. These we
 - One address may have 1,000 jobs or 1 GiB waiting, and the spool 10,000 jobs. Jobs never expire.
 - Copies have no limit but the control file's size, so one job can be 21,000 copies of 64 MiB. It holds up its printer until someone removes it.
 - Control files don't count toward a sender's quota, though they're kept in memory. About 7,200 of the largest, from at least eight addresses, fill a spool that has 1 GB. It then refuses all jobs, and can't send large ones.
-- Four jobs of over 1 MiB or of unknown size may arrive at once, and two from one address. Another waits up to a minute, and is then refused. Each has ten minutes to arrive.
+- Four jobs of over 1 MiB or of unknown size may arrive at once, and two from one address. Another waits up to a minute, and is then refused. Each has ten minutes to arrive. A job that announces size 0 counts as one of these until that file turns out to be empty.
 
 **Printing**
 - Each queue has one paper, and a job keeps the paper that its queue had when it arrived.
 - A job gets a cover sheet only if its control file asks for one with an `L` line.
-- `f`, `p` and `r` files are paginated. Every other format, including `l`, goes to the printer untouched.
+- `f`, `p` and `r` files are paginated. Every other format, including `l`, goes to the printer untouched. An empty `f`, `p` or `r` file prints no sheet, and one in another format is a part of size 0.
 - `T`, `W` and `I` apply to the instructions after them. The width is 132 by default, and is reduced to the paper's, which `W0` also means. The indent is reduced to half of the width.
 - A line that's too wide goes on in the next row, and so does one with over 2,048 bytes of overprinting. Tabs stop every eight columns. Backspaces and carriage returns overprint, but what would overprint an earlier row of a folded line gets a row of its own. Other ASCII control characters are discarded, though they still make a row, so a Ctrl-Z after a last page that's full or ejected adds a blank sheet.
 - A carriage return by itself doesn't end a line, so text with old Macintosh line ends is printed over itself.

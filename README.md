@@ -26,6 +26,11 @@ To try it from bash, send a job, list the queue, and then play the printer:
     printf 'HELLO change-this-hall-token\nNEXT a4\n' >&3; sed '/^END$/q' <&3
     printf 'DONE 1\n' >&3; head -n 1 <&3
 
+## Empty and uncounted files
+LPD uses size 0 both for an empty file and for one of unknown size. If the only byte to arrive after it is one 0, followed by two seconds of silence or by the client's close, the file is empty. It's acknowledged, and the connection goes on. Anything else is a file of unknown size, which ends when the client closes the connection and keeps every byte.
+
+So a client that streams a lone 0 and then stalls for two seconds is taken to have sent an empty file. And one that sends an empty file has to wait for the answer, or what it sends next becomes part of that file.
+
 ## The agents' protocol
 An agent sends one line at a time.
 
@@ -53,10 +58,10 @@ A printer has its job for ten minutes from `NEXT` or its last `BUSY`, even if th
 - No change hands a job to a printer while another's time with it is running. A change that's added later could still cut that time short.
 
 **Receiving**
-- A data file is exactly the bytes that were read from the client, under the name that it gave. One of unknown size ends only when the client closes the connection. A job is put together exactly when its control file and every file that it names have arrived, and nothing else can be saved as a job.
+- A data file is exactly the bytes that were read from the client, under the name that it gave. One of unknown size ends only when the client closes the connection. The exception is a lone 0 that's followed by the close or by a two-second wait that times out, which is an empty file. A job is put together exactly when its control file and every file that it names have arrived, and nothing else can be saved as a job.
 - The job is saved with those files, its sender's address, its queue and that queue's paper. The step that completes a job doesn't return until the store has said that it's saved.
 - A file is added to a job unless that would pass 64 MiB or 100 files, and a whole job is taken unless the spool has 10,000 jobs, or its sender would pass 1,000 jobs or 1 GiB. The disk can still refuse it.
-- Only tested: parsing lines and control files, passing on the size that a line announced, when acknowledgements are sent, and the limits on control files, on files of unknown size and on large jobs at once.
+- Only tested: parsing lines and control files, passing on the size that a line announced, when acknowledgements are sent, that the listener sees the close or silence after a lone 0, and the limits on control files, on files of unknown size and on large jobs at once.
 
 **Printers**
 - Only an agent whose token was accepted is served, and only in its own printer's name. No other code can call the function that reads a job's files.

@@ -257,6 +257,38 @@ test "a large job that trickles in is cut off after ten minutes, and isn't print
   })
 }
 
+test "an empty file doesn't keep a large job's turn, or start its ten minutes" {
+  with_server(() => {
+    for client in ["a", "b", "c"] { expect begin(client, "lp") and send_data(client, "df", "") }
+    for _ in 0..13 {
+      wait(50s)
+      expect send_data("a", "other", "text")
+    }
+
+    expect send_control("a", 1, "Pann\nfdf\nfother\n") and is_queued(1)
+  })
+}
+
+test "a 0 isn't taken for an empty file when a large job's time runs out just after it" {
+  with_server(() => {
+    expect begin("b", "lp") and send_control("b", 2, "Pann\nlbig\nldf\n")
+    expect is_acked("b", "\u{3}2000000 big\n")
+    began = checkpoint()
+    expect is_acked("b", concat(["x".repeat(2_000_000), [0]]))
+    for _ in 0..11 {
+      wait(50s)
+      expect send_data("b", "other", "text")
+    }
+
+    expect is_acked("b", "\u{3}0 df\n")
+    wait(10m - 1s - Duration.from_ms(checkpoint().at - began.at))
+    stays_silent("b", [0], 500ms)
+    reply = write_bytes("b", "", 3s)
+    expect reply.is_closed() and reply.bytes().is_empty()
+    expect is_queued(0)
+  })
+}
+
 // ## Printing
 
 // What a printer is sent for a job of one short line.
@@ -564,6 +596,18 @@ test "whatever fails, a job is kept whole or not at all, and an acknowledged one
     sign_in("hall")
     reply = say("hall", "NEXT a4")
     expect reply == "JOB 1 a4\nPAGE 2\n1\nPAGE 2\n2\nEND\n" or (reply == "NONE\n" and not was_acked)
+  })
+}
+
+test "whatever fails, an acknowledged job is kept, even if its last file is empty" {
+  with_server(() => {
+    expect begin("a", "lp") and send_control("a", 1, "Pann\nlone\nltwo\n")
+    expect send_data("a", "one", "1")
+    was_acked = simulate(() => send_data("a", "two", ""))
+
+    reply = next_job()
+    expect reply == "JOB 1 a4\nFILE raw 1\n1FILE raw 0\nEND\n"
+      or (reply == "NONE\n" and not was_acked)
   })
 }
 

@@ -15,6 +15,7 @@ import ./state { database, State }
 
 const max_control_size = 64 << 10
 const max_line_size = 512
+const silence_after_empty_file = 2s
 
 // A job is held in memory until all of it has arrived, so only a few at once may be large.
 pub const max_small_job_size = 1 << 20
@@ -72,6 +73,9 @@ fn receive_until_end(
     slots.run_when_free("large jobs", () => large_jobs_at_once, 1m, max_per_tenant: 2, () => {
       tasks.limit_waits(time_for_large_job, () => {
         follow(edit connection, edit arrived, subcommand, queue, sender)
+
+        // A file that turns out to be empty doesn't make its job large.
+        if subcommand is :data_file(_, name) and arrived.files.get(name)?.size == 0 { return }
         while not arrived.is_empty() {
           next = ack_and_read_next(edit connection, arrived)
           follow(edit connection, edit arrived, next, queue, sender)
@@ -122,7 +126,7 @@ fn follow(
     subcommand is :data_file(_, given)
       and name == given
       and ((any read_file(_, _) returned bytes { bytes == contents[..] })
-        or (any read_to_end(_, _) returned bytes { bytes == contents[..] }))
+        or (any read_to_end(_, _, _) returned bytes { bytes == contents[..] }))
   }
 
   // What's saved is the job that was just put together.
@@ -142,7 +146,7 @@ fn follow(
       if i128(size) > room { fail assembly.Refusal.too_large }
       connection.send(accepted)
       contents = if size == 0 {
-        read_to_end(edit connection, room)
+        read_to_end(edit connection, room, may_be_empty: true)
       } else {
         read_file(edit connection, Int(size))
       }
@@ -178,17 +182,55 @@ fn read_file(edit connection: listener.Connection, size: Size) -> List<u8> {
   contents
 }
 
-fn read_to_end(edit connection: listener.Connection, max_size: Int) -> List<u8> {
-  claim if succeeds { connection.consumed == old connection.consumed + result }
+// Reads a file whose size isn't known. If it may be empty, a lone 0 is the mark at its end.
+fn read_to_end(
+  edit connection: listener.Connection,
+  max_size: Int,
+  may_be_empty: Bool,
+) -> List<u8> {
+  // **Rules 1 and 7.** Only the client's close ends the file, and it keeps every byte. After a
+  // reset, a silence or a shutdown, the rest of it is missing. The one exception is an empty file's
+  // lone 0.
+  claim if succeeds {
+    (connection.consumed == old connection.consumed + result
+        and listener.Connection.read_some failed :closed)
+      or (may_be_empty
+        and result.size == 0
+        and connection.consumed == old connection.consumed + [0]
+        and last sends_no_more returned true)
+  }
 
-  // **Rule 1.** Only the client's close ends the file. After a reset, a silence or a shutdown, the
-  // rest of it is missing.
-  claim if succeeds { listener.Connection.read_some failed :closed }
+  // A lone 0 is kept as data only if the client was seen to send more.
+  claim if succeeds and may_be_empty and result == [0] { sends_no_more returned false }
 
   var contents = List<u8>()
   loop {
     more = connection.read_some(64 << 10) catch :closed { return contents }
+    is_first_zero = contents.is_empty() and more == [0]
+    if may_be_empty and is_first_zero and sends_no_more(edit connection) { return [] }
     if more.size > max_size - contents.size { fail assembly.Refusal.too_large }
     contents.extend(more)
   }
+}
+
+// Whether the client closes the connection or stays silent, as it does after an empty file.
+fn sends_no_more(edit connection: listener.Connection) -> Bool {
+  claim connection.consumed == old connection.consumed
+  claim if succeeds {
+    result
+      == (listener.Connection.wait_for_input_or(timeout: 2s) returned :timed_out
+        or listener.Connection.wait_for_input_or failed :closed)
+  }
+
+  outcome = connection.wait_for_input_or(
+    tasks.Notify(),
+    silence_after_empty_file,
+    () => false,
+  ) catch :closed {
+    return true
+  }
+
+  // The end of a large job's time looks like silence, but may cut it short.
+  if tasks.is_canceled() { fail listener.EndReason.idle }
+  outcome is :timed_out
 }

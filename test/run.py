@@ -102,13 +102,27 @@ def check_resending(raw):
     assert Agent("printer0").print_next("a4") == [raw]
 
 
-def check_reset():
-    """A file of unknown size ends at a close, but a reset means that it was cut off."""
+def check_empty_files(raw):
+    """An empty file is acknowledged at a close or after a silence, even in a job that's full."""
+    agent = Agent("printer0")
+    assert submit(b"lp", b"ldf\n", b"\0", gives_size=False)
+    assert agent.print_next("a4") == [b""]
     with connect(LPD_PORT) as client:
-        for message in [b"\2lp\n", b"\00213 cfA002pc\n", b"Hpc\nPann\nfdf\n\0", b"\0030 df\n"]:
+        for message in [b"\2lp\n", b"\3%d df\n" % len(raw), raw + b"\0", b"\0030 no\n", b"\0",
+                        b"\00217 cfA002pc\n", b"Hpc\nPann\nlno\nldf\n\0"]:
             client.sendall(message)
             assert client.recv(1) == b"\0"
-        client.sendall(b"the first half")
+    assert agent.print_next("a4") == [b"", raw]
+
+
+def check_reset(size, start):
+    """A file of unknown size ends at a close, but a reset means that it was cut off."""
+    with connect(LPD_PORT) as client:
+        for message in [b"\2lp\n", b"\00213 cfA002pc\n", b"Hpc\nPann\nfdf\n\0",
+                        b"\3%d df\n" % size]:
+            client.sendall(message)
+            assert client.recv(1) == b"\0"
+        client.sendall(start)
         client.setsockopt(socket.SOL_SOCKET, socket.SO_LINGER, struct.pack("ii", 1, 0))
     assert submit(b"lp", b"fdf\n", b"whole\n")
     agent = Agent("printer0")
@@ -182,7 +196,9 @@ def main():
         server = start()
         check_largest_jobs(raw, text)
         check_resending(raw)
-        check_reset()
+        check_empty_files(raw)
+        check_reset(0, b"the first half")
+        check_reset(0, b"\0")
         check_large_jobs_take_turns()
         check_removal_from_elsewhere()
         check_removal_without_reply()
