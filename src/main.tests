@@ -185,6 +185,26 @@ test "however its bytes are timed, a file is all that was sent, unless it's a lo
   })
 }
 
+test "a huge size means that the client doesn't count its bytes" {
+  size: u64 = each(1_000_000_000_000, 125_899_906_843_000, 18_446_744_073_709_551_615)
+  with_server(() => {
+    announce("a", "f", size)
+    stays_silent("a", "hello\n", 100ms)
+    close("a")
+    expect next_job() == one_line(1, "hello")
+  })
+}
+
+test "after a huge size, a lone 0 isn't an empty file" {
+  with_server(() => {
+    announce("a", "l", 125_899_906_843_000)
+    stays_silent("a", [0], 3s)
+    stays_silent("a", "A", 100ms)
+    close("a")
+    expect next_job() == raw_job(1, [0, 'A'])
+  })
+}
+
 test "an unknown queue, a bad line and a file that's too large are refused" {
   with_server(() => {
     expect is_refused("a", "\u{2}plotter\n")
@@ -194,7 +214,9 @@ test "an unknown queue, a bad line and a file that's too large are refused" {
       "\u{3}5\n",
       "\u{2}65537 cfA001pc\n",
       "\u{3}67108865 df\n",
-      "\u{3}18446744073709551615 df\n",
+      "\u{3}999999999999 df\n",
+      "\u{3}18446744073709551616 df\n",
+      "\u{2}1000000000000 cfA001pc\n",
     ] {
       expect begin("a", "lp") and is_refused("a", line)
     }
