@@ -160,18 +160,20 @@ test "a file of unknown size may begin and end with zeros" {
 // A client sends a byte and then pauses for 200 ms, or is silent for three seconds.
 type Beat = zero | letter | stall
 type Beats = List<Beat> where it.size <= 6
+type HugeSize = u64 where it >= 1_000_000_000_000
 
 test "however its bytes are timed, a file is all that was sent, unless it's a lone 0" (
   beats: Beats,
+  huge_size: HugeSize?,
 ) {
   with_server(() => {
     var sent = List<u8>()
-    announce("a", "l", 0)
+    announce("a", "l", huge_size else 0)
     for beat in beats {
       if beat is not :stall {
         sent.push(if beat is :zero { 0 } else { 'A' })
         stays_silent("a", sent.last_items(1), 200ms)
-      } else if sent == [0] {
+      } else if sent == [0] and huge_size is none {
         expect write_bytes("a", "", 3s).bytes() == [0] and is_queued(1)
         break
       } else {
@@ -181,7 +183,7 @@ test "however its bytes are timed, a file is all that was sent, unless it's a lo
     }
 
     close("a")
-    expect next_job() == raw_job(1, if sent == [0] { [] } else { sent })
+    expect next_job() == raw_job(1, if sent == [0] and huge_size is none { [] } else { sent })
   })
 }
 

@@ -115,10 +115,21 @@ fn follow(
 
   claim before listener.Connection.send(_, _) { not Assembly.take_job called }
 
-  // A client is told to go ahead with any data file that would fit.
-  claim if subcommand is :data_file(size, name)
-      and assembly.would_fit(old arrived.files, name, size) {
-    listener.Connection.send called
+  // A client is told to go ahead with exactly the data files that would fit, or that it hasn't
+  // counted.
+  claim if subcommand is :data_file(size, name) {
+    (listener.Connection.send called)
+      == (size >= 1_000_000_000_000 or assembly.would_fit(old arrived.files, name, size))
+  }
+
+  // **Rule 7.** A file is read to its size if it has one, and only size 0 can be an empty file's.
+  claim before read_file(_, wanted) {
+    if subcommand is :data_file(size, _) { 0 < size < 1_000_000_000_000 and wanted == size }
+  }
+
+  claim before read_to_end(_, _, may_be_empty) {
+    subcommand is :data_file(size, _)
+      and if may_be_empty { size == 0 } else { size >= 1_000_000_000_000 }
   }
 
   // A data file is kept as it was read, under the name that the client gave it.
