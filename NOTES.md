@@ -4,7 +4,6 @@
 SPEC.md is a short brief, and RFC 1179 wasn't at hand to check against. These were decided without the owner.
 
 - **Where does a name with spaces end?** LPD can't say. `Ann Lee 2` is taken to be from Ann Lee, since Ann has no use for another's name. But `Room 12 5` is from Room, and removes Room's jobs 12 and 5, unless Room 12 has a job in that queue from the same address. And `root Ann Lee` removes the jobs of Ann and of Lee, and not those of Ann Lee. `root beer 2` is root's, unless the user `root beer` has a job there.
-- **Should a client that announces a huge size, because it doesn't count its bytes, be served?** It's refused. It could be read as a file of unknown size.
 
 ## Rules that must always hold
 1. A job is offered only when every file that it names has arrived.
@@ -30,7 +29,7 @@ SPEC.md is a short brief, and RFC 1179 wasn't at hand to check against. These we
 - A request to print waiting jobs does nothing, since printers call in.
 
 **Limits**
-- A job may have 64 MiB of data in 100 files, and a control file of 64 KiB with 100 instructions, not counting one that repeats the one before. A client that announces a huge size because it doesn't count its bytes is refused.
+- A job may have 64 MiB of data in 100 files, and a control file of 64 KiB with 100 instructions, not counting one that repeats the one before.
 - One address may have 1,000 jobs or 1 GiB waiting, and the spool 10,000 jobs. Jobs never expire.
 - Copies have no limit but the control file's size, so one job can be 21,000 copies of 64 MiB. It holds up its printer until someone removes it.
 - Control files don't count toward a sender's quota, though they're kept in memory. About 7,200 of the largest, from at least eight addresses, fill a spool that has 1 GB. It then refuses all jobs, and can't send large ones.

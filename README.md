@@ -31,6 +31,8 @@ LPD uses size 0 both for an empty file and for one of unknown size. If the only 
 
 So a client that streams a lone 0 and then stalls for two seconds is taken to have sent an empty file. And one that sends an empty file has to wait for the answer, or what it sends next becomes part of that file.
 
+A data file's size of 1,000,000,000,000 or more, up to 18,446,744,073,709,551,615, also means that the size is unknown. Such a file ends only at the client's close, even if it's a lone 0. A smaller size that doesn't fit the job is refused at once.
+
 ## The agents' protocol
 An agent sends one line at a time.
 
@@ -58,10 +60,11 @@ A printer has its job for ten minutes from `NEXT` or its last `BUSY`, even if th
 - No change hands a job to a printer while another's time with it is running. A change that's added later could still cut that time short.
 
 **Receiving**
-- A data file is exactly the bytes that were read from the client, under the name that it gave. One of unknown size ends only when the client closes the connection. The exception is a lone 0 that's followed by the close or by a two-second wait that times out, which is an empty file. A job is put together exactly when its control file and every file that it names have arrived, and nothing else can be saved as a job.
+- A data file is exactly the bytes that were read from the client, under the name that it gave. One of unknown size ends only when the client closes the connection. The exception is a lone 0 after size 0 that's followed by the close or by a two-second wait that times out, which is an empty file. A job is put together exactly when its control file and every file that it names have arrived, and nothing else can be saved as a job.
+- A client is told to go ahead with a data file exactly when its announced size fits the job, is 0, or is at least 1,000,000,000,000, once the job has any turn that it needs as a large one. The file is read to that size, unless it's 0 or that huge.
 - The job is saved with those files, its sender's address, its queue and that queue's paper. The step that completes a job doesn't return until the store has said that it's saved.
 - A file is added to a job unless that would pass 64 MiB or 100 files, and a whole job is taken unless the spool has 10,000 jobs, or its sender would pass 1,000 jobs or 1 GiB. The disk can still refuse it.
-- Only tested: parsing lines and control files, passing on the size that a line announced, when acknowledgements are sent, that the listener sees the close or silence after a lone 0, and the limits on control files, on files of unknown size and on large jobs at once.
+- Only tested: parsing lines and control files, passing on the size that a control file's line announced, when acknowledgements are sent, that the listener sees the close or silence after a lone 0, and the limits on control files, on files of unknown size and on large jobs at once.
 
 **Printers**
 - Only an agent whose token was accepted is served, and only in its own printer's name. No other code can call the function that reads a job's files.

@@ -246,9 +246,10 @@ test "a job that can't be saved is refused" {
 }
 
 test "one sender's large jobs take turns, and don't hold up small ones" {
+  unknown_size = each(0, 1_000_000_000_000)
   with_server(() => {
     for client in ["a", "b", "c", "d"] { expect begin(client, "lp") }
-    expect is_acked("a", "\u{3}2000000 df\n") and is_acked("b", "\u{3}0 df\n")
+    expect is_acked("a", "\u{3}2000000 df\n") and is_acked("b", "\u{3}{unknown_size} df\n")
     expect not is_acked("c", "\u{3}2000000 df\n")
     expect submit("lp", 1, "Pann\nfdf\n", "small")
 

@@ -17,6 +17,9 @@ const max_control_size = 64 << 10
 const max_line_size = 512
 const silence_after_empty_file = 2s
 
+// A client that doesn't count its bytes announces size 0, or at least this.
+const min_uncounted_size = 1_000_000_000_000
+
 // A job is held in memory until all of it has arrived, so only a few at once may be large.
 pub const max_small_job_size = 1 << 20
 const large_jobs_at_once = 4
@@ -119,7 +122,9 @@ fn follow(
   // counted.
   claim if subcommand is :data_file(size, name) {
     (listener.Connection.send called)
-      == (size >= 1_000_000_000_000 or assembly.would_fit(old arrived.files, name, size))
+      == (size == 0
+        or size >= 1_000_000_000_000
+        or assembly.would_fit(old arrived.files, name, size))
   }
 
   // **Rule 7.** A file is read to its size if it has one, and only size 0 can be an empty file's.
@@ -154,12 +159,13 @@ fn follow(
     }
     :data_file(size, name) => {
       room = arrived.room_for(name)
-      if i128(size) > room { fail assembly.Refusal.too_large }
+      is_counted = 0 < size < min_uncounted_size
+      if is_counted and i128(size) > room { fail assembly.Refusal.too_large }
       connection.send(accepted)
-      contents = if size == 0 {
-        read_to_end(edit connection, room, may_be_empty: true)
-      } else {
+      contents = if is_counted {
         read_file(edit connection, Int(size))
+      } else {
+        read_to_end(edit connection, room, may_be_empty: size == 0)
       }
 
       arrived.add_file(name, Frozen.of(contents))

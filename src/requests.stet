@@ -17,7 +17,7 @@ pub type Action =
 pub type Subcommand =
   | abort
   | control_file(size: u64, name: List<u8>)
-  | data_file(size: u64, name: FileName)  // A size of 0 is an empty file's, or isn't known.
+  | data_file(size: u64, name: FileName)  // The size is 0 or huge if the client doesn't know it.
 
 pub spec fn is_word(bytes: [u8]) -> Bool {
   bytes.size > 0 and every byte in bytes { not byte.is_space() }

@@ -15,6 +15,7 @@ from concurrent.futures import ThreadPoolExecutor
 LPD_PORT = int(os.environ["PORT"])
 AGENT_PORT = LPD_PORT + 1
 MAX_JOB_SIZE = 64 << 20
+HUGE_SIZE = 125_899_906_843_000
 TOKENS = {f"printer{i}": f"token-{i}-0123456789abcdef" for i in range(4)}
 
 
@@ -34,17 +35,20 @@ def connect(port, source="127.0.0.1"):
     return socket.create_connection(("127.0.0.1", port), timeout=60, source_address=(source, 0))
 
 
-def submit(queue, lines, contents, gives_size=True):
-    """Sends a job whose data file is "df", and returns whether it was accepted."""
+def submit(queue, lines, contents, uncounted_size=None):
+    """Sends a job whose data file is "df", and returns whether it was accepted.
+
+    With `uncounted_size`, that's announced in place of its size, and a close ends the file.
+    """
     control = b"Hpc\nPann\n" + lines
     with connect(LPD_PORT) as client:
         for message in [b"\2%s\n" % queue, b"\2%d cfA001pc\n" % len(control), control + b"\0",
-                        b"\3%d df\n" % (len(contents) if gives_size else 0)]:
+                        b"\3%d df\n" % (len(contents) if uncounted_size is None else uncounted_size)]:
             client.sendall(message)
             if client.recv(1) != b"\0":
                 return False
         client.sendall(contents)
-        if gives_size:
+        if uncounted_size is None:
             client.sendall(b"\0")
         else:
             client.shutdown(socket.SHUT_WR)
@@ -84,7 +88,8 @@ class Agent:
 
 def check_largest_jobs(raw, text):
     agent = Agent("printer0")
-    assert agent.print_next("a4") == [raw]
+    for _ in range(2):
+        assert agent.print_next("a4") == [raw]
     pages = agent.print_next("fanfold")
     assert b"".join(pages) == text
     assert all(page.count(b"\n") == 60 for page in pages[:-1])
@@ -105,7 +110,7 @@ def check_resending(raw):
 def check_empty_files(raw):
     """An empty file is acknowledged at a close or after a silence, even in a job that's full."""
     agent = Agent("printer0")
-    assert submit(b"lp", b"ldf\n", b"\0", gives_size=False)
+    assert submit(b"lp", b"ldf\n", b"\0", uncounted_size=0)
     assert agent.print_next("a4") == [b""]
     with connect(LPD_PORT) as client:
         for message in [b"\2lp\n", b"\3%d df\n" % len(raw), raw + b"\0", b"\0030 no\n", b"\0",
@@ -187,8 +192,10 @@ def main():
     server = start()
     try:
         assert not submit(b"lp", b"ldf\n", raw + b"x")
-        assert not submit(b"lp", b"ldf\n", raw + b"x", gives_size=False)
-        assert submit(b"lp", b"ldf\n", raw, gives_size=False)
+        assert not submit(b"lp", b"ldf\n", raw + b"x", uncounted_size=0)
+        assert not submit(b"lp", b"ldf\n", raw + b"x", uncounted_size=HUGE_SIZE)
+        assert submit(b"lp", b"ldf\n", raw, uncounted_size=0)
+        assert submit(b"lp", b"ldf\n", raw, uncounted_size=HUGE_SIZE)
         assert submit(b"wide", b"fdf\n", text)
 
         server.kill()
@@ -199,6 +206,7 @@ def main():
         check_empty_files(raw)
         check_reset(0, b"the first half")
         check_reset(0, b"\0")
+        check_reset(HUGE_SIZE, b"hello")
         check_large_jobs_take_turns()
         check_removal_from_elsewhere()
         check_removal_without_reply()
