@@ -522,6 +522,53 @@ test "a user who has no job left doesn't remove those of a shorter name" {
   })
 }
 
+fn submit_from(owners: [(Int, Str)]) {
+  for (number, owner) in owners { expect submit("lp", number, "P{owner}\nfdf\n", "text") }
+}
+
+const spaced_owners: List<(Int, Str)> = [(1, "Ann"), (2, "Ann Lee"), (3, "Room 12"), (12, "Bob")]
+
+test "a listing picks a user whose name has spaces" {
+  with_server(() => {
+    submit_from(spaced_owners)
+    expect request(3, "lp Ann Lee").lines()[1..]
+      == ["2nd    Ann Lee    002  (standard input)                      4 bytes"]
+    expect request(4, "lp Ann Lee") == """
+
+      Ann Lee: 2nd, waiting for a4             [job 002pc]
+              (standard input)                 4 bytes
+
+      """
+    expect request(3, "lp Ann Bob").lines()[1..].map(line => line[18..21]) == ["001", "012"]
+  })
+}
+
+test "root removes the jobs of a user whose name has spaces, and nobody else's" {
+  with_server(() => {
+    submit_from(spaced_owners)
+    expect request(5, "lp root Ann Lee") == "job 002pc: removed\n"
+    expect request(5, "lp root Room 12") == "job 003pc: removed\n"
+    expect is_queued(2)
+
+    // Now that Ann Lee has no job, it's two names.
+    expect request(5, "lp root Ann Lee") == "job 001pc: removed\n"
+  })
+}
+
+test "a list that's more than a name is read word by word" {
+  with_server(() => {
+    submit_from(spaced_owners)
+    expect request(5, "lp root Ann Lee 12") == "job 001pc: removed\njob 012pc: removed\n"
+  })
+}
+
+test "a list of numbers is never a name" {
+  with_server(() => {
+    submit_from([(4, "12 5"), (12, "Bob")])
+    expect request(5, "lp root 12 5") == "job 012pc: removed\n"
+  })
+}
+
 test "a removal is carried out in full, even if its client doesn't wait for a reply" {
   with_server(() => {
     for number in 1..=5 { expect submit("lp", number, "Pann\nfdf\n", "text") }
