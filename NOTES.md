@@ -13,6 +13,7 @@ SPEC.md is a short brief, and RFC 1179 wasn't at hand to check against. These we
 5. While one printer has my job, no other is given it.
 6. Nobody but me or `root` can remove my job.
 7. Apart from an empty file's lone 0, only the client's close ends a file of unknown size, and it keeps every byte.
+8. In a listing or root's removal, a list that's taken as one owner's name never picks anyone else's job.
 
 ## Other rules
 **Receiving**

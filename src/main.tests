@@ -569,6 +569,51 @@ test "a list of numbers is never a name" {
   })
 }
 
+// Each of these is both somebody's name and a list.
+table Phrase | words: Str {
+  ann        | "Ann"
+  lee        | "Lee"
+  ann_lee    | "Ann Lee"
+  ann_lee_1  | "Ann Lee 1"
+  room_2     | "Room 2"
+  numbers    | "2 0"
+}
+
+data Sent { owner: Phrase, is_in_queue: Bool }
+type FewSent = List<Sent> where it.size <= 5
+
+test "whoever has jobs, listings and root pick one owner by a whole name, or else go word by word" (
+  sent: FewSent,
+  list: Phrase,
+) {
+  is_name = list is not :numbers and sent.has(Sent { owner: list, is_in_queue: true })
+  words = list.words.words().list()
+  var picked = List<Text>()
+  for number, job in sent {
+    is_picked = if is_name {
+      job.owner == list
+    } else {
+      words.has(job.owner.words) or words.has("{number}")
+    }
+
+    if is_picked and job.is_in_queue { picked.push(number.zero_pad(3)) }
+  }
+
+  with_server(() => {
+    for number, job in sent {
+      queue = if job.is_in_queue { "lp" } else { "tags" }
+      expect submit(queue, number, "P{job.owner.words}\nfdf\n", "text")
+    }
+
+    expect request(3, "lp {list.words}").lines()[1..].map(line => copy line[18..21]) == picked
+    long = request(4, "lp {list.words}")
+    expect long.count("[job ") == picked.size and picked.all(number => long.contains("{number}pc"))
+    removed = picked.map(number => "job {number}pc: removed\n").join("")
+    expect request(5, "lp root {list.words}")
+      == if picked.is_empty() { "no matching jobs\n" } else { removed }
+  })
+}
+
 test "a removal is carried out in full, even if its client doesn't wait for a reply" {
   with_server(() => {
     for number in 1..=5 { expect submit("lp", number, "Pann\nfdf\n", "text") }

@@ -6,6 +6,7 @@ import ./control { label, max_label_size }
 import ./jobs { Job, JobId, Remover, Selector }
 import ./legacy_text
 import ./requests
+import ./selection
 import ./state { database, Removal, State }
 
 // Who is asking, and for which jobs.
@@ -28,6 +29,12 @@ fn read_order(spool: State, queue: Str, address: addr.Addr, operands: [u8]) -> O
   // **Rule 6.** Whatever is in the spool, a request isn't taken for that of a user who accounts for
   // only some of its words.
   claim result.remover.name == "root" or could_be_from(result.remover.name, operands)
+
+  // **Rule 8.** If what follows the user's name is an owner's name, it picks nobody else's job.
+  claim any end in 0..=operands.size {
+    label(operands[..end]) == result.remover.name
+      and selection.honors_names(spool, queue, operands[end..], result.selectors)
+  }
 
   // One word and then a number, as in "root 2", is that user asking for that number.
   claim every end in 1..operands.size {
