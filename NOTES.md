@@ -1,9 +1,7 @@
 # Notes
 
 ## Open questions
-SPEC.md is a short brief, and RFC 1179 wasn't at hand to check against. These were decided without the owner.
-
-- **Where does a name with spaces end?** LPD can't say. `Ann Lee 2` is taken to be from Ann Lee, since Ann has no use for another's name. But `Room 12 5` is from Room, and removes Room's jobs 12 and 5, unless Room 12 has a job in that queue from the same address. And `root Ann Lee` removes the jobs of Ann and of Lee, and not those of Ann Lee. `root beer 2` is root's, unless the user `root beer` has a job there.
+None.
 
 ## Rules that must always hold
 1. A job is offered only when every file that it names has arrived.
@@ -49,7 +47,7 @@ SPEC.md is a short brief, and RFC 1179 wasn't at hand to check against. These we
 
 **Listing and removing**
 - Users see the client's three-digit job number, which several jobs may share, and a removal by number covers each that the user may remove. A word of digits is always a number, and not a name.
-- A removal's user is its first word, unless more of its words spell the owner of a job that its address has in that queue. Then it's the longest such name, of up to 131 bytes, though a number at the end of the line is always a job's. Anyone but `root` may list either numbers or just their own name. With any other list, their name is taken to run up to the numbers at the end. A list can't pick another user whose name has spaces.
+- A removal's user is its first word, unless more of its words spell the owner of a job that its address has in that queue. Then it's the longest such name, of up to 131 bytes, though a number at the end of the line is always a job's. Anyone but `root` may list either numbers or just their own name. With any other list, their name is taken to run up to the numbers at the end.
 - Anyone may list a queue.
 - Anyone can give any name, so a removal only reaches jobs that were sent from the same address, unless it's by `root` on the spool's own machine.
 - Users may remove their own jobs by name, as `lprm -` does.

@@ -33,6 +33,14 @@ So a client that streams a lone 0 and then stalls for two seconds is taken to ha
 
 A data file's size of 1,000,000,000,000 or more, up to 18,446,744,073,709,551,615, also means that the size is unknown. Such a file ends only at the client's close, even if it's a lone 0. A smaller size that doesn't fit the job is refused at once.
 
+## Names with spaces
+In a listing or root's removal, a list that's exactly the name of someone who has a job in that queue, and isn't just numbers, picks that owner's jobs and no others. Any other list is read word by word. LPD can't say where a name ends, so these limits remain:
+- Root's `Ann Lee` still means Ann and Lee when Ann Lee has no job there, as when hers has just been printed. Likewise `Room 12` then means Room and job 12. While she has one, ask for Ann and for Lee separately.
+- The name has to be the whole list, with the same spacing. `Ann Lee 12` means Ann, Lee and job 12.
+- A name that's just numbers, such as `12 5`, can't be picked by name.
+- Names are kept to 131 bytes. If that drops a whole word from one, give it as a listing shows it.
+- A removal begins with who is asking, which can be misread too. `Room 12 5` is from Room, and removes Room's jobs 12 and 5, unless Room 12 has a job in that queue from the same address. `root beer 2` is root's, unless the user `root beer` has such a job.
+
 ## The agents' protocol
 An agent sends one line at a time.
 
@@ -82,10 +90,11 @@ A printer has its job for ten minutes from `NEXT` or its last `BUSY`, even if th
 **Removal**
 - A job that a request picks is removed exactly when its owner or root asks from its sender's address, or root asks from the spool's own machine. The address is the connection's.
 - The line `\5QUEUE OWNER NUMBER`, from the sender's address, picks the job in its owner's name, even if that name has spaces, for names of up to 131 bytes. A list picks exactly the jobs in that queue that it names, and no other job is removed.
+- If a removal's whole list is the name of someone with a job in that queue, isn't just numbers and is at most 131 bytes, it picks that owner's jobs and nobody else's.
 - A request with no list picks the oldest job in that queue that a printer has and that the user may remove, and none only if there isn't one.
-- A request is taken to be from a user other than root only if it's that user's name, followed by nothing but numbers or the name again. NOTES.md has the lines that can still be read in two ways.
+- A request is taken to be from a user other than root only if it's that user's name, followed by nothing but numbers or the name again. "Names with spaces" has the lines that can still be read in two ways.
 - Each job that was picked is tried, unless the store fails.
-- Only tested: decoding names, reading a list that isn't a single number, and that a client needn't wait for the reply.
+- Only tested: decoding names, lists of over 131 bytes, splitting a list into its words, and that a client needn't wait for the reply.
 
 The proofs take the store and the listener on trust, and most are about calls that don't panic. Names in LPD are believed, since it has no sign-in.
 

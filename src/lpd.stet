@@ -7,6 +7,7 @@ import ./queues { Queue }
 import ./receiving
 import ./removal
 import ./requests { Request }
+import ./selection
 import ./state { database }
 
 const max_line_size = 4_096
@@ -45,12 +46,12 @@ pub fn handle_connection(edit connection: listener.Connection, offered: [Queue])
       queue = queues.find(offered, name) else return connection.send(receiving.refused)
       receiving.receive_jobs(edit connection, queue, sender)
     }
-    :list(detail, selectors) => {
+    :list(detail, operands) => {
       if not is_known(offered, name) { return connection.send("{name}: unknown queue\n") }
       listing.list(
         database.state(),
         name,
-        selectors,
+        selection.read_list(database.state(), name, operands),
         detail,
         Clock.now(),
         text => connection.send(text),

@@ -6,7 +6,7 @@ import ./control { label, max_label_size }
 import ./jobs { Job, JobId, Remover, Selector }
 import ./legacy_text
 import ./requests
-import ./selection
+import ./selection { is_numbers }
 import ./state { database, Removal, State }
 
 // Who is asking, and for which jobs.
@@ -67,7 +67,7 @@ fn read_order(spool: State, queue: Str, address: addr.Addr, operands: [u8]) -> O
   selectors: List<Selector> = if is_own_name {
     [:owner(name)]
   } else {
-    requests.parse_selectors(list)
+    selection.read_list(spool, queue, list)
   }
 
   Order { remover: Remover { name, address }, selectors }
@@ -96,8 +96,6 @@ fn name_end(owners: Set<Text>, operands: [u8]) -> Size {
 fn is_list_for(name: Str, list: [u8]) -> Bool {
   name == "root" or is_numbers(list) or label(list) == name
 }
-
-fn is_numbers(list: [u8]) -> Bool { list.all(byte => byte.is_digit() or byte.is_space()) }
 
 // Where the last word that isn't a number ends.
 fn numbers_start(operands: [u8]) -> Size {

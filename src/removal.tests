@@ -36,6 +36,15 @@ test "a job in another queue, or from another address, doesn't change who is ask
   expect read_order(spool, "lp", desk(1), "Room 12 2").remover.name == "Room"
 }
 
+test "root can't reach a job from elsewhere by its owner's name, and gets no other in its place" {
+  var spool = State()
+  _ = add_job(edit spool, lines: "PAnn\nfdf\n")
+  id = add_job(edit spool, lines: "PAnn Lee\nfdf\n", sender: desk(2))
+  Order { remover, selectors } = read_order(spool, "lp", desk(1), "root Ann Lee")
+  expect requested(spool, "lp", remover, selectors, Moment.epoch()) == [id]
+  expect spool.remove(id, remover) is :denied
+}
+
 test "an owner can remove a job by number or by name, with the name that it was sent under" {
   name = each("ann", "Ann  Lee", "Ann\tLee", " Zoë B ", "root beer", "x".repeat(200))[..]
   var spool = State()

@@ -7,11 +7,12 @@ import ./listing { Detail }
 // A connection begins with one of these.
 pub data Request { queue: Text, action: Action }
 
+// Operands are passed on unread, since only the spool's jobs can say where a name with spaces ends.
 pub type Action =
   | print_waiting
   | receive
-  | list(Detail, List<Selector>)
-  | remove(operands: List<u8>)  // Only the spool's jobs can say where a name with spaces ends.
+  | list(Detail, operands: List<u8>)
+  | remove(operands: List<u8>)
 
 // After `receive`, the client sends any number of these.
 pub type Subcommand =
@@ -45,8 +46,8 @@ pub fn parse_request(line: [u8]) -> Request? {
   action: Action = match code {
     1 => :print_waiting
     2 => :receive
-    3 => :list(:short, parse_selectors(operands))
-    4 => :list(:long, parse_selectors(operands))
+    3 => :list(:short, copy operands)
+    4 => :list(:long, copy operands)
     5 if not operands.trim().is_empty() => :remove(copy operands.trim())
     else => return none
   }

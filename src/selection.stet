@@ -1,6 +1,8 @@
 // Reads the list of jobs in a listing or a removal request.
+import ./control { label, max_label_size }
 import ./jobs { JobId, Selector }
 import ./legacy_text
+import ./requests
 import ./state { State }
 
 // Whether the whole list is this name, and isn't just numbers.
@@ -17,4 +19,39 @@ pub spec fn honors_names(spool: State, queue: Str, list: [u8], selectors: [Selec
       selectors.size == 1 and selectors[0] is :owner(name) and name == job.control.owner
     }
   }
+}
+
+// LPD doesn't allow for a name with spaces, so only the queue's jobs can show that a list is one.
+pub fn read_list(spool: State, queue: Str, list: [u8]) -> List<Selector> {
+  claim honors_names(spool, queue, list, result)
+
+  // A single number is a job's, whoever has jobs.
+  claim if list.size > 0 and list[0] == ' ' and list[1..].to_u64() is some(number) {
+    result == [:number(number)]
+  }
+
+  // Any other list is read word by word.
+  claim result == requests.parse_selectors(list)
+    or (result == [:owner(label(list))] and not is_numbers(list) and any id: JobId {
+      spool.jobs.row(id) is some(job) and job.queue == queue and job.control.owner == label(list)
+    })
+
+  if not is_numbers(list) and not loses_a_word(list) {
+    name = label(list)
+    for row in spool.jobs.all() {
+      job = row.value()
+      if job.queue == queue and job.control.owner == name { return [:owner(name)] }
+    }
+  }
+
+  requests.parse_selectors(list)
+}
+
+pub fn is_numbers(list: [u8]) -> Bool { list.all(byte => byte.is_digit() or byte.is_space()) }
+
+// A long name is cut short. If that would drop all of a list's last word, it's more than one name.
+fn loses_a_word(list: [u8]) -> Bool {
+  words = list.trim()
+  last_space = words.find_last_where(byte => byte.is_space()) else return false
+  legacy_text.decode(words).size > max_label_size and label(words[..last_space]) == label(list)
 }
