@@ -35,13 +35,13 @@ def connect(port, source="127.0.0.1"):
     return socket.create_connection(("127.0.0.1", port), timeout=60, source_address=(source, 0))
 
 
-def submit(queue, lines, contents, uncounted_size=None):
+def submit(queue, lines, contents, uncounted_size=None, source="127.0.0.1"):
     """Sends a job whose data file is "df", and returns whether it was accepted.
 
     With `uncounted_size`, that's announced in place of its size, and a close ends the file.
     """
     control = b"Hpc\nPann\n" + lines
-    with connect(LPD_PORT) as client:
+    with connect(LPD_PORT, source) as client:
         for message in [b"\2%s\n" % queue, b"\2%d cfA001pc\n" % len(control), control + b"\0",
                         b"\3%d df\n" % (len(contents) if uncounted_size is None else uncounted_size)]:
             client.sendall(message)
@@ -186,6 +186,33 @@ def check_many_clients():
         assert sorted(sum(pool.map(print_all, TOKENS), [])) == sorted(texts)
 
 
+def cpu_ticks(server, work):
+    """The processor time that the server spends on 500 calls of `work`."""
+    def so_far():
+        with open(f"/proc/{server.pid}/stat") as stat:
+            return sum(map(int, stat.read().rpartition(")")[2].split()[11:13]))
+
+    before = so_far()
+    for _ in range(500):
+        work()
+    return so_far() - before
+
+
+def check_full_spool(server):
+    """The spool takes 10,000 jobs, and the last ones aren't much more work than the first."""
+    def accept(host, count=1):
+        for _ in range(count):
+            assert submit(b"lp", b"fdf\n", b"text\n", source=f"127.0.0.{host}")
+
+    when_empty = cpu_ticks(server, lambda: accept(1))
+    with ThreadPoolExecutor(9) as pool:
+        list(pool.map(lambda host: accept(host, 1_000), range(2, 11)))
+    assert not submit(b"lp", b"fdf\n", b"text\n", source="127.0.0.2")
+    when_full = cpu_ticks(server, lambda: accept(1))
+    assert not submit(b"lp", b"fdf\n", b"text\n", source="127.0.0.11")
+    assert when_full < 4 * when_empty, (when_empty, when_full)
+
+
 def main():
     raw = random.Random(1).randbytes(MAX_JOB_SIZE)
     text = b"".join(b"line %058d\n" % i for i in range(MAX_JOB_SIZE // 64))
@@ -214,6 +241,7 @@ def main():
 
         assert submit(b"lp", b"ldf\n", raw)
         assert request(b"\5lp ann 1") == b"job 001pc: removed\n"
+        check_full_spool(server)
         server.terminate()
         assert server.wait(30) == 0
     finally:
