@@ -288,15 +288,21 @@ fn State.check_room_for(self, job: Job) fails NoRoom {
 
   if @jobs.size() >= max_jobs { fail NoRoom.spool_full }
   var count = 1, size = job.size()
-  for done, id in @jobs.all().keys() {
-    invariant count == 1 + count_from(@jobs.entries()[..done], job.sender)
-    invariant size == size_of(job) + bytes_from(@jobs.entries()[..done], job.sender)
+  spec rows = @jobs.entries()
+  for done, row in @jobs.all() {
+    invariant _rest.rows_left().size() == rows.size - done
+    invariant every i in 0..rows.size { _rest.rows_left().has(rows[i].0) == (i >= done) }
+    invariant count == 1 + count_from(rows[..done], job.sender)
+    invariant size == size_of(job) + bytes_from(rows[..done], job.sender)
 
-    other = @jobs.get(id) else panic("its key was just listed")
-    prove identical(other, @jobs.entries()[done].1)
-    if other.sender == job.sender {
+    prove done < rows.size
+    prove row.key() == rows[done].0
+    prove identical(row.value(), rows[done].1)
+
+    // This runs for every waiting job, so it reads just what it needs and copies no row.
+    if row.read(other => other.sender) == job.sender {
       count += 1
-      size += other.size()
+      size += row.read(other => other.size())
     }
   }
 
