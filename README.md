@@ -90,7 +90,7 @@ A printer has its job for ten minutes from `NEXT` or its last `BUSY`, even if th
 **Removal**
 - A job that a request picks is removed exactly when its owner or root asks from its sender's address, or root asks from the spool's own machine. The address is the connection's.
 - The line `\5QUEUE OWNER NUMBER`, from the sender's address, picks the job in its owner's name, even if that name has spaces, for names of up to 131 bytes. A list picks exactly the jobs in that queue that it names, and no other job is removed.
-- If a removal's whole list is the name of someone with a job in that queue, isn't just numbers and is at most 131 bytes, it picks that owner's jobs and nobody else's.
+- If the whole list in root's removal is the name of someone with a job in that queue, isn't just numbers and is at most 131 bytes, it picks that owner's jobs and nobody else's.
 - A request with no list picks the oldest job in that queue that a printer has and that the user may remove, and none only if there isn't one.
 - A request is taken to be from a user other than root only if it's that user's name, followed by nothing but numbers or the name again. "Names with spaces" has the lines that can still be read in two ways.
 - Each job that was picked is tried, unless the store fails.
