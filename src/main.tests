@@ -262,6 +262,14 @@ test "one sender's large jobs take turns, and don't hold up small ones" {
   })
 }
 
+test "a size that doesn't fit is refused at once, even while large jobs are taking turns" {
+  size = each((64 << 20) + 1, 999_999_999_999)
+  with_server(() => {
+    for client in ["a", "b"] { announce(client, "l", 0) }
+    expect begin("c", "lp") and is_refused("c", "\u{3}{size} df\n")
+  })
+}
+
 test "a job is large once its files come to over 1 MiB, however small each is" {
   with_server(() => {
     for client in ["a", "b", "c"] { expect begin(client, "lp") }
