@@ -89,6 +89,11 @@ fn receive_until_end(
 }
 
 fn makes_job_large(subcommand: Subcommand, arrived: Assembly) -> Bool {
+  // A file that's going to be refused for its size doesn't wait for a turn.
+  claim if result and subcommand is :data_file(size, name) and 0 < size < 1_000_000_000_000 {
+    assembly.would_fit(arrived.files, name, size)
+  }
+
   subcommand is :data_file(size, _)
     and (size == 0 or i128(size) + arrived.size() > max_small_job_size)
 }
