@@ -94,9 +94,12 @@ fn makes_job_large(subcommand: Subcommand, arrived: Assembly) -> Bool {
     assembly.would_fit(arrived.files, name, size)
   }
 
-  subcommand is :data_file(size, _)
-    and (size == 0 or i128(size) + arrived.size() > max_small_job_size)
+  :data_file(size, name) = subcommand else return false
+  if not is_counted(size) { return true }
+  Int(size) <= arrived.room_for(name) and Int(size) + arrived.size() > max_small_job_size
 }
+
+fn is_counted(size: u64) -> Bool { 0 < size < min_uncounted_size }
 
 fn ack_and_read_next(edit connection: listener.Connection, arrived: Assembly) -> Subcommand {
   connection.send(accepted)
@@ -164,10 +167,9 @@ fn follow(
     }
     :data_file(size, name) => {
       room = arrived.room_for(name)
-      is_counted = 0 < size < min_uncounted_size
-      if is_counted and i128(size) > room { fail assembly.Refusal.too_large }
+      if is_counted(size) and i128(size) > room { fail assembly.Refusal.too_large }
       connection.send(accepted)
-      contents = if is_counted {
+      contents = if is_counted(size) {
         read_file(edit connection, Int(size))
       } else {
         read_to_end(edit connection, room, may_be_empty: size == 0)
