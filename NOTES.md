@@ -1,7 +1,7 @@
 # Notes
 
 ## Open questions
-None.
+- Does `@PJL ENTER LANGUAGE=NAME` have to begin its line? For now it doesn't, since drivers put it straight after an ESC `%-12345X`, and not only the first. So one at the end of a PJL comment counts too.
 
 ## Rules that must always hold
 1. A job is offered only when every file that it names has arrived.
@@ -12,6 +12,9 @@ None.
 6. Nobody but me or `root` can remove my job.
 7. Apart from an empty file's lone 0, only the client's close ends a file of unknown size, and it keeps every byte.
 8. In a listing or root's removal, a list that's taken as one owner's name never picks anyone else's job.
+9. A printer that has said what it speaks is never sent a part in another language.
+10. A recognized file reaches the printer byte for byte, once for each copy.
+11. A job that a printer rejects is kept, and never goes to that printer again.
 
 ## Other rules
 **Receiving**
@@ -36,8 +39,12 @@ None.
 
 **Printing**
 - Each queue has one paper, and a job keeps the paper that its queue had when it arrived.
-- A job gets a cover sheet only if its control file asks for one with an `L` line.
-- `f`, `p` and `r` files are paginated. Every other format, including `l`, goes to the printer untouched. An empty `f`, `p` or `r` file prints no sheet, and one in another format is a part of size 0.
+- A job gets a cover sheet only if its control file asks for one with an `L` line, and its printer speaks `text` or hasn't said what it speaks.
+- `p` and `r` files are paginated, and so are `f` files that aren't recognized. Every other file goes to the printer untouched. An empty `f`, `p` or `r` file prints no sheet, and one in another format is a part of size 0, which needs that format's language.
+- In `@PJL ENTER LANGUAGE=NAME`, the name is one word with no `=`. A line with no name, or with more after it, is passed over. A tab isn't a space there.
+- `raw` is a language like any other, so a printer that speaks only `raw` isn't given a PDF. `SPEAKS` takes the names in lower case.
+- A rejection goes by the printer's name in `PRINTERS`, and lasts as long as its job. Listings order those names by their bytes, so capitals come first.
+- A job from before the spool knew languages has the start of its files read each time that the spool starts. If that fails, the log says so. Until the next start, the job is then listed without its languages, and offered only to agents that haven't said `SPEAKS`.
 - `T`, `W` and `I` apply to the instructions after them. The width is 132 by default, and is reduced to the paper's, which `W0` also means. The indent is reduced to half of the width.
 - A line that's too wide goes on in the next row, and so does one with over 2,048 bytes of overprinting. Tabs stop every eight columns. Backspaces and carriage returns overprint, but what would overprint an earlier row of a folded line gets a row of its own. Other ASCII control characters are discarded, though they still make a row, so a Ctrl-Z after a last page that's full or ejected adds a blank sheet.
 - A carriage return by itself doesn't end a line, so text with old Macintosh line ends is printed over itself.
@@ -48,7 +55,7 @@ None.
 **Listing and removing**
 - Users see the client's three-digit job number, which several jobs may share, and a removal by number covers each that the user may remove. A word of digits is always a number, and not a name.
 - A removal's user is its first word, unless more of its words spell the owner of a job that its address has in that queue. Then it's the longest such name, of up to 131 bytes, though a number at the end of the line is always a job's. Anyone but `root` may list either numbers or just their own name. With any other list, their name is taken to run up to the numbers at the end.
-- Anyone may list a queue.
+- Anyone may list a queue, and so see its jobs' languages and why they were rejected.
 - Anyone can give any name, so a removal only reaches jobs that were sent from the same address, unless it's by `root` on the spool's own machine.
 - Users may remove their own jobs by name, as `lprm -` does.
 - A job that's removed is gone, even if a printer has it.
