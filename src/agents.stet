@@ -167,9 +167,9 @@ fn send_part(edit connection: listener.Connection, part: Part) {
       :cover(text) => is_sheet_sent(text.bytes)
       :page(heading, body) =>
         is_sheet_sent(heading.bytes + body.rows.flat_map(row => row.printed + ['\n']))
-      :file(format, bytes) => listener.Connection.send.calls.size == 2
+      :file(language, bytes) => listener.Connection.send.calls.size == 2
         and (any listener.Connection.send(_, line) returned _ {
-          line == "FILE {format.name} {bytes.size}\n"
+          line == "FILE {language.name} {bytes.size}\n"
         })
         and (last listener.Connection.send(_, sent) returned _ and sent == bytes)
     }
@@ -178,8 +178,8 @@ fn send_part(edit connection: listener.Connection, part: Part) {
   match part {
     :cover(text) => send_sheet(edit connection, text)
     :page(heading, body) => send_sheet(edit connection, concat([heading, body.bytes()]))
-    :file(format, bytes) => {
-      connection.send("FILE {format.name} {bytes.size}\n")
+    :file(language, bytes) => {
+      connection.send("FILE {language.name} {bytes.size}\n")
       connection.send(bytes)
     }
   }

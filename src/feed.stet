@@ -1,10 +1,10 @@
 // What a printer is fed, with a record of it for the proofs.
-import ./control { Format }
+import ./languages { Language }
 import ./pages { Page, wording_of_rows }
 
 // A cover and a page are each one sheet of plain text. A file is in a printer's own language, and
 // is left as it came.
-pub type Part = cover(Text) | page(heading: Text, body: Page) | file(Format, [u8])
+pub type Part = cover(Text) | page(heading: Text, body: Page) | file(Language, [u8])
 
 // What a part has of the user's own files. Covers and headings are the spool's.
 pub spec fn text_of(part: Part) -> [u8] {

@@ -444,6 +444,20 @@ test "an agent gets nothing without a token, and a bad command closes its connec
   })
 }
 
+// ## Languages
+
+const pdf = "%PDF-1.4\n"
+
+fn file_part(language: Str, contents: Str) -> Text { "FILE {language} {contents.size}\n{contents}" }
+
+test "a recognized file is never paginated, and each copy is one raw part" {
+  contents = each(pdf, "\u{4}%!PS\n", "\u{1b}Ehi\u{1b}E", "^XA^XZ", "\u{1b}%-12345X")
+  with_server(() => {
+    expect submit("lp", 1, "Pann\nW5\nI2\nfdf\nfdf\nldf\n", contents)
+    expect next_job() == "JOB 1 a4\n{file_part("raw", contents).repeat(3)}END\n"
+  })
+}
+
 // ## Listing and removing
 
 test "a listing can pick jobs by number or by owner" {

@@ -5,6 +5,7 @@ import ./control { Document, Format }
 import ./feed { Fed, Feed }
 import ./fortran
 import ./jobs { Job }
+import ./languages
 import ./legacy_text { fit }
 import ./pages { Pages }
 import ./queues { Paper }
@@ -14,6 +15,7 @@ const heading_rows = 2
 
 // What a printer has to be fed for one copy of a document.
 spec fn text_of_copy(format: Format, contents: [u8]) -> [u8] {
+  if languages.is_recognized(format, contents) { return contents }
   match format {
     :text | :headed_text => wording(contents)
     :fortran => fortran.wording_of(contents)
@@ -34,7 +36,8 @@ spec fn text_of_documents(documents: [Document], files: Files) -> [u8] {
 
 // Passes each part to `emit`, in the order that they're to be printed.
 pub fn print<E>(job: Job, files: Files, now: Moment, emit: fn(Fed) fails E) -> Feed fails E {
-  // **Rule 4.** The printer is fed every copy of every document, in order, and no other text.
+  // **Rules 4 and 10.** The printer is fed every copy of every document, in order, and no other
+  // text.
   claim if succeeds {
     result.text == text_of_documents(job.control.documents, files)
   }
@@ -78,6 +81,21 @@ fn print_document<E>(
     out.text == old out.text + text_of_copy(document.format, contents)
   }
 
+  // **Rule 10.** A recognized file is one part, with all of its bytes.
+  claim if succeeds and languages.is_recognized(document.format, contents) {
+    Feed.put.calls.size == 1
+  }
+
+  claim before Feed.put(_, part) {
+    if languages.is_recognized(document.format, contents) {
+      part is :file(_, bytes) and bytes == contents
+    }
+  }
+
+  if languages.recognize(document.format, contents) is not none {
+    return out.put(:file(:raw, contents), emit)
+  }
+
   match document.format {
     :text => {
       layout = layout_for(contents, paper, document.width, document.indent)
@@ -95,7 +113,7 @@ fn print_document<E>(
       print_pages(edit out, Pages(plain, layout, paper.lines), _ => "", emit)
     }
     :raw | :postscript | :cif | :dvi | :plot | :ditroff | :troff | :raster =>
-      out.put(:file(document.format, contents), emit)
+      out.put(:file(languages.of_format(document.format), contents), emit)
   }
 }
 

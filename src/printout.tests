@@ -71,9 +71,10 @@ test "a long file of numbered lines comes out whole, in each paginated format" {
 
 test "every sheet fits the smallest paper" (name: Text, contents: Text) {
   label = name.replace("\n", " ")
+  as_text = if languages.recognize(:text, contents) is none { "fdf\n" } else { "" }
   for page in pages_of(
     "20x10",
-    "J{label}\nC{label}\nL{label}\nT{label}\nfdf\npdf\nrdf\n",
+    "J{label}\nC{label}\nL{label}\nT{label}\n{as_text}pdf\nrdf\n",
     contents,
   ) {
     expect page.count("\n") <= 10

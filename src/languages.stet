@@ -1,0 +1,84 @@
+// The languages that printers speak, and which of them a file is in.
+import ./control { Format }
+
+// No more of a file than this is looked at.
+const head_size = 16_384
+
+const pjl_command = "@PJL ENTER LANGUAGE"
+const padding = ascii_set(" \r")
+
+pub type Language =
+  | text
+  | pdf
+  | pcl
+  | pclxl
+  | zpl
+  | raw
+  | postscript
+  | cif
+  | dvi
+  | plot
+  | ditroff
+  | troff
+  | raster
+
+// The language that a file is sent in if it isn't recognized.
+pub table of_format(format: Format) -> Language {
+  :text or :headed_text or :fortran => :text
+  :raw                              => :raw
+  :postscript                       => :postscript
+  :cif                              => :cif
+  :dvi                              => :dvi
+  :plot                             => :plot
+  :ditroff                          => :ditroff
+  :troff                            => :troff
+  :raster                           => :raster
+}
+
+pub spec fn is_recognized(format: Format, contents: [u8]) -> Bool {
+  format.letter is 'f' | 'l'
+    and (contents.starts_with("%!")
+      or contents.starts_with("\u{4}%!")
+      or contents.starts_with("%PDF-")
+      or contents.starts_with("\u{1b}E")
+      or contents.starts_with("^XA")
+      or contents.starts_with("\u{1b}%-12345X"))
+}
+
+// Clients mark almost everything `f` or `l`, so such a file's first bytes say what it really is.
+pub fn recognize(format: Format, contents: [u8]) -> Language? {
+  claim (result is not none) == is_recognized(format, contents)
+  claim result != some(:text)
+
+  if format is not (:text | :raw) { return none }
+  if contents.starts_with("%!") or contents.starts_with("\u{4}%!") { return :postscript }
+  if contents.starts_with("%PDF-") { return :pdf }
+  if contents.starts_with("\u{1b}E") { return :pcl }
+  if contents.starts_with("^XA") { return :zpl }
+  if contents.starts_with("\u{1b}%-12345X") { return pjl_language(contents.first_items(head_size)) }
+  none
+}
+
+// PJL is a few lines of settings, one of which names the language of what follows them.
+fn pjl_language(head: [u8]) -> Language {
+  end = head.find_last('\n') else return :raw
+  for line in head[..end].split('\n') {
+    name = entered_name(line) else continue
+    language = Language.from_name(name.utf8_lossy().lower_ascii()) else return :raw
+    return if language is :postscript | :pdf | :pcl | :pclxl { language } else { :raw }
+  }
+
+  :raw
+}
+
+// The name, if this line ends with "@PJL ENTER LANGUAGE=NAME".
+fn entered_name(line: [u8]) -> [u8]? {
+  (before, after) = line.cut_last('=')
+  value = try after
+  command = before.trim_chars(" ").last_items(pjl_command.size)
+  if not command.equals_no_case_ascii(pjl_command) { return none }
+
+  rest = value[value.skip(0, " ")..]
+  end = rest.find_in(padding) else rest.size
+  if end > 0 and rest.skip(end, padding) == rest.size { rest[..end] } else { none }
+}
