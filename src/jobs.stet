@@ -1,6 +1,7 @@
 // A job in the spool.
 import addr
 import ./control { Control, FileName }
+import ./languages { Language }
 import ./queues { Name, Paper }
 
 // The spool's own number for a job. These go up in the order that jobs are accepted.
@@ -13,6 +14,8 @@ pub data Job {
   sender: addr.Addr,
   control: Control,
   file_sizes: Map<FileName, Size>,
+  // What a printer has to speak, or none if the job is from before the spool knew languages.
+  needs: List<Language>? = none,
 }
 
 pub fn Job.size(self) -> Int { @file_sizes.values().sum() }

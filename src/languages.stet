@@ -1,5 +1,6 @@
 // The languages that printers speak, and which of them a file is in.
-import ./control { Format }
+import ./assembly { Files }
+import ./control { Document, Format }
 
 // No more of a file than this is looked at.
 const head_size = 16_384
@@ -21,6 +22,8 @@ pub type Language =
   | ditroff
   | troff
   | raster
+
+// ## What a file is in
 
 // The language that a file is sent in if it isn't recognized.
 pub table of_format(format: Format) -> Language {
@@ -81,4 +84,34 @@ fn entered_name(line: [u8]) -> [u8]? {
   rest = value[value.skip(0, " ")..]
   end = rest.find_in(padding) else rest.size
   if end > 0 and rest.skip(end, padding) == rest.size { rest[..end] } else { none }
+}
+
+// ## What a job needs
+
+// An empty file that's paginated prints no sheet, so it needs no language.
+pub fn needed_for(format: Format, contents: [u8]) -> Language? {
+  language = recognize(format, contents) else of_format(format)
+  if language is :text and contents.is_empty() { none } else { language }
+}
+
+pub spec fn is_needed(language: Language, documents: [Document], files: Files) -> Bool {
+  any document in documents {
+    files.get(document.file) is some(contents)
+      and needed_for(document.format, contents) == some(language)
+  }
+}
+
+// Each language that these documents need, once.
+pub fn needed_by(documents: [Document], files: Files) -> List<Language> {
+  claim every language: Language {
+    result.has(language) == is_needed(language, documents, files)
+  }
+
+  var needs = List<Language>()
+  for document in documents {
+    contents = files.get(document.file) else panic("a job has every file that it names")
+    if needed_for(document.format, contents) is some(language) { needs.push_unique(language) }
+  }
+
+  needs
 }

@@ -1,6 +1,7 @@
 // Describes a queue, in the layout that BSD's lpq made familiar.
 import ./control { Document }
 import ./jobs { Job, Selector }
+import ./languages { Language }
 import ./legacy_text { fit }
 import ./state { State }
 
@@ -28,7 +29,7 @@ pub fn list<E>(
     rank = if printer is none { ordinal(place) } else { "active" }
     match detail {
       :short => emit("{if is_first { short_heading } else { "" }}{short_entry(job, rank)}")
-      :long => emit(long_entry(job, rank, printer))
+      :long => emit(long_entry(job, rank, printer, job.needs))
     }
 
     is_first = false
@@ -43,8 +44,13 @@ fn short_entry(job: Job, rank: Str) -> Text {
   "{rank.pad_end(6)} {job.control.owner.pad_end(10)} {number}  {fit(files, 37)} {job.size()} bytes\n"
 }
 
-fn long_entry(job: Job, rank: Str, printer: Text?) -> Text {
-  status = if printer is some(name) { "on {name}" } else { "waiting for {job.paper.name}" }
+fn long_entry(job: Job, rank: Str, printer: Text?, needs: List<Language>?) -> Text {
+  status = if printer is some(name) {
+    "on {name}"
+  } else {
+    "waiting for {job.paper.name}{language_note(needs)}"
+  }
+
   summary = "{job.control.owner}: {rank}, {status}"
   var entry = "\n{summary.pad_end(40)} [job {job.label()}]\n"
   for document in job.control.documents {
@@ -54,6 +60,13 @@ fn long_entry(job: Job, rank: Str, printer: Text?) -> Text {
   }
 
   entry
+}
+
+// Nothing is said about a job that needs only text.
+fn language_note(needs: List<Language>?) -> Text {
+  known = needs else return ""
+  if known.all(language => language is :text) { return "" }
+  " ({known.map(language => language.name).sorted().join(", ")})"
 }
 
 // A client leaves the name blank when it prints from a pipe.

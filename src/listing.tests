@@ -44,3 +44,22 @@ test "a job keeps its rank when others aren't shown" {
 test "a job whose printer has fallen silent is waiting again" {
   expect listed([:number(7)], :long, noon + 10m).contains("ann: 1st, waiting for a4")
 }
+
+test "a long listing has a job's languages in alphabetical order, unless it needs only text" {
+  cases: List<(Str, Str, Str)> = [
+    ("fpr", "hello", ""),
+    ("fpr", "", ""),
+    ("flo", "", " (postscript, raw)"),
+    ("fl", "%PDF-", " (pdf)"),
+    ("pfr", "^XA", " (text, zpl)"),
+    ("vtngdcolf", "hello", " (cif, ditroff, dvi, plot, postscript, raster, raw, text, troff)"),
+  ]
+
+  for (letters, contents, note) in cases {
+    var spool = State(), text = ""
+    instructions = letters.char_list().map(letter => "{letter}df\n").join("")
+    _ = add_job(edit spool, lines: "Pann\nLann\n{instructions}", contents: contents)
+    list(spool, "lp", [], :long, noon, part => text.add(part))
+    expect text.cut('[').0.trim() == "ann: 1st, waiting for a4{note}"
+  }
+}

@@ -475,7 +475,7 @@ test "a listing can pick jobs by number or by owner" {
   })
 }
 
-test "nothing that an LPD client is told depends on what's in a job's files" {
+test "apart from their languages, an LPD client is told nothing of what's in a job's files" {
   with_server(() => {
     expect submit("lp", 1, "Pann\nfdf\n", each("raise", "fired"))
     expect request(3, "lp").ends_with("001  (standard input)                      5 bytes\n")

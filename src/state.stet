@@ -6,6 +6,7 @@ import ./assembly { Files, Submission }
 import ./control { FileName }
 import ./holds { Hold, time_set_aside, time_to_print }
 import ./jobs { Job, JobId, Remover }
+import ./languages
 import ./queues { Name, Queue }
 
 const max_jobs = 10_000
@@ -251,12 +252,26 @@ pub fn State.accept(edit self, job: Submission, queue: Queue, sender: addr.Addr)
     }
   }
 
+  // **Rule 9.** It's saved as needing just what its files do.
+  claim if succeeds {
+    @jobs.row(result)?.needs is some(needs) and every language: languages.Language {
+      needs.has(language) == languages.is_needed(language, job.control.documents, job.files)
+    }
+  }
+
   // A job is refused only for lack of room, and then nothing changes.
   claim succeeds == (old self).has_room_for(sender, job.files.values().sum(file => file.size))
   claim if fails { identical(self, old self) }
 
-  file_sizes = job.file_sizes()
-  row = Job { queue: queue.name, paper: queue.paper, sender, control: job.control, file_sizes }
+  row = Job {
+    queue: queue.name,
+    paper: queue.paper,
+    sender,
+    control: job.control,
+    file_sizes: job.file_sizes(),
+    needs: languages.needed_by(job.control.documents, job.files),
+  }
+
   @check_room_for(row)
 
   @last_id += 1
