@@ -29,7 +29,7 @@ pub fn list<E>(
     rank = if printer is none { ordinal(place) } else { "active" }
     match detail {
       :short => emit("{if is_first { short_heading } else { "" }}{short_entry(job, rank)}")
-      :long => emit(long_entry(job, rank, printer, job.needs))
+      :long => emit(long_entry(job, rank, printer, spool.needs(row.key())))
     }
 
     is_first = false

@@ -11,6 +11,7 @@ import server/saved_state
 import server/saved_state_disk
 import ./agents
 import ./lpd
+import ./old_jobs
 import ./queues { Queue }
 import ./removal
 import ./state { database, State }
@@ -18,7 +19,8 @@ import ./state { database, State }
 // Whatever is added later, only a printer's agent is given a job's files, or takes or confirms a
 // job.
 claim never uses State.files except [agents.send_job]
-claim never uses State.read_file except [State.files]
+claim never uses State.read_file except [State.files, State.first_chunks]
+claim never uses State.first_chunks except [State.recognize]
 claim never uses State.offer except [agents.run]
 claim never uses State.report except [agents.run]
 claim never uses State.remove except [removal.remove_jobs]
@@ -58,6 +60,7 @@ fn serve_agents(address: net.Address, tokens: config.Tokens) {
     port => Console.line("listening for agents on {address.line_with_port(port)}"),
     connection => agents.handle_connection(edit connection, tokens),
     (_, _) => {},
+    background: old_jobs.keep_trying,
   )
   if not has_listened { tasks.quit(1) }
 }
@@ -71,6 +74,7 @@ fn main() {
   data: Path = options.data?.path() else "data"
   with saved_state.Store = saved_state_disk.open_in(database, data, state.options) {
     database.upkeep().run(() => {
+      old_jobs.recognize_all()
       _ = tasks.all(
         () => serve_clients(options.listen, options.queue),
         () => serve_agents(options.agents, tokens),

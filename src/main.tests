@@ -458,6 +458,43 @@ test "a recognized file is never paginated, and each copy is one raw part" {
   })
 }
 
+// The program wrote this folder before it knew languages, and only its spare room is left out. Job
+// 1 prints the PDF on lp, and job 2 prints "^XA^XZ" and "hello\n" on tags, all as `f`.
+const old_data = embed "old_data/"
+
+fn with_old_data(scenario: fn()) {
+  paths = old_data.map(((name, _)) => "data/{name}")
+  var files = List<(Str, [u8])>()
+  for position, (_, bytes) in old_data { files.push((paths[position], bytes)) }
+  scenarios.run(main, settings: clients.settings, files: files, scenario)
+}
+
+test "jobs from before the spool knew languages are recognized at each start" {
+  with_old_data(() => {
+    for _ in 0..2 {
+      expect request(4, "lp").contains("ann: 1st, waiting for a4 (pdf) ")
+      expect request(4, "tags").contains("ann: 1st, waiting for labels (text, zpl) ")
+      power_loss()
+      start([])
+    }
+
+    expect next_job() == raw_job(1, pdf) and say("hall", "DONE 1") == "OK\n"
+  })
+}
+
+test "if the spool starts on a full disk, its old jobs are recognized once there's room" {
+  with_old_data(() => {
+    power_loss()
+    scenarios.main_host().edit_disk(disk => { disk.free_bytes = 0 })
+    start([])
+    expect is_queued(1)
+
+    scenarios.main_host().edit_disk(disk => { disk.free_bytes = 1 << 30 })
+    wait(1m)
+    expect request(4, "lp").contains("ann: 1st, waiting for a4 (pdf) ")
+  })
+}
+
 // ## Listing and removing
 
 test "a listing can pick jobs by number or by owner" {

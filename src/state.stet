@@ -6,7 +6,7 @@ import ./assembly { Files, Submission }
 import ./control { FileName }
 import ./holds { Hold, time_set_aside, time_to_print }
 import ./jobs { Job, JobId, Remover }
-import ./languages
+import ./languages { Language }
 import ./queues { Name, Queue }
 
 const max_jobs = 10_000
@@ -31,6 +31,8 @@ pub type State {
   holds: store.Table<JobId, Hold> = store.Table(),
   chunks: store.Table<ChunkKey, Chunk, store.OnDisk> = store.Table(),
   last_id: JobId = 0,
+  // What jobs from before the spool knew languages need. It's worked out again at each start.
+  old_needs: store.Table<JobId, List<Language>, store.Unsaved> = store.Table(),
   // The latest deletion, for the rules to judge. It isn't saved.
   exits: store.Table<JobId, Exit, store.Unsaved> = store.Table(),
 }
@@ -87,7 +89,9 @@ pub State is saved_state.Stored {
     nothing_is_left = after.jobs.all_changes(
       before.jobs,
       (id, _, now) => now is not none
-        or (after.chunks.count_under(id) == 0 and not after.holds.has(id)),
+        or (after.chunks.count_under(id) == 0
+          and not after.holds.has(id)
+          and not after.old_needs.has(id)),
     )
     kept_nothing_is_left = tx.keeps_rule("a job that's gone leaves nothing behind", nothing_is_left)
     proved require kept_nothing_is_left
@@ -227,6 +231,36 @@ pub fn State.files(self, id: JobId) -> Files? {
   files
 }
 
+// ## Languages
+
+// What a printer has to speak to print this job, if that's known.
+pub fn State.needs(self, id: JobId) -> List<Language>? {
+  saved = try @jobs.read(id, job => job.needs)
+  saved else @old_needs.get(id)
+}
+
+pub fn State.unrecognized(self) -> List<JobId> {
+  @jobs.all().keys().filter(id => @needs(id) is none)
+}
+
+// Works out what a job from before the spool knew languages needs.
+pub fn State.recognize(edit self, id: JobId) {
+  claim identical(self, State { ..old self, old_needs: @old_needs })
+
+  job = @jobs.get(id) else return
+  @old_needs.put(id, languages.needed_by(job.control.documents, @first_chunks(id, job)))
+}
+
+// A file's first chunk is enough to tell its language by.
+fn State.first_chunks(self, id: JobId, job: Job) -> Files {
+  var starts = Files()
+  for name, size in job.file_sizes {
+    starts[name] = Frozen.of(@read_file(id, name, min(size, chunk_size)))
+  }
+
+  starts
+}
+
 // ## Accepting jobs
 
 pub type NoRoom = spool_full | over_quota
@@ -254,7 +288,7 @@ pub fn State.accept(edit self, job: Submission, queue: Queue, sender: addr.Addr)
 
   // **Rule 9.** It's saved as needing just what its files do.
   claim if succeeds {
-    @jobs.row(result)?.needs is some(needs) and every language: languages.Language {
+    @jobs.row(result)?.needs is some(needs) and every language: Language {
       needs.has(language) == languages.is_needed(language, job.control.documents, job.files)
     }
   }
@@ -491,5 +525,6 @@ fn State.delete(edit self, id: JobId, take exit: Exit) {
   @exits.put(id, exit)
   @jobs.remove(id)
   @holds.remove(id)
+  @old_needs.remove(id)
   _ = @chunks.remove_range(:under(id))
 }

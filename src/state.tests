@@ -23,6 +23,29 @@ test "a file reads back as it was sent, wherever it ends in a chunk" {
   expect spool.files(id) is some(files) and files["df"] == Frozen.of(copy contents.bytes)
 }
 
+// Makes the job one from before the spool knew languages.
+fn State.forget_needs(edit self, id: JobId) {
+  _ = @jobs.update(id, job => { job.needs = none })
+}
+
+test "an old job turns out to need what a new one does, and leaves nothing behind" {
+  line = "\n@PJL ENTER LANGUAGE=PCLXL\n"
+  late_pjl = "\u{1b}%-12345X".pad_end(16_384 - line.size, 'x') + line
+  contents = each("", "hello", "%PDF-", late_pjl) + "x".repeat(each(0, chunk_size + 1))
+  var spool = State {}
+  id = add_job(edit spool, lines: "Pann\n{each("f", "l", "p", "d")}df\n", contents: contents)
+  needs = spool.needs(id)
+  expect spool.unrecognized() == []
+
+  spool.forget_needs(id)
+  expect spool.unrecognized() == [id]
+  spool.recognize(id)
+  expect spool.needs(id) == needs and spool.unrecognized() == []
+
+  expect spool.remove(id, Remover { name: "ann", address: desk(1) }) is :removed
+  expect spool.old_needs.size() == 0
+}
+
 test "a silent printer loses its job after ten minutes, but only if another asks" {
   var spool = State {}
   id = add_job(edit spool)

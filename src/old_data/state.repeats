@@ -1,0 +1,1 @@
+«·Gκy¦ÒαP–V=dx€7z–Μισ[°&ί ›¶ΥΕ‡

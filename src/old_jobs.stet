@@ -1,0 +1,31 @@
+// Catches up with jobs that were accepted before the spool knew languages.
+import tasks
+import server/rules
+import ./state { database }
+
+const time_between_tries = 10s
+
+// This saves nothing, so it uses up no room. A job that can't be read doesn't hold up the rest.
+pub fn recognize_all() {
+  var has_failed = false
+  for id in database.state().unrecognized() {
+    database.change(rules.no_caller(), (state, tx) => {
+      tx.allow_when_full()
+      state.recognize(id)
+    }) catch e {
+      if not has_failed {
+        Log.line("can't tell yet which languages job {id} needs: {e}")
+      }
+
+      has_failed = true
+    }
+  }
+}
+
+// A store that starts on a full disk refuses every change until some room is made.
+pub fn keep_trying() {
+  while not database.state().unrecognized().is_empty()
+      and tasks.sleep(time_between_tries) is :woke {
+    recognize_all()
+  }
+}
