@@ -9,6 +9,7 @@ import server/store
 import ./assembly { Files, max_job_size }
 import ./feed { Part }
 import ./jobs { Job, JobId }
+import ./languages { Language, Spoken }
 import ./printout
 import ./queues { Name }
 import ./state { database, Rejection, Report, State }
@@ -24,11 +25,16 @@ pub const options: listener.Options = listener.Options {
   limits: tasks.Limits { cpu: :per_slice(10s), memory: 6 * max_job_size },
 }
 
-type Command = next(papers: List<Name>) | report(JobId, Report)
+type Command = speaks(List<Language>) | next(papers: List<Name>) | report(JobId, Report)
 
 fn parse_command(line: [u8]) -> Command? {
   words = (try line.utf8()).words().list()
   match words {
+    ["SPEAKS", _, ..] => {
+      var stated = List<Language>()
+      for word in words[1..] { stated.push_unique(try Language.from_name(word)) }
+      :speaks(stated)
+    }
     ["NEXT", _, ..] => {
       var papers = List<Name>()
       for word in words[1..] { papers.push(try Name.of(word)) }
@@ -43,16 +49,17 @@ fn parse_command(line: [u8]) -> Command? {
 
 pub fn handle_connection(edit connection: listener.Connection, tokens: config.Tokens) {
   // Only a printer that has signed in is served, in its own name and as its latest line asks.
-  claim before run(_, printer, command) {
+  claim before run(_, printer, _, command) {
     sign_in returned some(printer) and last parse_command returned some(command)
   }
 
   printer = sign_in(edit connection, tokens) else return
+  var spoken = Spoken.unstated
   loop {
     connection.mark_idle()
     line = connection.read_line(max_line_size)
     command = parse_command(line) else return connection.send("ERR bad_command\n")
-    run(edit connection, printer, command) catch e {
+    run(edit connection, printer, edit spoken, command) catch e {
       match e {
         Rejection(reason) => connection.send("ERR {reason.name}\n")
         listener.EndReason(end) => fail end
@@ -91,25 +98,37 @@ fn sign_in(edit connection: listener.Connection, tokens: config.Tokens) -> Text?
 }
 
 // Printing is what makes room, so these changes have to work when the disk is full.
-fn run(edit connection: listener.Connection, printer: Str, command: Command) {
-  claim before State.offer(_, name, papers, _) { name == printer and command == :next(papers) }
+fn run(edit connection: listener.Connection, printer: Str, edit spoken: Spoken, command: Command) {
+  // **Rule 9.** What a printer says it speaks lasts until it says so again, and is what its jobs
+  // are chosen and sent by.
+  claim spoken == if command is :speaks(stated) { Spoken.only(stated) } else { old spoken }
+  claim before State.offer(_, name, papers, its_spoken, _) {
+    name == printer and command == :next(papers) and its_spoken == old spoken
+  }
+
   claim before State.report(_, name, id, report, _) {
     name == printer and command == :report(id, report)
   }
 
-  claim before send_job(_, name, id) { name == printer and State.offer returned some(id) }
+  claim before send_job(_, name, its_spoken, id) {
+    name == printer and its_spoken == old spoken and State.offer returned some(id)
+  }
 
   match command {
+    :speaks(stated) => {
+      spoken = :only(stated)
+      connection.send("OK\n")
+    }
     :next(papers) => {
       offered = database.change(rules.no_caller(), (state, tx) => {
         // A hold runs from the time of the change.
-        claim before State.offer(_, _, _, now) { now == old tx.now }
+        claim before State.offer(_, _, _, _, now) { now == old tx.now }
 
         tx.allow_when_full()
-        state.offer(printer, papers, tx.now)
+        state.offer(printer, papers, spoken, tx.now)
       })
 
-      send_job(edit connection, printer, offered else return connection.send("NONE\n"))
+      send_job(edit connection, printer, spoken, offered else return connection.send("NONE\n"))
     }
     :report(id, report) => {
       database.change(rules.no_caller(), (state, tx) => {
@@ -126,10 +145,13 @@ fn run(edit connection: listener.Connection, printer: Str, command: Command) {
 }
 
 // This fails with a Rejection if the job is removed, or passes to another printer, on the way.
-fn send_job(edit connection: listener.Connection, printer: Str, id: JobId) {
+fn send_job(edit connection: listener.Connection, printer: Str, spoken: Spoken, id: JobId) {
   // The job is printed once, and to its end unless this fails.
   claim printout.print.calls.size <= 1
   claim if succeeds { printout.print returned _ }
+
+  // **Rule 9.**
+  claim before printout.print(_, _, its_spoken, _) { its_spoken == spoken }
 
   // No other job's files are read for it.
   claim before State.files(_, its_id) { its_id == id }
@@ -139,7 +161,7 @@ fn send_job(edit connection: listener.Connection, printer: Str, id: JobId) {
   files = store.read_state(database.state(), state => state.files(id)) else fail Rejection.gone
 
   connection.send("JOB {id} {job.paper.name}\n")
-  _ = printout.print(job, files, Clock.now(), fed => {
+  _ = printout.print(job, files, spoken, Clock.now(), fed => {
     claim if succeeds {
       send_part.calls.size == 1 and send_part(part: fed.part) returned _
     }

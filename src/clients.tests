@@ -57,6 +57,14 @@ pub fn submit(queue: Str, number: Int, lines: Str, contents: [u8]) -> Bool {
   was_accepted
 }
 
+// Sends a job of Ann's, whose data files are named "0", "1" and so on.
+pub fn submit_files(queue: Str, number: Int, lines: Str, files: [Str]) {
+  expect begin("ann", queue)
+  for name, contents in files { expect send_data("ann", "{name}", contents) }
+  expect send_control("ann", number, "Pann\n{lines}")
+  close("ann")
+}
+
 // Sends a line on an agent's connection, and returns the reply.
 pub fn say(agent: Str, line: Str) -> Text {
   write_bytes(agent, "{line}\n", 10s).bytes().utf8_lossy()
@@ -72,4 +80,10 @@ pub fn sign_in(printer: Str) {
 pub fn next_job() -> Text {
   sign_in("hall")
   say("hall", "NEXT a4")
+}
+
+// Like `sign_in`, for a printer that then says what it speaks.
+pub fn sign_in_speaking(printer: Str, languages: Str) {
+  sign_in(printer)
+  expect say(printer, "SPEAKS {languages}") == "OK\n"
 }

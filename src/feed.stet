@@ -15,6 +15,10 @@ pub spec fn text_of(part: Part) -> [u8] {
   }
 }
 
+pub spec fn language_of(part: Part) -> Language {
+  if part is :file(language, _) { language } else { :text }
+}
+
 // Only `Feed.put` can make one of these, so no part reaches a printer without being in the record.
 pub type Fed { pub readonly part: Part }
 

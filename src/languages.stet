@@ -115,3 +115,20 @@ pub fn needed_by(documents: [Document], files: Files) -> List<Language> {
 
   needs
 }
+
+// ## What a printer speaks
+
+// An agent that hasn't said what it speaks is offered jobs in any language.
+pub type Spoken = unstated | only(List<Language>)
+
+pub fn Spoken.has(self, language: Language) -> Bool {
+  claim result == if self is :only(stated) { stated.has(language) } else { true }
+
+  :only(stated) = self else return true
+  stated.has(language)
+}
+
+// `needs` is none if they aren't known yet.
+pub fn Spoken.covers(self, needs: List<Language>?) -> Bool {
+  self is :unstated or (needs is some(known) and known.all(language => @has(language)))
+}

@@ -5,7 +5,7 @@ import server/scenarios {
 }
 import ./clients {
   announce, begin, is_acked, is_refused, next_job, request, say, send_control, send_data, sign_in,
-  stays_silent, submit,
+  sign_in_speaking, stays_silent, submit, submit_files,
 }
 
 with scenarios
@@ -458,6 +458,123 @@ test "a recognized file is never paginated, and each copy is one raw part" {
   })
 }
 
+const every_language = "text pdf pcl pclxl zpl raw postscript cif dvi plot ditroff troff raster"
+
+fn job_of(id: Int, parts: [(Str, Str)], paper: Str = "a4") -> Text {
+  body = parts.map(((language, contents)) => file_part(language, contents)).join("")
+  "JOB {id} {paper}\n{body}END\n"
+}
+
+test "a printer that says what it speaks gets each recognized file in its language" {
+  (postscript, pcl, zpl) = ("\u{4}%!PS\n", "\u{1b}Ehi\u{1b}E", "^XA^XZ")
+  with_server(() => {
+    submit_files("lp", 1, "W5\nI2\nf0\nf0\nf1\nf2\nf3\n", [pdf, postscript, pcl, zpl])
+    sign_in_speaking("hall", "pdf postscript pcl zpl")
+    expect say("hall", "NEXT a4") == job_of(1, [
+      ("pdf", pdf),
+      ("pdf", pdf),
+      ("postscript", postscript),
+      ("pcl", pcl),
+      ("zpl", zpl),
+    ])
+  })
+}
+
+test "a file that begins with PJL comes whole, in the language that it enters" {
+  pjl = "\u{1b}%-12345X"
+  line = "@PJL ENTER LANGUAGE=PCLXL\n"
+  comment = "{pjl}@PJL COMMENT ".pad_end(16_383 - line.size, 'x')
+  cases: List<(Str, Text, Str)> = [
+    ("l", "{pjl}@PJL JOB\r\n@PJL enter language = PostScript \r\n%!\n", "postscript"),
+    ("f", "{pjl}{line}", "pclxl"),
+    ("f", "{pjl}@PJL ENTER LANGUAGE=HPGL2\n", "raw"),
+    ("f", pjl, "raw"),
+    ("f", "{comment}\n{line}", "pclxl"),
+    ("f", "{comment}x\n{line}", "raw"),
+  ]
+
+  with_server(() => {
+    sign_in_speaking("hall", every_language)
+    for done, (format, contents, language) in cases {
+      submit_files("lp", 1, "{format}0\n", [contents])
+      expect say("hall", "NEXT a4") == job_of(done + 1, [(language, contents)])
+      expect say("hall", "DONE {done + 1}") == "OK\n"
+    }
+  })
+}
+
+test "a file is recognized only where it's printed as f or l, and only by its very first bytes" {
+  with_server(() => {
+    submit_files("lp", 1, "p0\nf0\nd0\n", ["%!PS\n"])
+    submit_files("lp", 2, "f0\nl0\n", [" {pdf}"])
+    sign_in_speaking("hall", every_language)
+    reply = say("hall", "NEXT a4")
+    expect reply.starts_with("JOB 1 a4\nPAGE 85\n")
+    expect reply.ends_with(" Page 1\n\n%!PS\nFILE postscript 5\n%!PS\nFILE dvi 5\n%!PS\nEND\n")
+    expect say("hall", "DONE 1") == "OK\n"
+    expect say("hall", "NEXT a4") == "JOB 2 a4\nPAGE 10\n {pdf}FILE raw 10\n {pdf}END\n"
+  })
+}
+
+test "a job keeps its place until one printer speaks all of its languages" {
+  with_server(() => {
+    submit_files("lp", 1, "f0\nf1\n", [pdf, "hello\n"])
+    submit_files("lp", 2, "f0\n", ["hello\n"])
+    submit_files("lp", 3, "f0\n", [pdf])
+    expect request(4, "lp").lines().filter(line => line.starts_with("ann")) == [
+      "ann: 1st, waiting for a4 (pdf, text)     [job 001pc]",
+      "ann: 2nd, waiting for a4                 [job 002pc]",
+      "ann: 3rd, waiting for a4 (pdf)           [job 003pc]",
+    ]
+
+    sign_in_speaking("hall", "text")
+    sign_in_speaking("attic", "pdf")
+    expect say("hall", "NEXT a4") == one_line(2, "hello")
+    expect say("attic", "NEXT a3") == "NONE\n"
+    expect say("attic", "NEXT a4") == job_of(3, [("pdf", pdf)])
+    expect say("hall", "DONE 2") == "OK\n" and say("attic", "DONE 3") == "OK\n"
+    for printer in ["hall", "attic"] { expect say(printer, "NEXT a4") == "NONE\n" }
+
+    expect say("attic", "SPEAKS text pdf") == "OK\n"
+    expect say("attic", "NEXT a4") == "JOB 1 a4\nFILE pdf 9\n{pdf}PAGE 6\nhello\nEND\n"
+  })
+}
+
+test "neither a cover nor an empty file holds a job back, and SPEAKS doesn't take one away" {
+  with_server(() => {
+    submit_files("tags", 1, "Lann\nf0\nf1\n", ["^XA^XZ", ""])
+    expect request(4, "tags").contains("waiting for labels (zpl) ")
+    sign_in_speaking("hall", "zpl")
+    expect say("hall", "NEXT labels") == job_of(1, [("zpl", "^XA^XZ")], "labels")
+
+    expect say("hall", "SPEAKS zpl text") == "OK\n"
+    reply = say("hall", "NEXT labels")
+    expect reply.count("PAGE ") == 1 and reply.ends_with("#\nFILE zpl 6\n^XA^XZEND\n")
+    expect say("hall", "SPEAKS pdf") == "OK\n" and say("hall", "DONE 1") == "OK\n"
+
+    submit_files("tags", 2, "f0\n", ["^XA^XZ"])
+    expect say("hall", "NEXT labels") == "NONE\n"
+  })
+}
+
+test "SPEAKS lasts for one connection, and a bad line leaves the printer its job" {
+  with_server(() => {
+    submit_files("lp", 1, "Lann\nf0\nl1\no1\n", [pdf, "%!PS\n"])
+    sign_in_speaking("hall", "zpl")
+    expect say("hall", "NEXT a4") == "NONE\n"
+    close("hall")
+
+    reply = next_job()
+    expect reply.count("PAGE ") == 1
+    expect reply.ends_with("#\nFILE raw 9\n{pdf}FILE raw 5\n%!PS\nFILE postscript 5\n%!PS\nEND\n")
+    for line in ["SPEAKS", "SPEAKS text latin", "SPEAKS fortran", "REJECT 1"] {
+      expect say("hall", line) == "ERR bad_command\n"
+      sign_in("hall")
+      expect say("hall", "BUSY 1") == "OK\n"
+    }
+  })
+}
+
 // The program wrote this folder before it knew languages, and only its spare room is left out. Job
 // 1 prints the PDF on lp, and job 2 prints "^XA^XZ" and "hello\n" on tags, all as `f`.
 const old_data = embed "old_data/"
@@ -478,7 +595,10 @@ test "jobs from before the spool knew languages are recognized at each start" {
       start([])
     }
 
-    expect next_job() == raw_job(1, pdf) and say("hall", "DONE 1") == "OK\n"
+    sign_in_speaking("hall", "text")
+    sign_in_speaking("attic", "pdf")
+    expect say("hall", "NEXT a4") == "NONE\n"
+    expect say("attic", "NEXT a4") == job_of(1, [("pdf", pdf)]) and say("attic", "DONE 1") == "OK\n"
   })
 }
 

@@ -1,5 +1,6 @@
 // Compares the spool with a plain list of jobs, written from the rules in README.md.
 import ./jobs { Remover }
+import ./languages { Spoken }
 import ./samples { add_job, desk }
 import ./state { Report, State }
 import ./queues
@@ -10,37 +11,73 @@ type User = ann | bob
 type SmallId = Int where 1 <= it <= 3
 type Minutes = Int where 1 <= it <= 10
 
+// What a job's file begins with, how it's printed, and whether that needs each of two languages.
+table Kind | start: Str | lines: Str   | needs_text: Bool | needs_pdf: Bool {
+  plain    | ""         | "fdf\n"      | true             | false
+  pdf      | "%PDF-"    | "fdf\n"      | false            | true
+  mixed    | "%PDF-"    | "ldf\npdf\n" | true             | true
+}
+
+data Skills { text: Bool, pdf: Bool }
+
+fn spoken_with(skills: Skills?) -> Spoken {
+  given = skills else return :unstated
+  var stated: List<languages.Language> = [:raw]
+  if given.text { stated.push(:text) }
+  if given.pdf { stated.push(:pdf) }
+  :only(stated)
+}
+
+fn can_print(skills: Skills?, kind: Kind) -> Bool {
+  given = skills else return true
+  (given.text or not kind.needs_text) and (given.pdf or not kind.needs_pdf)
+}
+
 type Step =
-  | send(User, Stock)
-  | ask(Printer, List<Stock>)
+  | send(User, Stock, Kind)
+  | ask(Printer, List<Stock>, Skills?)
   | tell(Printer, SmallId, Report)
   | remove(User, SmallId)
   | pass(Minutes)
 
-data Entry { id: Int, owner: User, stock: Stock, printer: Printer? = none, free_at: Int = 0 }
+data Entry {
+  id: Int,
+  owner: User,
+  stock: Stock,
+  kind: Kind,
+  printer: Printer? = none,
+  free_at: Int = 0,
+}
 
 test "the spool agrees with a plain list" (steps: List<Step>) {
   var spool = State(), model = List<Entry>(), minute = 0, sent = 0
   for step in steps {
     now = Moment.epoch() + 1m * minute
     match step {
-      :send(owner, stock) => {
+      :send(owner, stock, kind) => {
         sent += 1
-        model.push(Entry { id: sent, owner, stock })
-        expect add_job(edit spool, "lp={stock}", "P{owner}\nfdf\n", contents: "job {sent}") == sent
+        model.push(Entry { id: sent, owner, stock, kind })
+        contents = "{kind.start}job {sent}"
+        expect add_job(edit spool, "lp={stock}", "P{owner}\n{kind.lines}", contents: contents)
+          == sent
       }
-      :ask(printer, loaded) => {
+      :ask(printer, loaded, skills) => {
         for edit entry in model {
           if entry.printer == printer { entry = Entry { ..entry, printer: none, free_at: 0 } }
         }
 
-        at = model.find_where(entry => loaded.has(entry.stock) and entry.free_at <= minute)
+        at = model.find_where(
+          entry => loaded.has(entry.stock)
+            and can_print(skills, entry.kind)
+            and entry.free_at <= minute
+        )
         if at is some(i) {
           model[i] = Entry { ..model[i], printer, free_at: minute + 10 }
         }
 
         papers = loaded.filter_map(stock => queues.Name.of(stock.name))
-        expect spool.offer(printer.name, papers, now) == at.map(i => model[i].id)
+        expect spool.offer(printer.name, papers, spoken_with(skills), now)
+          == at.map(i => model[i].id)
       }
       :tell(printer, id, report) => {
         at = model.find_where(entry => entry.id == id and entry.printer == printer) else {
@@ -64,7 +101,8 @@ test "the spool agrees with a plain list" (steps: List<Step>) {
 
     expect spool.jobs.all().keys() == model.map(entry => entry.id)
     for entry in model {
-      expect spool.files(entry.id) is some(files) and files["df"].utf8_lossy() == "job {entry.id}"
+      expect spool.files(entry.id) is some(files)
+        and files["df"].utf8_lossy() == "{entry.kind.start}job {entry.id}"
     }
   }
 }

@@ -5,7 +5,7 @@ import ./control { Document, Format }
 import ./feed { Fed, Feed }
 import ./fortran
 import ./jobs { Job }
-import ./languages
+import ./languages { Spoken }
 import ./legacy_text { fit }
 import ./pages { Pages }
 import ./queues { Paper }
@@ -35,7 +35,15 @@ spec fn text_of_documents(documents: [Document], files: Files) -> [u8] {
 }
 
 // Passes each part to `emit`, in the order that they're to be printed.
-pub fn print<E>(job: Job, files: Files, now: Moment, emit: fn(Fed) fails E) -> Feed fails E {
+pub fn print<E>(job: Job, files: Files, spoken: Spoken, now: Moment, emit: fn(Fed) fails E) -> Feed
+    fails E {
+  require spoken.covers(languages.needed_by(job.control.documents, files))
+
+  // **Rule 9.** That goes for the cover too.
+  claim before Feed.put(_, part) {
+    if spoken is :only(stated) { stated.has(feed.language_of(part)) }
+  }
+
   // **Rules 4 and 10.** The printer is fed every copy of every document, in order, and no other
   // text.
   claim if succeeds {
@@ -52,7 +60,10 @@ pub fn print<E>(job: Job, files: Files, now: Moment, emit: fn(Fed) fails E) -> F
   }
 
   var out = Feed()
-  if job.control.cover_for is some(name) { out.put(:cover(cover_sheet(job, name, now)), emit) }
+  if job.control.cover_for is some(name) and spoken.has(:text) {
+    out.put(:cover(cover_sheet(job, name, now)), emit)
+  }
+
   for done, document in job.control.documents {
     invariant out.text == text_of_documents(job.control.documents[..done], files)
 
@@ -61,7 +72,7 @@ pub fn print<E>(job: Job, files: Files, now: Moment, emit: fn(Fed) fails E) -> F
     for copies in 0..document.copies {
       invariant out.text == earlier + repeated(text_of_copy(document.format, contents), copies)
 
-      print_document(edit out, document, contents, job.paper, now, emit)
+      print_document(edit out, document, contents, job.paper, spoken, now, emit)
     }
   }
 
@@ -74,6 +85,7 @@ fn print_document<E>(
   document: Document,
   contents: [u8],
   paper: Paper,
+  spoken: Spoken,
   now: Moment,
   emit: fn(Fed) fails E,
 ) fails E {
@@ -88,12 +100,19 @@ fn print_document<E>(
 
   claim before Feed.put(_, part) {
     if languages.is_recognized(document.format, contents) {
-      part is :file(_, bytes) and bytes == contents
+      part is :file(language, bytes)
+        and bytes == contents
+        and if spoken is :unstated {
+          language is :raw
+        } else {
+          languages.recognize(document.format, contents) == some(language)
+        }
     }
   }
 
-  if languages.recognize(document.format, contents) is not none {
-    return out.put(:file(:raw, contents), emit)
+  if languages.recognize(document.format, contents) is some(language) {
+    // An agent that hasn't said what it speaks may not know the language's name.
+    return out.put(:file(if spoken is :unstated { :raw } else { language }, contents), emit)
   }
 
   match document.format {

@@ -7,7 +7,7 @@ fn pages_of(size: Str, lines: Str, contents: Str) -> List<Text> {
   id = add_job(edit spool, "lp=plain:{size}", "Pann\n{lines}", number: 42, contents: contents)
   job = spool.jobs.get(id) else panic("it was just added")
   files = spool.files(id) else panic("it was just added")
-  _ = print(job, files, Moment.epoch() + 9h + 5m, fed => printed.push(match fed.part {
+  _ = print(job, files, :unstated, Moment.epoch() + 9h + 5m, fed => printed.push(match fed.part {
     :cover(text) => text
     :page(top, body) => "{top}{body.bytes().utf8_lossy()}"
     :file(_, _) => panic("plain text is sent as pages")

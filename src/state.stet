@@ -6,7 +6,7 @@ import ./assembly { Files, Submission }
 import ./control { FileName }
 import ./holds { Hold, time_set_aside, time_to_print }
 import ./jobs { Job, JobId, Remover }
-import ./languages { Language }
+import ./languages { Language, Spoken }
 import ./queues { Name, Queue }
 
 const max_jobs = 10_000
@@ -362,9 +362,20 @@ fn State.check_room_for(self, job: Job) fails NoRoom {
 
 // Whether this printer could be given the job now. A printer that asks for work isn't printing, so
 // its own hold doesn't count.
-spec fn State.suits(self, id: JobId, printer: Str, papers: [Name], now: Moment) -> Bool {
+spec fn State.suits(
+  self,
+  id: JobId,
+  printer: Str,
+  papers: [Name],
+  spoken: Spoken,
+  now: Moment,
+) -> Bool {
   @jobs.row(id) is some(job)
     and papers.has(job.paper.name)
+    and (if spoken is :only(stated) {
+      (job.needs else @old_needs.row(id)) is some(needs)
+        and every language in needs { stated.has(language) }
+    })
     and if @holds.row(id) is some(hold) { hold.printer == some(printer) or hold.until <= now }
 }
 
@@ -377,16 +388,19 @@ spec fn State.has_same_jobs(self, other: State) -> Bool {
 }
 
 // Gives the printer the oldest job that suits it, in place of any that it had.
-pub fn State.offer(edit self, printer: Str, papers: [Name], now: Moment) -> JobId? {
-  // **Rules 2 and 5.** The job is for that paper, and no other printer's time with it is running.
-  claim if result is some(id) { (old self).suits(id, printer, papers, now) }
+pub fn State.offer(edit self, printer: Str, papers: [Name], spoken: Spoken, now: Moment) -> JobId? {
+  // **Rules 2, 5 and 9.** The job is for that paper and those languages, and no other printer's
+  // time with it is running.
+  claim if result is some(id) { (old self).suits(id, printer, papers, spoken, now) }
   claim if result is some(id) {
     @holds.row(id) is some(hold) and hold.printer == some(printer) and hold.until == now + 10m
   }
 
   // No job that suits is passed over, for a newer one or for none at all.
   claim every id: JobId {
-    if (old self).suits(id, printer, papers, now) { result is some(chosen) and chosen <= id }
+    if (old self).suits(id, printer, papers, spoken, now) {
+      result is some(chosen) and chosen <= id
+    }
   }
 
   // Other printers keep their jobs, and no job is lost.
@@ -398,7 +412,7 @@ pub fn State.offer(edit self, printer: Str, papers: [Name], now: Moment) -> JobI
 
   claim @has_same_jobs(old self)
 
-  found = @oldest_for(printer, papers, now)
+  found = @oldest_for(printer, papers, spoken, now)
   for id in @holds.all().keys() {
     if @is_printing(id, printer) { @holds.remove(id) }
   }
@@ -408,14 +422,15 @@ pub fn State.offer(edit self, printer: Str, papers: [Name], now: Moment) -> JobI
   id
 }
 
-fn State.oldest_for(self, printer: Str, papers: [Name], now: Moment) -> JobId? {
-  claim if result is some(id) { @suits(id, printer, papers, now) }
+fn State.oldest_for(self, printer: Str, papers: [Name], spoken: Spoken, now: Moment) -> JobId? {
+  claim if result is some(id) { @suits(id, printer, papers, spoken, now) }
   claim every id: JobId {
-    if @suits(id, printer, papers, now) { result is some(chosen) and chosen <= id }
+    if @suits(id, printer, papers, spoken, now) { result is some(chosen) and chosen <= id }
   }
 
   for row in @jobs.all() {
-    if not papers.has(row.value().paper.name) { continue }
+    if not row.read(job => papers.has(job.paper.name)) { continue }
+    if not spoken.covers(@needs(row.key())) { continue }
     hold = @holds.get(row.key()) else return row.key()
     if hold.has_ended(now) or hold.printer == some(printer) { return row.key() }
   }

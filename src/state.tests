@@ -6,7 +6,7 @@ test "a file is kept in chunks until its job is confirmed" {
   var spool = State {}
   contents = "x".repeat(chunk_size) + "y"
   id = add_job(edit spool, contents: contents)
-  expect spool.offer("hall", ["a4"], noon) == id
+  expect spool.offer("hall", ["a4"], :unstated, noon) == id
   expect spool.chunks.size() == 2
   expect spool.files(id) is some(files) and files["df"] == Frozen.of(copy contents.bytes)
 
@@ -46,14 +46,22 @@ test "an old job turns out to need what a new one does, and leaves nothing behin
   expect spool.old_needs.size() == 0
 }
 
+test "until an old job is recognized, it's only for a printer that hasn't said what it speaks" {
+  var spool = State {}
+  id = add_job(edit spool)
+  spool.forget_needs(id)
+  expect spool.offer("hall", ["a4"], :only([:text]), noon) is none
+  expect spool.offer("hall", ["a4"], :unstated, noon) == id
+}
+
 test "a silent printer loses its job after ten minutes, but only if another asks" {
   var spool = State {}
   id = add_job(edit spool)
-  expect spool.offer("hall", ["a4"], noon) == id
-  expect spool.offer("attic", ["a4"], noon + 10m - 1ms) is none
+  expect spool.offer("hall", ["a4"], :unstated, noon) == id
+  expect spool.offer("attic", ["a4"], :unstated, noon + 10m - 1ms) is none
   spool.report("hall", id, :busy, noon + 1h)
-  expect spool.offer("attic", ["a4"], noon + 1h + 9m) is none
-  expect spool.offer("attic", ["a4"], noon + 1h + 10m) == id
+  expect spool.offer("attic", ["a4"], :unstated, noon + 1h + 9m) is none
+  expect spool.offer("attic", ["a4"], :unstated, noon + 1h + 10m) == id
   expect spool.report("hall", id, each(Report.all), noon + 2h) fails :not_yours
 }
 
@@ -81,7 +89,7 @@ test "there are limits on a sender's bytes, and on all senders' jobs" {
 fn refusal(make_edit: fn(edit State)) -> Text {
   var before = State {}
   _ = add_job(edit before)
-  _ = before.offer("hall", ["a4"], noon)
+  _ = before.offer("hall", ["a4"], :unstated, noon)
   var after = copy before, tx = saved_state.fake_tx("", noon)
   make_edit(edit after)
   saved_state.run_rules(before, after, edit tx)
