@@ -12,7 +12,7 @@ import ./jobs { Job, JobId }
 import ./languages { Language, Spoken }
 import ./printout
 import ./queues { Name }
-import ./state { database, Rejection, Report, State }
+import ./state { database, NotHeld, Report, State }
 
 const max_line_size = 1_024
 
@@ -61,7 +61,7 @@ pub fn handle_connection(edit connection: listener.Connection, tokens: config.To
     command = parse_command(line) else return connection.send("ERR bad_command\n")
     run(edit connection, printer, edit spoken, command) catch e {
       match e {
-        Rejection(reason) => connection.send("ERR {reason.name}\n")
+        NotHeld(reason) => connection.send("ERR {reason.name}\n")
         listener.EndReason(end) => fail end
         error.Error(failure) => {
           Log.line("can't serve the printer {printer}: {failure}")
@@ -144,7 +144,7 @@ fn run(edit connection: listener.Connection, printer: Str, edit spoken: Spoken, 
   }
 }
 
-// This fails with a Rejection if the job is removed, or passes to another printer, on the way.
+// This fails with NotHeld if the job is removed, or passes to another printer, on the way.
 fn send_job(edit connection: listener.Connection, printer: Str, spoken: Spoken, id: JobId) {
   // The job is printed once, and to its end unless this fails.
   claim printout.print.calls.size <= 1
@@ -156,9 +156,9 @@ fn send_job(edit connection: listener.Connection, printer: Str, spoken: Spoken, 
   // No other job's files are read for it.
   claim before State.files(_, its_id) { its_id == id }
 
-  job = database.state().jobs.get(id) else fail Rejection.gone
+  job = database.state().jobs.get(id) else fail NotHeld.gone
   connection.reserve_memory(job.size())
-  files = store.read_state(database.state(), state => state.files(id)) else fail Rejection.gone
+  files = store.read_state(database.state(), state => state.files(id)) else fail NotHeld.gone
 
   connection.send("JOB {id} {job.paper.name}\n")
   _ = printout.print(job, files, spoken, Clock.now(), fed => {

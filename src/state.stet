@@ -454,17 +454,16 @@ pub fn State.active_printer(self, id: JobId, now: Moment) -> Text? {
 // What a printer says about the job that it was given.
 pub type Report = done | busy | give_back
 
-pub type Rejection = gone | not_yours
+pub type NotHeld = gone | not_yours
 
-pub fn State.check_holder(self, printer: Str, id: JobId) fails Rejection {
+pub fn State.check_holder(self, printer: Str, id: JobId) fails NotHeld {
   claim succeeds == (@jobs.row(id) is not none and @is_held_by(id, printer))
 
-  if not @jobs.has(id) { fail Rejection.gone }
-  if not @is_printing(id, printer) { fail Rejection.not_yours }
+  if not @jobs.has(id) { fail NotHeld.gone }
+  if not @is_printing(id, printer) { fail NotHeld.not_yours }
 }
 
-pub fn State.report(edit self, printer: Str, id: JobId, report: Report, now: Moment)
-    fails Rejection {
+pub fn State.report(edit self, printer: Str, id: JobId, report: Report, now: Moment) fails NotHeld {
   // Only the printer that has a job can speak for it.
   claim succeeds == (old @jobs.row(id) is not none and (old self).is_held_by(id, printer))
   claim if fails { identical(self, old self) }
