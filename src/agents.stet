@@ -7,11 +7,13 @@ import server/listener
 import server/rules
 import server/store
 import ./assembly { Files, max_job_size }
+import ./control
 import ./feed { Part }
 import ./jobs { Job, JobId }
 import ./languages { Language, Spoken }
 import ./printout
 import ./queues { Name }
+import ./requests { cut_word }
 import ./state { database, NotHeld, Report, State }
 
 const max_line_size = 1_024
@@ -28,6 +30,9 @@ pub const options: listener.Options = listener.Options {
 type Command = speaks(List<Language>) | next(papers: List<Name>) | report(JobId, Report)
 
 fn parse_command(line: [u8]) -> Command? {
+  (verb, operands) = cut_word(line)
+  if verb == "REJECT" { return parse_rejection(operands) }
+
   words = (try line.utf8()).words().list()
   match words {
     ["SPEAKS", _, ..] => {
@@ -47,6 +52,24 @@ fn parse_command(line: [u8]) -> Command? {
   }
 }
 
+// The reason is read as a name is, so it needn't be UTF-8.
+fn parse_rejection(operands: [u8]) -> Command? {
+  (id, rest) = cut_word(operands)
+  reason = control.label(rest)
+  if reason.is_empty() { return none }
+  :report(try id.parse_digits(10), :reject(reason))
+}
+
+// A reason is cut in any case, so a rejection isn't lost for having a long one.
+fn read_command(edit connection: listener.Connection) -> List<u8> {
+  connection.read_line(max_line_size) catch :too_long {
+    start = copy connection.buffered().first_items(max_line_size).trim_partial_char()
+    if cut_word(start).0 != "REJECT" { fail listener.EndReason.too_long }
+    connection.skip_line()
+    start
+  }
+}
+
 pub fn handle_connection(edit connection: listener.Connection, tokens: config.Tokens) {
   // Only a printer that has signed in is served, in its own name and as its latest line asks.
   claim before run(_, printer, _, command) {
@@ -57,7 +80,7 @@ pub fn handle_connection(edit connection: listener.Connection, tokens: config.To
   var spoken = Spoken.unstated
   loop {
     connection.mark_idle()
-    line = connection.read_line(max_line_size)
+    line = read_command(edit connection)
     command = parse_command(line) else return connection.send("ERR bad_command\n")
     run(edit connection, printer, edit spoken, command) catch e {
       match e {

@@ -1,7 +1,7 @@
 // These tests run the real main on a simulated network, disk and clock.
 import server/scenarios {
-  checkpoint, close, connect_to, power_loss, send_sigterm, set_disk_fault, start, wait, write_bytes,
-  write_bytes_until,
+  checkpoint, close, connect_to, kill, power_loss, send_sigterm, set_disk_fault, start, wait,
+  write_bytes, write_bytes_until,
 }
 import ./clients {
   announce, begin, is_acked, is_refused, next_job, request, say, send_control, send_data, sign_in,
@@ -615,6 +615,47 @@ test "if the spool starts on a full disk, its old jobs are recognized once there
   })
 }
 
+// ## Rejecting
+
+test "a rejected job is free for other printers at once, and is kept if they all reject it" {
+  with_server(() => {
+    for number in 1..=2 { expect submit("lp", number, "Pann\nfdf\n", "hello\n") }
+    for printer in ["hall", "attic"] { sign_in(printer) }
+    expect say("hall", "NEXT a4") == one_line(1, "hello")
+    expect say("attic", "REJECT 1 no") == "ERR not_yours\n"
+    expect say("hall", "REJECT 1 out of memory") == "OK\n"
+    expect say("hall", "DONE 1") == "ERR not_yours\n"
+    expect say("hall", "NEXT a4") == one_line(2, "hello") and say("hall", "DONE 2") == "OK\n"
+    expect say("attic", "NEXT a4") == one_line(1, "hello")
+    expect say("attic", "REJECT 1 bad font") == "OK\n"
+    kill()
+    start([])
+
+    for printer in ["hall", "attic"] {
+      sign_in(printer)
+      expect say(printer, "NEXT a4") == "NONE\n"
+    }
+
+    expect request(5, "lp ann 1") == "job 001pc: removed\n"
+    expect say("hall", "REJECT 1 no") == "ERR gone\n"
+  })
+}
+
+test "a rejection needs an id and a reason, and only its line may be very long" {
+  with_server(() => {
+    expect submit("lp", 1, "Pann\nfdf\n", "text") and next_job() == one_line(1, "text")
+    for line in ["REJECT", "REJECT 1 \t ", "REJECT no", "REJECT -1 no", "REJECT 1no no"] {
+      expect say("hall", line) == "ERR bad_command\n"
+      sign_in("hall")
+    }
+
+    expect say("hall", "REJECT 1 {"x".repeat(100_000)}") == "OK\n"
+    expect say("hall", "NEXT a4") == "NONE\n"
+    reply = write_bytes("hall", "NEXT{" a4".repeat(400)}\n", 10s)
+    expect reply.is_closed() and reply.bytes().is_empty()
+  })
+}
+
 // ## Listing and removing
 
 test "a listing can pick jobs by number or by owner" {
@@ -945,6 +986,47 @@ test "whatever fails, a removed job doesn't come back, and another user's is kep
     }
 
     expect say("hall", "NEXT a4") == one_line(2, "bob")
+  })
+}
+
+test "a printer that rejects a job while it and another ask for work doesn't get it back" {
+  with_server(() => {
+    expect submit("lp", 1, "Pann\nfdf\n", "text") and next_job() == one_line(1, "text")
+    sign_in("attic")
+    connect_to("hall-again", 9515)
+    expect say("hall-again", "HELLO hall-0123456789abcdef") == "OK\n"
+    lines = [("hall", "REJECT 1 no"), ("hall-again", "NEXT a4"), ("attic", "NEXT a4")]
+    replies = simulate(only: [], () => tasks.map(lines, ((agent, line)) => say(agent, line)))
+
+    expect replies[0] == "OK\n" and say("hall", "BUSY 1") == "ERR not_yours\n"
+    expect say("hall", "NEXT a4") == "NONE\n"
+    expect say("attic", "NEXT a4") == one_line(1, "text")
+  })
+}
+
+test "whatever fails, a rejected job is kept, and doesn't go back to that printer" {
+  with_server(() => {
+    expect submit("lp", 1, "Pann\nfdf\n", "text") and next_job() == one_line(1, "text")
+    reply = simulate(() => say("hall", "REJECT 1 no"))
+
+    for printer in ["hall", "attic"] { sign_in(printer) }
+    again = say("hall", "REJECT 1 no")
+    expect again == "ERR not_yours\n" or (again == "OK\n" and reply != "OK\n")
+    expect say("hall", "NEXT a4") == "NONE\n"
+    expect say("attic", "NEXT a4") == one_line(1, "text")
+  })
+}
+
+test "on a full disk, a job can still be rejected" {
+  with_server(() => {
+    expect submit("lp", 1, "Pann\nfdf\n", "text")
+    scenarios.main_host().edit_disk(disk => { disk.free_bytes = 0 })
+    expect not submit("lp", 2, "Pann\nldf\n", "x".repeat(1 << 20))
+
+    expect next_job() == one_line(1, "text")
+    expect say("hall", "REJECT 1 {"x".repeat(131)}") == "OK\n"
+    expect say("hall", "NEXT a4") == "NONE\n"
+    expect request(5, "lp ann 1") == "job 001pc: removed\n"
   })
 }
 

@@ -47,6 +47,7 @@ data Entry {
   kind: Kind,
   printer: Printer? = none,
   free_at: Int = 0,
+  rejected_by: List<Printer> = [],
 }
 
 test "the spool agrees with a plain list" (steps: List<Step>) {
@@ -69,6 +70,7 @@ test "the spool agrees with a plain list" (steps: List<Step>) {
         at = model.find_where(
           entry => loaded.has(entry.stock)
             and can_print(skills, entry.kind)
+            and not entry.rejected_by.has(printer)
             and entry.free_at <= minute
         )
         if at is some(i) {
@@ -90,6 +92,10 @@ test "the spool agrees with a plain list" (steps: List<Step>) {
           :done => _ = model.remove(at)
           :busy => model[at].free_at = minute + 10
           :give_back => model[at] = Entry { ..model[at], printer: none, free_at: minute + 1 }
+          :reject(_) => {
+            model[at] = Entry { ..model[at], printer: none, free_at: 0 }
+            model[at].rejected_by.push(printer)
+          }
         }
       }
       :remove(user, id) => {

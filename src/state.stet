@@ -23,6 +23,9 @@ pub const options: saved_state.Options = saved_state.Options {
 type ChunkKey = (JobId, FileName, Int)
 data Chunk { bytes: List<u8> }
 
+// A printer's word that it will never be able to print a job.
+data Rejection { reason: Text }
+
 // Why a job is being deleted, and at whose word.
 type Exit = confirmed(printer: Text) | removed(Remover)
 
@@ -30,6 +33,8 @@ pub type State {
   pub readonly jobs: store.Table<JobId, Job> = store.Table(),
   holds: store.Table<JobId, Hold> = store.Table(),
   chunks: store.Table<ChunkKey, Chunk, store.OnDisk> = store.Table(),
+  // The key has the printer's name.
+  rejections: store.Table<(JobId, Text), Rejection> = store.Table(),
   last_id: JobId = 0,
   // What jobs from before the spool knew languages need. It's worked out again at each start.
   old_needs: store.Table<JobId, List<Language>, store.Unsaved> = store.Table(),
@@ -91,6 +96,7 @@ pub State is saved_state.Stored {
       (id, _, now) => now is not none
         or (after.chunks.count_under(id) == 0
           and not after.holds.has(id)
+          and after.rejections.count_under(id) == 0
           and not after.old_needs.has(id)),
     )
     kept_nothing_is_left = tx.keeps_rule("a job that's gone leaves nothing behind", nothing_is_left)
@@ -105,6 +111,23 @@ pub State is saved_state.Stored {
     kept_holds_are_honored =
       tx.keeps_rule("a job that's held isn't given to another printer", holds_are_honored)
     proved require kept_holds_are_honored
+
+    // **Rule 11.**
+    rejections_last = after.rejections.all_changes(
+      before.rejections,
+      ((id, _), _, now) => (now is not none) == after.jobs.has(id),
+    )
+    kept_rejections_last = tx.keeps_rule("a rejection lasts as long as its job", rejections_last)
+    proved require kept_rejections_last
+
+    rejections_are_honored = after.holds.all_changes(before.holds, (id, was, now) => {
+      printer = now?.printer else return true
+      was?.printer == some(printer) or not after.rejections.has((id, printer))
+    })
+
+    kept_rejections_are_honored =
+      tx.keeps_rule("a job isn't given to a printer that rejected it", rejections_are_honored)
+    proved require kept_rejections_are_honored
   }
 }
 
@@ -372,6 +395,7 @@ spec fn State.suits(
 ) -> Bool {
   @jobs.row(id) is some(job)
     and papers.has(job.paper.name)
+    and @rejections.row((id, printer)) is none
     and (if spoken is :only(stated) {
       (job.needs else @old_needs.row(id)) is some(needs)
         and every language in needs { stated.has(language) }
@@ -395,6 +419,9 @@ pub fn State.offer(edit self, printer: Str, papers: [Name], spoken: Spoken, now:
   claim if result is some(id) {
     @holds.row(id) is some(hold) and hold.printer == some(printer) and hold.until == now + 10m
   }
+
+  // **Rule 11.**
+  claim if result is some(id) { @rejections.row((id, printer)) is none }
 
   // No job that suits is passed over, for a newer one or for none at all.
   claim every id: JobId {
@@ -431,6 +458,7 @@ fn State.oldest_for(self, printer: Str, papers: [Name], spoken: Spoken, now: Mom
   for row in @jobs.all() {
     if not row.read(job => papers.has(job.paper.name)) { continue }
     if not spoken.covers(@needs(row.key())) { continue }
+    if @rejections.has((row.key(), printer)) { continue }
     hold = @holds.get(row.key()) else return row.key()
     if hold.has_ended(now) or hold.printer == some(printer) { return row.key() }
   }
@@ -452,7 +480,7 @@ pub fn State.active_printer(self, id: JobId, now: Moment) -> Text? {
 }
 
 // What a printer says about the job that it was given.
-pub type Report = done | busy | give_back
+pub type Report = done | busy | give_back | reject(reason: Text)
 
 pub type NotHeld = gone | not_yours
 
@@ -484,11 +512,22 @@ pub fn State.report(edit self, printer: Str, id: JobId, report: Report, now: Mom
     @holds.row(id) is some(hold) and hold.printer is none and hold.until == now + 1m
   }
 
+  // **Rule 11.** A job that's rejected is free at once, for any printer but this one.
+  claim if succeeds and report is :reject(reason) {
+    @holds.row(id) is none
+      and @rejections.row((id, printer))?.reason == some(reason)
+      and @rejections.differs_only_at(old @rejections, (id, printer))
+  }
+
   @check_holder(printer, id)
   match report {
     :done => @delete(id, :confirmed(printer))
     :busy => @holds.put(id, Hold { printer, until: now + time_to_print })
     :give_back => @holds.put(id, Hold { printer: none, until: now + time_set_aside })
+    :reject(reason) => {
+      @holds.remove(id)
+      @rejections.put((id, printer), Rejection { reason })
+    }
   }
 }
 
@@ -540,5 +579,6 @@ fn State.delete(edit self, id: JobId, take exit: Exit) {
   @jobs.remove(id)
   @holds.remove(id)
   @old_needs.remove(id)
+  _ = @rejections.remove_range(:under(id))
   _ = @chunks.remove_range(:under(id))
 }

@@ -62,7 +62,8 @@ test "a silent printer loses its job after ten minutes, but only if another asks
   spool.report("hall", id, :busy, noon + 1h)
   expect spool.offer("attic", ["a4"], :unstated, noon + 1h + 9m) is none
   expect spool.offer("attic", ["a4"], :unstated, noon + 1h + 10m) == id
-  expect spool.report("hall", id, each(Report.all), noon + 2h) fails :not_yours
+  report: Report = each(:done, :busy, :give_back, :reject("no"))
+  expect spool.report("hall", id, report, noon + 2h) fails :not_yours
 }
 
 test "one sender can't fill the spool" {
@@ -85,10 +86,11 @@ test "there are limits on a sender's bytes, and on all senders' jobs" {
 }
 
 // Returns the name of the rule that refuses this edit at noon, or "" if none does. The spool has
-// job 1, which the printer "hall" was just given.
+// job 1, which the printer "cellar" rejected and "hall" was just given.
 fn refusal(make_edit: fn(edit State)) -> Text {
   var before = State {}
   _ = add_job(edit before)
+  before.rejections.put((1, "cellar"), Rejection { reason: "no" })
   _ = before.offer("hall", ["a4"], :unstated, noon)
   var after = copy before, tx = saved_state.fake_tx("", noon)
   make_edit(edit after)
@@ -131,6 +133,22 @@ test "the store refuses to give a job to another printer while it's held" {
   expect refusal(spool => spool.holds.put(1, Hold { printer: "hall", until: noon + 1h })) == ""
   expect refusal(spool => spool.holds.put(1, Hold { printer: "attic", until: noon + 10m }))
     == "a job that's held isn't given to another printer"
+}
+
+test "the store refuses to forget a rejection, or to give the job to that printer" {
+  lasting = "a rejection lasts as long as its job"
+  expect refusal(spool => spool.rejections.remove((1, "cellar"))) == lasting
+  expect refusal(spool => spool.rejections.put((2, "hall"), Rejection { reason: "no" })) == lasting
+  expect refusal_of_new_job(spool => {
+    spool.rejections.put((2, "attic"), Rejection { reason: "no" })
+    spool.holds.put(2, Hold { printer: "attic", until: noon + 10m })
+  }) == "a job isn't given to a printer that rejected it"
+
+  expect refusal(spool => {
+    rejections = copy spool.rejections
+    spool.delete(1, :confirmed("hall"))
+    spool.rejections = rejections
+  }) == "a job that's gone leaves nothing behind"
 }
 
 // Like `refusal`, for a change that adds job 2, whose file has two chunks, and then makes the edit.
