@@ -1,6 +1,6 @@
 // Describes a queue, in the layout that BSD's lpq made familiar.
 import ./control { Document }
-import ./jobs { Job, Selector }
+import ./jobs { Job, JobId, Selector }
 import ./languages { Language }
 import ./legacy_text { fit }
 import ./state { State }
@@ -29,7 +29,7 @@ pub fn list<E>(
     rank = if printer is none { ordinal(place) } else { "active" }
     match detail {
       :short => emit("{if is_first { short_heading } else { "" }}{short_entry(job, rank)}")
-      :long => emit(long_entry(job, rank, printer, spool.needs(row.key())))
+      :long => emit(long_entry(spool, row.key(), job, rank, printer))
     }
 
     is_first = false
@@ -44,11 +44,11 @@ fn short_entry(job: Job, rank: Str) -> Text {
   "{rank.pad_end(6)} {job.control.owner.pad_end(10)} {number}  {fit(files, 37)} {job.size()} bytes\n"
 }
 
-fn long_entry(job: Job, rank: Str, printer: Text?, needs: List<Language>?) -> Text {
+fn long_entry(spool: State, id: JobId, job: Job, rank: Str, printer: Text?) -> Text {
   status = if printer is some(name) {
     "on {name}"
   } else {
-    "waiting for {job.paper.name}{language_note(needs)}"
+    "waiting for {job.paper.name}{language_note(spool.needs(id))}"
   }
 
   summary = "{job.control.owner}: {rank}, {status}"
@@ -57,6 +57,10 @@ fn long_entry(job: Job, rank: Str, printer: Text?, needs: List<Language>?) -> Te
     copies = if document.copies > 1 { "{document.copies} copies of " } else { "" }
     name = "{copies}{name_of(document)}"
     entry.add("        {name.pad_end(32)} {job.file_sizes[document.file]} bytes\n")
+  }
+
+  for (name, reason) in spool.rejections_of(id) {
+    entry.add("        rejected by {name}: {reason}\n")
   }
 
   entry

@@ -636,6 +636,16 @@ test "a rejected job is free for other printers at once, and is kept if they all
       expect say(printer, "NEXT a4") == "NONE\n"
     }
 
+    expect request(4, "lp") == """
+
+      ann: 1st, waiting for a4                 [job 001pc]
+              (standard input)                 6 bytes
+              rejected by attic: bad font
+              rejected by hall: out of memory
+
+      """
+    expect request(3, "lp").lines()[1..]
+      == ["1st    ann        001  (standard input)                      6 bytes"]
     expect request(5, "lp ann 1") == "job 001pc: removed\n"
     expect say("hall", "REJECT 1 no") == "ERR gone\n"
   })
@@ -653,6 +663,34 @@ test "a rejection needs an id and a reason, and only its line may be very long" 
     expect say("hall", "NEXT a4") == "NONE\n"
     reply = write_bytes("hall", "NEXT{" a4".repeat(400)}\n", 10s)
     expect reply.is_closed() and reply.bytes().is_empty()
+  })
+}
+
+test "a reason is trimmed, cleaned and cut, and is listed under its job even while that's active" {
+  cases: List<(List<u8>, Text)> = [
+    (concat(["  out of  memory \r"]), "out of  memory"),
+    (concat(["\u{1b}[2J\tx"]), "?[2J?x"),
+    (concat(["d", [0xe9], "faut"]), "défaut"),
+    (concat(["é".repeat(1_000)]), "é".repeat(65)),
+  ]
+
+  (given, shown) = each(cases)
+  with_server(() => {
+    for number in 1..=2 { expect submit("lp", number, "Pann\nfdf\n", pdf) }
+    expect next_job() == raw_job(1, pdf)
+    expect write_bytes("hall", concat(["REJECT 1 ", given, "\n"]), 10s).bytes() == "OK\n"
+    sign_in("attic")
+    expect say("attic", "NEXT a4") == raw_job(1, pdf)
+    expect request(4, "lp") == """
+
+      ann: active, on attic                    [job 001pc]
+              (standard input)                 9 bytes
+              rejected by hall: {shown}
+
+      ann: 1st, waiting for a4 (pdf)           [job 002pc]
+              (standard input)                 9 bytes
+
+      """
   })
 }
 

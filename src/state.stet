@@ -479,6 +479,11 @@ pub fn State.active_printer(self, id: JobId, now: Moment) -> Text? {
   if hold.has_ended(now) { none } else { hold.printer }
 }
 
+// Each printer that has rejected this job, with its reason, in order of their names.
+pub fn State.rejections_of(self, id: JobId) -> List<(Text, Text)> {
+  @rejections.all().under(id).map(row => (row.key().1, row.value().reason))
+}
+
 // What a printer says about the job that it was given.
 pub type Report = done | busy | give_back | reject(reason: Text)
 
