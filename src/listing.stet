@@ -48,7 +48,7 @@ fn long_entry(spool: State, id: JobId, job: Job, rank: Str, printer: Text?) -> T
   status = if printer is some(name) {
     "on {name}"
   } else {
-    "waiting for {job.paper.name}{language_note(spool.needs(id))}"
+    "waiting for {job.paper.name}{language_note(spool.needs(id, job))}"
   }
 
   summary = "{job.control.owner}: {rank}, {status}"

@@ -257,13 +257,17 @@ pub fn State.files(self, id: JobId) -> Files? {
 // ## Languages
 
 // What a printer has to speak to print this job, if that's known.
-pub fn State.needs(self, id: JobId) -> List<Language>? {
-  saved = try @jobs.read(id, job => job.needs)
-  saved else @old_needs.get(id)
+pub fn State.needs(self, id: JobId, job: Job) -> List<Language>? {
+  job.needs else @old_needs.get(id)
 }
 
 pub fn State.unrecognized(self) -> List<JobId> {
-  @jobs.all().keys().filter(id => @needs(id) is none)
+  var ids = List<JobId>()
+  for row in @jobs.all() {
+    if row.read(job => @needs(row.key(), job) is none) { ids.push(row.key()) }
+  }
+
+  ids
 }
 
 // Works out what a job from before the spool knew languages needs.
@@ -457,10 +461,11 @@ fn State.oldest_for(self, printer: Str, papers: [Name], spoken: Spoken, now: Mom
 
   for row in @jobs.all() {
     if not row.read(job => papers.has(job.paper.name)) { continue }
-    if not spoken.covers(@needs(row.key())) { continue }
-    if @rejections.has((row.key(), printer)) { continue }
-    hold = @holds.get(row.key()) else return row.key()
-    if hold.has_ended(now) or hold.printer == some(printer) { return row.key() }
+    id = row.key()
+    if not row.read(job => spoken.covers(@needs(id, job))) { continue }
+    if @rejections.has((id, printer)) { continue }
+    hold = @holds.get(id) else return id
+    if hold.has_ended(now) or hold.printer == some(printer) { return id }
   }
 
   none

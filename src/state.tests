@@ -34,13 +34,13 @@ test "an old job turns out to need what a new one does, and leaves nothing behin
   contents = each("", "hello", "%PDF-", late_pjl) + "x".repeat(each(0, chunk_size + 1))
   var spool = State {}
   id = add_job(edit spool, lines: "Pann\n{each("f", "l", "p", "d")}df\n", contents: contents)
-  needs = spool.needs(id)
+  needs = spool.jobs.get(id)?.needs
   expect spool.unrecognized() == []
 
   spool.forget_needs(id)
   expect spool.unrecognized() == [id]
   spool.recognize(id)
-  expect spool.needs(id) == needs and spool.unrecognized() == []
+  expect spool.old_needs.get(id) == needs and spool.unrecognized() == []
 
   expect spool.remove(id, Remover { name: "ann", address: desk(1) }) is :removed
   expect spool.old_needs.size() == 0

@@ -74,14 +74,18 @@ class Agent:
         self.socket.sendall(line.encode() + b"\n")
         return self.read_words()
 
+    def read_parts(self):
+        parts = []
+        while (header := self.read_words()) != ["END"]:
+            parts.append(self.replies.read(int(header[-1])))
+        return parts
+
     def print_next(self, paper):
         """Collects and confirms a job, and returns its parts, or None if there's no job."""
         job = self.say(f"NEXT {paper}")
         if job == ["NONE"]:
             return None
-        parts = []
-        while (header := self.read_words()) != ["END"]:
-            parts.append(self.replies.read(int(header[-1])))
+        parts = self.read_parts()
         assert self.say(f"DONE {job[1]}") == ["OK"]
         return parts
 
@@ -94,6 +98,22 @@ def check_largest_jobs(raw, text):
     assert b"".join(pages) == text
     assert all(page.count(b"\n") == 60 for page in pages[:-1])
     assert request(b"\3lp") == b"no entries\n"
+
+
+def check_languages(raw):
+    """The largest recognized file comes whole, to a printer that speaks it and hasn't rejected it."""
+    contents = b"\x1b%-12345X@PJL ENTER LANGUAGE=PDF\n"
+    contents += raw[len(contents):]
+    assert submit(b"lp", b"fdf\nfdf\n", contents)
+    first, second = Agent("printer0"), Agent("printer1")
+    assert first.say("SPEAKS text raw") == ["OK"] and first.print_next("a4") is None
+    assert first.say("SPEAKS pdf") == ["OK"]
+    job = first.say("NEXT a4")
+    assert first.read_parts() == [contents, contents]
+    assert first.say(f"REJECT {job[1]} {'x' * (1 << 20)}") == ["OK"]
+    assert request(b"\4lp").endswith(b" rejected by printer0: " + b"x" * 131 + b"\n")
+    assert first.print_next("a4") is None
+    assert second.print_next("a4") == [contents, contents]
 
 
 def check_resending(raw):
@@ -212,6 +232,10 @@ def check_full_spool(server):
     assert not submit(b"lp", b"fdf\n", b"text\n", source="127.0.0.11")
     assert when_full < 4 * when_empty, (when_empty, when_full)
 
+    agent = Agent("printer0")
+    assert agent.say("SPEAKS pdf") == ["OK"] and agent.print_next("a4") is None
+    assert request(b"\4lp").count(b"[job ") == 10_000
+
 
 def main():
     raw = random.Random(1).randbytes(MAX_JOB_SIZE)
@@ -229,6 +253,7 @@ def main():
         server.wait()
         server = start()
         check_largest_jobs(raw, text)
+        check_languages(raw)
         check_resending(raw)
         check_empty_files(raw)
         check_reset(0, b"the first half")
