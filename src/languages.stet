@@ -51,7 +51,15 @@ pub spec fn is_recognized(format: Format, contents: [u8]) -> Bool {
 // Clients mark almost everything `f` or `l`, so such a file's first bytes say what it really is.
 pub fn recognize(format: Format, contents: [u8]) -> Language? {
   claim (result is not none) == is_recognized(format, contents)
-  claim result != some(:text)
+  claim if result is some(language) {
+    match (contents[0], contents[1]) {
+      ('%', '!') | (0x04, _) => language is :postscript
+      ('%', _) => language is :pdf
+      (0x1b, 'E') => language is :pcl
+      ('^', _) => language is :zpl
+      else => language is :postscript | :pdf | :pcl | :pclxl | :raw
+    }
+  }
 
   if format is not (:text | :raw) { return none }
   if contents.starts_with("%!") or contents.starts_with("\u{4}%!") { return :postscript }
@@ -90,6 +98,12 @@ fn entered_name(line: [u8]) -> [u8]? {
 
 // An empty file that's paginated prints no sheet, so it needs no language.
 pub fn needed_for(format: Format, contents: [u8]) -> Language? {
+  claim (result is none) == (format.letter is 'f' | 'p' | 'r' and contents.size == 0)
+  claim (result == some(:text))
+    == (format.letter is 'f' | 'p' | 'r'
+      and contents.size > 0
+      and not is_recognized(format, contents))
+
   language = recognize(format, contents) else of_format(format)
   if language is :text and contents.is_empty() { none } else { language }
 }

@@ -37,8 +37,6 @@ spec fn text_of_documents(documents: [Document], files: Files) -> [u8] {
 // Passes each part to `emit`, in the order that they're to be printed.
 pub fn print<E>(job: Job, files: Files, spoken: Spoken, now: Moment, emit: fn(Fed) fails E) -> Feed
     fails E {
-  require spoken.covers(languages.needed_by(job.control.documents, files))
-
   // **Rule 9.** That goes for the cover too.
   claim before Feed.put(_, part) {
     if spoken is :only(stated) { stated.has(feed.language_of(part)) }
@@ -57,6 +55,11 @@ pub fn print<E>(job: Job, files: Files, spoken: Spoken, now: Moment, emit: fn(Fe
     if part is :page(top, body) {
       body.rows.size + (if top.is_empty() { 0 } else { 2 }) <= job.paper.lines
     }
+  }
+
+  needs = languages.needed_by(job.control.documents, files)
+  if not spoken.covers(needs) {
+    panic("a job is offered only to a printer that speaks its languages")
   }
 
   var out = Feed()
@@ -91,6 +94,17 @@ fn print_document<E>(
 ) fails E {
   claim if succeeds {
     out.text == old out.text + text_of_copy(document.format, contents)
+  }
+
+  claim before Feed.put(_, part) {
+    spoken is :unstated
+      or languages.needed_for(document.format, contents) == some(feed.language_of(part))
+  }
+
+  claim before Feed.put(_, part) {
+    if part is :page(top, body) {
+      body.rows.size + (if top.is_empty() { 0 } else { 2 }) <= paper.lines
+    }
   }
 
   // **Rule 10.** A recognized file is one part, with all of its bytes.
