@@ -1,6 +1,6 @@
 # Office print spool
 
-A print spool that accepts jobs by LPD (RFC 1179), paginates plain text, adds cover sheets, and answers listing and removal requests. Printer agents call in on a second port, collect the jobs that suit their paper, and confirm each one. Jobs are kept on disk until then.
+A print spool that accepts jobs by LPD (RFC 1179), paginates plain text, adds cover sheets, and answers listing and removal requests. Printer agents call in on a second port, collect the jobs that suit their paper and languages, and confirm each one. Jobs are kept on disk until then.
 
 ## Running it
 Build it with `stet build`, and give it at least 1 GB of memory. Beside the jobs themselves, allow 3 GB of disk for the store's log and its reserve.
@@ -41,20 +41,49 @@ In a listing or root's removal, a list that's exactly the name of someone who ha
 - Names are kept to 131 bytes. If that drops a whole word from one, give it as a listing shows it.
 - A removal begins with who is asking, which can be misread too. `Room 12 5` is from Room, and removes Room's jobs 12 and 5, unless Room 12 has a job in that queue from the same address. `root beer 2` is root's, unless the user `root beer` has such a job.
 
+## Languages
+The languages are `text`, `pdf`, `pcl`, `pclxl`, `zpl`, `raw`, `postscript`, `cif`, `dvi`, `plot`, `ditroff`, `troff` and `raster`. Clients mark almost everything `f` or `l`, so such a file is recognized by its very first bytes:
+
+| It begins with | Language |
+|-|-|
+| `%!`, or one Ctrl-D and `%!` | `postscript` |
+| `%PDF-` | `pdf` |
+| ESC and `E` | `pcl` |
+| `^XA` | `zpl` |
+| ESC and `%-12345X` | The name in the first `@PJL ENTER LANGUAGE=NAME` whose line feed is within the first 16,384 bytes, if that's `postscript`, `pdf`, `pcl` or `pclxl`. Otherwise `raw`. |
+
+That PJL line's letters may be in either case, with spaces around `=`, and spaces or a carriage return after the name.
+
+A recognized file is never paginated, and each copy is one part with all of its bytes. **So plain text that begins with those bytes is taken for that language.** To print it as text, or to print PostScript's source, send it as `p`.
+
+A paginated file needs `text` unless it's empty, and any other needs the language that it's sent in. A job is never split, so it keeps its place until one printer speaks all that it needs. A printer that doesn't speak `text` gets the job without its cover sheet.
+
+The long listing has a waiting job's languages if it needs anything but `text`, and each printer that has rejected a job:
+
+    ann: 1st, waiting for a4 (pdf)           [job 001pc]
+            report.pdf                       204800 bytes
+            rejected by hall: out of memory
+
+Jobs that were waiting before the spool knew languages are treated the same way. That older build won't start on the data once this one has saved a job or a rejection there.
+
 ## The agents' protocol
-An agent sends one line at a time.
+An agent sends one line at a time, of up to 1,024 bytes. A longer `REJECT` is cut to that.
 
 | Line | Meaning | Reply |
 |-|-|-|
 | `HELLO token` | Signs in. It has to come first. | `OK`, `ERR bad_token` or `ERR try_later` |
-| `NEXT paper …` | These papers are loaded, and the printer is free. | `NONE`, or the oldest job for one of them |
+| `SPEAKS language …` | The printer speaks just these, until the connection ends or it says so again. A job that it already has isn't affected. | `OK` |
+| `NEXT paper …` | These papers are loaded, and the printer is free. | `NONE`, or the oldest free job for one of them that it can print |
 | `DONE id` | The job was printed, so the spool deletes it. | `OK` |
 | `BUSY id` | It's still printing. | `OK` |
 | `RETURN id` | It can't be printed here now. No printer is offered it for a minute. | `OK` |
+| `REJECT id reason` | It can never be printed here. Other printers may have it at once, and if they all reject it, it stays until it's removed. The reason is the rest of the line, cut to 131 bytes. | `OK` |
 
 A job is the line `JOB id paper`, then its parts in order, and then `END`. A part is a line followed by that many bytes:
 - `PAGE size` is one sheet of plain text, to print and eject.
-- `FILE format size` is a file just as the client sent it. The format is `raw`, `postscript`, `cif`, `dvi`, `plot`, `ditroff`, `troff` or `raster`.
+- `FILE language size` is a file just as the client sent it, in any language but `text`.
+
+An agent that hasn't said `SPEAKS` is offered jobs in any language, and gets every recognized file as `FILE raw`.
 
 A printer has its job for ten minutes from `NEXT` or its last `BUSY`, even if the connection drops or the spool restarts. After that, another may be given it. So read the whole job before printing it, and send `BUSY` every few minutes. A printer has one job at a time, and `NEXT` gives up any that it hasn't confirmed, so it may be sent the same id again.
 
@@ -66,26 +95,29 @@ A printer has its job for ten minutes from `NEXT` or its last `BUSY`, even if th
 - A job is never edited, its files come and go only with it, and it leaves nothing behind.
 - A job is deleted only in the name of the printer that has it, or of someone who may remove it.
 - No change hands a job to a printer while another's time with it is running. A change that's added later could still cut that time short.
+- A rejection is kept for as long as its job is, and no change hands a job to a printer that has rejected it.
 
 **Receiving**
 - A data file is exactly the bytes that were read from the client, under the name that it gave. One of unknown size ends only when the client closes the connection. The exception is a lone 0 after size 0 that's followed by the close or by a two-second wait that times out, which is an empty file. A job is put together exactly when its control file and every file that it names have arrived, and nothing else can be saved as a job.
 - A client is told to go ahead with a data file exactly when its announced size fits the job, is 0, or is at least 1,000,000,000,000, once the job has any turn that it needs as a large one. The file is read to that size, unless it's 0 or that huge.
-- The job is saved with those files, its sender's address, its queue and that queue's paper. The step that completes a job doesn't return until the store has said that it's saved.
+- The job is saved with those files, its sender's address, its queue, that queue's paper and the languages that its files need. The step that completes a job doesn't return until the store has said that it's saved.
 - A file is added to a job unless that would pass 64 MiB or 100 files, and a whole job is taken unless the spool has 10,000 jobs, or its sender would pass 1,000 jobs or 1 GiB. The disk can still refuse it.
 - Only tested: parsing lines and control files, passing on the size that a control file's line announced, when acknowledgements are sent, that the listener sees the close or silence after a lone 0, and the limits on control files, on files of unknown size and on large jobs at once.
 
 **Printers**
-- Only an agent whose token was accepted is served, and only in its own printer's name. No other code can call the function that reads a job's files.
-- A printer that asks is given the oldest free job for a paper that it named, and none only if there isn't one. It has the job for ten minutes, and only it can confirm the job, keep it for ten more, or give it back. A job that's given back is nobody's, and is set aside for a minute.
+- Only an agent whose token was accepted is served, and only in its own printer's name. No other code can call the function that reads a job's files, though their first 64 KiB are read to find an old job's languages.
+- A printer that asks is given the oldest free job for a paper that it named, that needs only languages that it speaks and that it hasn't rejected, and none only if there isn't one. It has the job for ten minutes, and only it can confirm the job, keep it for ten more, give it back or reject it. A job that's given back is nobody's, and is set aside for a minute. One that's rejected keeps its files, and is free at once.
+- A printer that has said what it speaks is sent no part in another language, not even a cover. That rests on a check of the job's actual files each time that it's sent, which ends the connection if it fails.
 - Each part of a job is sent only after a new check that the printer still has that job, and no other job's files are read for it.
 - Accepting, confirming or removing one job never changes another or its files, and offering one changes no job or file.
-- Only tested: parsing an agent's lines, and the replies around a job's parts.
+- Only tested: parsing an agent's lines, that `SPEAKS` lasts for just its connection, finding the languages of jobs from before the spool knew them, and the replies around a job's parts.
 
 **What's printed**
 - A file that's read from the store is the one that was saved, byte for byte.
-- A job's parts hold each copy of each document, once and in order. For `f`, `p` and `r` files that means every visible character and line end, with FORTRAN's first column turned into line ends. For other formats it means every byte.
+- A job's parts hold each copy of each document, once and in order. For paginated files that means every visible character and line end, with FORTRAN's first column turned into line ends. For other files it means every byte.
+- A file is recognized exactly when it's printed as `f` or `l` and begins as in the table above, and the first four rows give its language. Each copy is then one part with all of its bytes, in that language, or in `raw` if the agent hasn't said what it speaks.
 - No page of text has more rows than its paper, allowing two for a heading. A part that's passed on for sending is sent once, with its size and exactly its bytes, unless the sending stops with an error.
-- Only tested: that the job and files that were read are the ones passed on for printing, that each part is passed on for sending, spaces, tabs, where overprinting lands, the width of rows, where pages break, and the text of cover sheets and headings.
+- Only tested: which language a PJL header names, which one an unrecognized file's `FILE` line has, that the job and files that were read are the ones passed on for printing, that each part is passed on for sending, spaces, tabs, where overprinting lands, the width of rows, where pages break, and the text of cover sheets and headings.
 
 **Removal**
 - A job that a request picks is removed exactly when its owner or root asks from its sender's address, or root asks from the spool's own machine. The address is the connection's.
