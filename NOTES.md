@@ -1,7 +1,7 @@
 # Notes
 
 ## Open questions
-- Does `@PJL ENTER LANGUAGE=NAME` have to begin its line? For now it doesn't, since drivers put it straight after an ESC `%-12345X`, and not only the first. So one at the end of a PJL comment counts too.
+- If a printer says `NEXT` on a second connection while it's still collecting on the first, whose failure frees the job? For now only the second's, since `NEXT` gives up what the printer had. So a dead connection that times out can't take a job from an agent that has restarted and is printing it. But if the second fails, the job is free even though the first may still reach `END`.
 
 ## Rules that must always hold
 1. A job is offered only when every file that it names has arrived.
@@ -15,6 +15,8 @@
 9. A printer that has said what it speaks is never sent a part in another language.
 10. A recognized file reaches the printer byte for byte, once for each copy.
 11. A job that a printer rejects is kept, and never goes to that printer again.
+12. A collection that the spool has seen fail doesn't keep my job from being printed.
+13. A job that's freed this way is kept, and is next sent whole.
 
 ## Other rules
 **Receiving**
@@ -41,9 +43,10 @@
 - Each queue has one paper, and a job keeps the paper that its queue had when it arrived.
 - A job gets a cover sheet only if its control file asks for one with an `L` line, and its printer speaks `text` or hasn't said what it speaks.
 - `p` and `r` files are paginated, and so are `f` files that aren't recognized. Every other file goes to the printer untouched. An empty `f`, `p` or `r` file prints no sheet, and one in another format is a part of size 0, which needs that format's language.
-- In `@PJL ENTER LANGUAGE=NAME`, the name is one word with no `=`. A line with no name, or with more after it, is passed over. A tab isn't a space there.
+- In `@PJL ENTER LANGUAGE=NAME`, the name is one word with no `=`. A line with no name, or with more after it, is passed over. A tab isn't a space there. The command needn't begin its line, so one at the end of a PJL comment counts too.
 - `raw` is a language like any other, so a printer that speaks only `raw` isn't given a PDF. `SPEAKS` takes the names in lower case.
 - A rejection goes by the printer's name in `PRINTERS`, and lasts as long as its job. Listings order those names by their bytes, so capitals come first.
+- A `BUSY` on another connection doesn't save a collection that then fails. A failure doesn't cut short the minute after a `RETURN`.
 - A job from before the spool knew languages has the start of its files read each time that the spool starts. If that fails, as when it starts on a full disk, the log says so and it's tried again every ten seconds. Meanwhile the job is listed without its languages, and offered only to agents that haven't said `SPEAKS`.
 - `T`, `W` and `I` apply to the instructions after them. The width is 132 by default, and is reduced to the paper's, which `W0` also means. The indent is reduced to half of the width.
 - A line that's too wide goes on in the next row, and so does one with over 2,048 bytes of overprinting. Tabs stop every eight columns. Backspaces and carriage returns overprint, but what would overprint an earlier row of a folded line gets a row of its own. Other ASCII control characters are discarded, though they still make a row, so a Ctrl-Z after a last page that's full or ejected adds a blank sheet.
