@@ -1,4 +1,5 @@
 // Handles one connection from a printer's agent. README.md describes the protocol.
+import clock { random_id }
 import error
 import tasks
 import server/auth_throttle
@@ -125,7 +126,7 @@ fn run(edit connection: listener.Connection, printer: Str, edit spoken: Spoken, 
   // **Rule 9.** What a printer says it speaks lasts until it says so again, and is what its jobs
   // are chosen and sent by.
   claim spoken == if command is :speaks(stated) { Spoken.only(stated) } else { old spoken }
-  claim before State.offer(_, name, papers, its_spoken, _) {
+  claim before State.offer(_, name, papers, its_spoken, _, _) {
     name == printer and command == :next(papers) and its_spoken == old spoken
   }
 
@@ -143,12 +144,13 @@ fn run(edit connection: listener.Connection, printer: Str, edit spoken: Spoken, 
       connection.send("OK\n")
     }
     :next(papers) => {
+      collection = random_id(Int.max_value())
       offered = database.change(rules.no_caller(), (state, tx) => {
         // A hold runs from the time of the change.
-        claim before State.offer(_, _, _, _, now) { now == old tx.now }
+        claim before State.offer(_, _, _, _, now, _) { now == old tx.now }
 
         tx.allow_when_full()
-        state.offer(printer, papers, spoken, tx.now)
+        state.offer(printer, papers, spoken, tx.now, collection)
       })
 
       send_job(edit connection, printer, spoken, offered else return connection.send("NONE\n"))

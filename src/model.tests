@@ -37,6 +37,7 @@ type Step =
   | send(User, Stock, Kind)
   | ask(Printer, List<Stock>, Skills?)
   | tell(Printer, SmallId, Report)
+  | cut_off(asks_ago: SmallId)
   | remove(User, SmallId)
   | pass(Minutes)
 
@@ -46,12 +47,14 @@ data Entry {
   stock: Stock,
   kind: Kind,
   printer: Printer? = none,
+  // The position in `asked` of the request that this job was last given for.
+  ask: Int? = none,
   free_at: Int = 0,
   rejected_by: List<Printer> = [],
 }
 
 test "the spool agrees with a plain list" (steps: List<Step>) {
-  var spool = State(), model = List<Entry>(), minute = 0, sent = 0
+  var spool = State(), model = List<Entry>(), minute = 0, sent = 0, asked = List<Printer>()
   for step in steps {
     now = Moment.epoch() + 1m * minute
     match step {
@@ -74,12 +77,20 @@ test "the spool agrees with a plain list" (steps: List<Step>) {
             and entry.free_at <= minute
         )
         if at is some(i) {
-          model[i] = Entry { ..model[i], printer, free_at: minute + 10 }
+          model[i] = Entry { ..model[i], printer, ask: asked.size, free_at: minute + 10 }
         }
 
         papers = loaded.filter_map(stock => queues.Name.of(stock.name))
-        expect spool.offer(printer.name, papers, spoken_with(skills), now)
+        expect spool.offer(printer.name, papers, spoken_with(skills), now, asked.size)
           == at.map(i => model[i].id)
+        asked.push(printer)
+      }
+      :cut_off(asks_ago) => {
+        ask = asked.size - asks_ago
+        printer = asked.get(ask) else continue
+        at = model.find_where(entry => entry.ask == ask and entry.printer is not none)
+        if at is some(i) { model[i] = Entry { ..model[i], printer: none, free_at: 0 } }
+        expect spool.free(printer.name, ask) == at.map(i => model[i].id)
       }
       :tell(printer, id, report) => {
         at = model.find_where(entry => entry.id == id and entry.printer == printer) else {

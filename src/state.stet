@@ -26,6 +26,12 @@ data Chunk { bytes: List<u8> }
 // A printer's word that it will never be able to print a job.
 data Rejection { reason: Text }
 
+// Tells one NEXT from another, since a printer may be given the same job on several connections.
+pub type CollectionId = Int
+
+// A job that a printer was given, and the NEXT that picked it.
+data Pick { collection: CollectionId, job: JobId }
+
 // Why a job is being deleted, and at whose word.
 type Exit = confirmed(printer: Text) | removed(Remover)
 
@@ -38,6 +44,8 @@ pub type State {
   last_id: JobId = 0,
   // What jobs from before the spool knew languages need. It's worked out again at each start.
   old_needs: store.Table<JobId, List<Language>, store.Unsaved> = store.Table(),
+  // Each printer's latest pick. No connection outlives the process, so these aren't saved.
+  picks: store.Table<Text, Pick, store.Unsaved> = store.Table(),
   // The latest deletion, for the rules to judge. It isn't saved.
   exits: store.Table<JobId, Exit, store.Unsaved> = store.Table(),
 }
@@ -416,7 +424,14 @@ spec fn State.has_same_jobs(self, other: State) -> Bool {
 }
 
 // Gives the printer the oldest job that suits it, in place of any that it had.
-pub fn State.offer(edit self, printer: Str, papers: [Name], spoken: Spoken, now: Moment) -> JobId? {
+pub fn State.offer(
+  edit self,
+  printer: Str,
+  papers: [Name],
+  spoken: Spoken,
+  now: Moment,
+  collection: CollectionId,
+) -> JobId? {
   // **Rules 2, 5 and 9.** The job is for that paper and those languages, and no other printer's
   // time with it is running.
   claim if result is some(id) { (old self).suits(id, printer, papers, spoken, now) }
@@ -450,7 +465,17 @@ pub fn State.offer(edit self, printer: Str, papers: [Name], spoken: Spoken, now:
 
   id = try found
   @holds.put(id, Hold { printer, until: now + time_to_print })
+  @picks.put(printer, Pick { collection, job: id })
   id
+}
+
+// Frees the job of a collection that has failed, and returns its id. It returns none if the printer
+// no longer has that job, or has it by a later NEXT.
+pub fn State.free(edit self, printer: Str, collection: CollectionId) -> JobId? {
+  pick = try @picks.get(printer)
+  if pick.collection != collection or not @is_printing(pick.job, printer) { return none }
+  @holds.remove(pick.job)
+  pick.job
 }
 
 fn State.oldest_for(self, printer: Str, papers: [Name], spoken: Spoken, now: Moment) -> JobId? {

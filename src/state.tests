@@ -6,7 +6,7 @@ test "a file is kept in chunks until its job is confirmed" {
   var spool = State {}
   contents = "x".repeat(chunk_size) + "y"
   id = add_job(edit spool, contents: contents)
-  expect spool.offer("hall", ["a4"], :unstated, noon) == id
+  expect spool.offer("hall", ["a4"], :unstated, noon, collection: 1) == id
   expect spool.chunks.size() == 2
   expect spool.files(id) is some(files) and files["df"] == Frozen.of(copy contents.bytes)
 
@@ -50,20 +50,50 @@ test "until an old job is recognized, it's only for a printer that hasn't said w
   var spool = State {}
   id = add_job(edit spool)
   spool.forget_needs(id)
-  expect spool.offer("hall", ["a4"], :only([:text]), noon) is none
-  expect spool.offer("hall", ["a4"], :unstated, noon) == id
+  expect spool.offer("hall", ["a4"], :only([:text]), noon, collection: 1) is none
+  expect spool.offer("hall", ["a4"], :unstated, noon, collection: 1) == id
 }
 
 test "a silent printer loses its job after ten minutes, but only if another asks" {
   var spool = State {}
   id = add_job(edit spool)
-  expect spool.offer("hall", ["a4"], :unstated, noon) == id
-  expect spool.offer("attic", ["a4"], :unstated, noon + 10m - 1ms) is none
+  expect spool.offer("hall", ["a4"], :unstated, noon, collection: 1) == id
+  expect spool.offer("attic", ["a4"], :unstated, noon + 10m - 1ms, collection: 1) is none
   spool.report("hall", id, :busy, noon + 1h)
-  expect spool.offer("attic", ["a4"], :unstated, noon + 1h + 9m) is none
-  expect spool.offer("attic", ["a4"], :unstated, noon + 1h + 10m) == id
+  expect spool.offer("attic", ["a4"], :unstated, noon + 1h + 9m, collection: 1) is none
+  expect spool.offer("attic", ["a4"], :unstated, noon + 1h + 10m, collection: 1) == id
   report: Report = each(:done, :busy, :give_back, :reject("no"))
   expect spool.report("hall", id, report, noon + 2h) fails :not_yours
+}
+
+test "a failed collection frees its job at once, even if its printer has said that it's busy" {
+  var spool = State {}
+  id = add_job(edit spool)
+  expect spool.offer("hall", ["a4"], :unstated, noon, collection: 1) == id
+  if each(false, true) { spool.report("hall", id, :busy, noon) }
+  expect spool.free("hall", 1) == id and spool.free("hall", 1) is none
+
+  report: Report = each(:done, :busy, :give_back, :reject("no"))
+  expect spool.report("hall", id, report, noon) fails :not_yours
+  expect spool.offer(each("hall", "attic"), ["a4"], :unstated, noon, collection: 2) == id
+}
+
+test "a failed collection doesn't free a job that a later one was given" {
+  var spool = State {}
+  id = add_job(edit spool)
+  (printer, later) = (each("hall", "attic"), noon + 10m)
+  expect spool.offer("hall", ["a4"], :unstated, noon, collection: 1) == id
+  expect spool.offer(printer, ["a4"], :unstated, later, collection: 2) == id
+  expect spool.free("hall", 1) is none and spool.active_printer(id, later) == printer
+}
+
+test "a failed collection leaves a job that was given back set aside" {
+  var spool = State {}
+  id = add_job(edit spool)
+  expect spool.offer("hall", ["a4"], :unstated, noon, collection: 1) == id
+  spool.report("hall", id, :give_back, noon)
+  expect spool.free("hall", 1) is none
+  expect spool.offer("attic", ["a4"], :unstated, noon, collection: 2) is none
 }
 
 test "one sender can't fill the spool" {
@@ -91,7 +121,7 @@ fn refusal(make_edit: fn(edit State)) -> Text {
   var before = State {}
   _ = add_job(edit before)
   before.rejections.put((1, "cellar"), Rejection { reason: "no" })
-  _ = before.offer("hall", ["a4"], :unstated, noon)
+  _ = before.offer("hall", ["a4"], :unstated, noon, collection: 1)
   var after = copy before, tx = saved_state.fake_tx("", noon)
   make_edit(edit after)
   saved_state.run_rules(before, after, edit tx)
