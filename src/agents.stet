@@ -1,5 +1,4 @@
 // Handles one connection from a printer's agent. README.md describes the protocol.
-import clock { random_id }
 import error
 import tasks
 import server/auth_throttle
@@ -8,6 +7,7 @@ import server/listener
 import server/rules
 import server/store
 import ./assembly { Files, max_job_size }
+import ./collections { Collection }
 import ./control
 import ./feed { Part }
 import ./jobs { Job, JobId }
@@ -144,16 +144,19 @@ fn run(edit connection: listener.Connection, printer: Str, edit spoken: Spoken, 
       connection.send("OK\n")
     }
     :next(papers) => {
-      collection = random_id(Int.max_value())
+      // This comes first, since a change that fails or is stopped may still have picked a job.
+      collection = Collection(printer)
       offered = database.change(rules.no_caller(), (state, tx) => {
         // A hold runs from the time of the change.
         claim before State.offer(_, _, _, _, now, _) { now == old tx.now }
 
         tx.allow_when_full()
-        state.offer(printer, papers, spoken, tx.now, collection)
+        state.offer(printer, papers, spoken, tx.now, collection.id)
       })
 
-      send_job(edit connection, printer, spoken, offered else return connection.send("NONE\n"))
+      if offered is some(id) { send_job(edit connection, printer, spoken, id) }
+      collection.finish()
+      if offered is none { connection.send("NONE\n") }
     }
     :report(id, report) => {
       database.change(rules.no_caller(), (state, tx) => {
@@ -200,6 +203,9 @@ fn send_job(edit connection: listener.Connection, printer: Str, spoken: Spoken, 
   })
 
   connection.send("END\n")
+
+  // `send` holds bytes back if the agent's next line has already arrived.
+  connection.flush()
 }
 
 spec fn is_sheet_sent(sheet: [u8]) -> Bool {

@@ -334,9 +334,9 @@ fn raw_job(id: Int, contents: [u8]) -> Text {
 }
 
 // The slow disk makes the agent stop reading before the job begins, so most of it is held up.
-fn ask_without_reading(printer: Str) {
+fn ask_without_reading(printer: Str, lines: Str = "NEXT a4\n") {
   set_disk_fault(:slow(1s))
-  expect write_bytes(printer, "NEXT a4\n", 100ms).bytes().is_empty()
+  expect write_bytes(printer, lines, 100ms).bytes().is_empty()
   set_disk_fault(:ok)
   wait(5s)
 }
@@ -694,6 +694,159 @@ test "a reason is trimmed, cleaned and cut, and is listed under its job even whi
   })
 }
 
+// ## Failed collections
+// A scene can't reset a connection or close one side of it, so test/run.py has those cases.
+
+// This is more than a scene's network holds for an agent that isn't reading.
+fn large() -> Text { "x".repeat(200_000) }
+
+fn begin_large_job() {
+  expect submit("lp", 1, "Pann\nldf\n", large())
+  for printer in ["hall", "attic"] { sign_in(printer) }
+  ask_without_reading("hall")
+}
+
+// Closes the connection, and gives the spool a moment to notice.
+fn hang_up(agent: Str) {
+  close(agent)
+  wait(100ms)
+}
+
+fn sign_in_hall_again() {
+  connect_to("hall-again", 9515)
+  expect say("hall-again", "HELLO hall-0123456789abcdef") == "OK\n"
+}
+
+fn is_listed(status: Str) -> Bool { request(4, "lp").contains("ann: {status} ") }
+
+test "a job whose collection is cut off keeps its place, and is next sent whole" {
+  with_server(() => {
+    expect submit("lp", 1, "Pann\nLann\nldf\n", large())
+      and submit("lp", 2, "Pann\nfdf\n", "hello\n")
+    for printer in ["hall", "attic"] { sign_in(printer) }
+    ask_without_reading("hall")
+    expect is_listed("active, on hall")
+    since = checkpoint()
+    hang_up("hall")
+
+    expect since.was_logged("job 1 is free again, since hall didn't finish collecting it")
+    expect request(4, "lp").lines().filter(line => line.starts_with("ann")) == [
+      "ann: 1st, waiting for a4 (raw)           [job 001pc]",
+      "ann: 2nd, waiting for a4                 [job 002pc]",
+    ]
+
+    reply = say("attic", "NEXT a4")
+    expect reply.starts_with("JOB 1 a4\nPAGE ") and reply.contains("\n  ann\n")
+    expect reply.ends_with("#\n{file_part("raw", large())}END\n")
+    expect say("attic", "DONE 1") == "OK\n"
+  })
+}
+
+test "a freed job is no longer its printer's, which may have it again at once" {
+  with_server(() => {
+    begin_large_job()
+    hang_up("hall")
+    sign_in("hall")
+    for line in ["DONE 1", "BUSY 1", "RETURN 1", "REJECT 1 no"] {
+      expect say("hall", line) == "ERR not_yours\n"
+    }
+
+    expect say("hall", "NEXT a4") == raw_job(1, large()) and say("hall", "DONE 1") == "OK\n"
+  })
+}
+
+test "a job is freed when the spool gives up on an agent that has stopped reading" {
+  with_server(() => {
+    begin_large_job()
+    wait(50s)
+    expect say("attic", "NEXT a4") == "NONE\n"
+    wait(10s)
+    expect say("attic", "NEXT a4") == raw_job(1, large())
+    expect write_bytes("hall", "", 1s).is_closed()
+  })
+}
+
+test "a freed job keeps its rejections, and is still waiting after a restart" {
+  with_server(() => {
+    expect submit("lp", 1, "Pann\nldf\n", large())
+    for printer in ["hall", "attic"] { sign_in(printer) }
+    expect say("attic", "NEXT a4") == raw_job(1, large())
+    expect say("attic", "REJECT 1 no tray") == "OK\n"
+    ask_without_reading("hall")
+    hang_up("hall")
+    expect is_listed("1st, waiting for a4 (raw)")
+    if each(false, true) { power_loss() } else { kill() }
+    start([])
+
+    expect is_listed("1st, waiting for a4 (raw)")
+    expect request(4, "lp").contains("rejected by attic: no tray\n")
+    sign_in("attic")
+    expect say("attic", "NEXT a4") == "NONE\n" and next_job() == raw_job(1, large())
+  })
+}
+
+test "once END has been sent, a dropped connection changes nothing, even if none of it was read" {
+  is_read = each(false, true)
+  with_server(() => {
+    expect submit("lp", 1, "Pann\nldf\n", if is_read { large() } else { "small" })
+    for printer in ["hall", "attic"] { sign_in(printer) }
+    ask_without_reading("hall")
+    if is_read {
+      expect write_bytes("hall", "", 10s).bytes() == raw_job(1, large())
+    }
+
+    hang_up("hall")
+
+    expect is_listed("active, on hall") and say("attic", "NEXT a4") == "NONE\n"
+    sign_in("hall")
+    expect say("hall", "DONE 1") == "OK\n"
+  })
+}
+
+// A scene's network takes the first 64 KB of this job, and the listener's buffer takes the rest.
+test "an END that's held back behind an agent's next line hasn't been sent" {
+  with_server(() => {
+    expect submit("lp", 1, "Pann\n{"ldf\n".repeat(100)}", "x".repeat(1_000))
+    sign_in("hall")
+    ask_without_reading("hall", "NEXT a4\nBUSY 1\n")
+    expect is_listed("active, on hall")
+    hang_up("hall")
+    expect is_listed("1st, waiting for a4 (raw)")
+  })
+}
+
+test "a job that's removed while it's being collected doesn't come back when that fails" {
+  with_server(() => {
+    begin_large_job()
+    expect request(5, "lp ann 1") == "job 001pc: removed\n"
+    hang_up("hall")
+    expect request(4, "lp") == "no entries\n" and say("attic", "NEXT a4") == "NONE\n"
+  })
+}
+
+test "an agent that has restarted keeps its job when its old connection times out" {
+  with_server(() => {
+    begin_large_job()
+    sign_in_hall_again()
+    expect say("hall-again", "NEXT a4") == raw_job(1, large())
+    wait(1m)
+    expect write_bytes("hall", "", 1s).is_closed()
+    expect say("attic", "NEXT a4") == "NONE\n" and say("hall-again", "DONE 1") == "OK\n"
+  })
+}
+
+test "another of a printer's connections can end without freeing the job that it's collecting" {
+  with_server(() => {
+    begin_large_job()
+    sign_in_hall_again()
+    expect say("hall-again", "BUSY 1") == "OK\n"
+    hang_up("hall-again")
+    expect say("attic", "NEXT a4") == "NONE\n"
+    hang_up("hall")
+    expect say("attic", "NEXT a4") == raw_job(1, large())
+  })
+}
+
 // ## Listing and removing
 
 test "a listing can pick jobs by number or by owner" {
@@ -993,7 +1146,7 @@ test "whatever fails, a job that a printer was sent stays that printer's, with i
     reply = simulate(() => say("hall", "NEXT a4"))
 
     for printer in ["hall", "attic"] { sign_in(printer) }
-    if reply.starts_with("JOB") { expect say("attic", "NEXT a4") == "NONE\n" }
+    if reply.ends_with("END\n") { expect say("attic", "NEXT a4") == "NONE\n" }
     expect say("hall", "NEXT a4") == one_line(1, "text")
   })
 }
@@ -1052,6 +1205,43 @@ test "whatever fails, a rejected job is kept, and doesn't go back to that printe
     expect again == "ERR not_yours\n" or (again == "OK\n" and reply != "OK\n")
     expect say("hall", "NEXT a4") == "NONE\n"
     expect say("attic", "NEXT a4") == one_line(1, "text")
+  })
+}
+
+test "if a collection fails as two printers ask for work, just one of them ends up with the job" {
+  with_server(() => {
+    begin_large_job()
+    sign_in_hall_again()
+    agents = ["hall-again", "attic"]
+    (_, replies) = simulate(only: [], () => {
+      tasks.all(() => close("hall"), () => tasks.map(agents, agent => say(agent, "NEXT a4")))
+    })
+
+    expect replies.sorted() == [raw_job(1, large()), "NONE\n"]
+    for position, agent in agents {
+      expect say(agent, "BUSY 1")
+        == if replies[position] == "NONE\n" { "ERR not_yours\n" } else { "OK\n" }
+    }
+  })
+}
+
+test "whatever fails as a job is freed, it's kept, and is next sent whole" {
+  with_server(() => {
+    begin_large_job()
+    simulate(() => hang_up("hall"))
+    expect next_job() == raw_job(1, large())
+  })
+}
+
+test "on a full disk, a job can still be freed" {
+  with_server(() => {
+    begin_large_job()
+    scenarios.main_host().edit_disk(disk => { disk.free_bytes = 0 })
+    expect not submit("lp", 2, "Pann\nldf\n", "x".repeat(1 << 20))
+
+    hang_up("hall")
+    expect is_listed("1st, waiting for a4 (raw)")
+    expect say("attic", "NEXT a4") == raw_job(1, large())
   })
 }
 
