@@ -152,7 +152,10 @@ fn run(edit connection: listener.Connection, printer: Str, edit spoken: Spoken, 
 
         tx.allow_when_full()
         state.offer(printer, papers, spoken, tx.now, collection.id)
-      })
+      }) catch e {
+        if e.had_no_effect() { collection.finish() }
+        fail e
+      }
 
       if offered is some(id) { send_job(edit connection, printer, spoken, id) }
       collection.finish()

@@ -10,6 +10,7 @@ import server/listener
 import server/saved_state
 import server/saved_state_disk
 import ./agents
+import ./collections
 import ./lpd
 import ./old_jobs
 import ./queues { Queue }
@@ -60,7 +61,7 @@ fn serve_agents(address: net.Address, tokens: config.Tokens) {
     port => Console.line("listening for agents on {address.line_with_port(port)}"),
     connection => agents.handle_connection(edit connection, tokens),
     (_, _) => {},
-    background: old_jobs.keep_trying,
+    background: () => { _ = tasks.all(old_jobs.keep_trying, collections.keep_trying) },
   )
   if not has_listened { tasks.quit(1) }
 }

@@ -803,8 +803,7 @@ test "once END has been sent, a dropped connection changes nothing, even if none
   })
 }
 
-// A scene's network takes the first 64 KB of this job, and the listener's buffer takes the rest.
-test "an END that's held back behind an agent's next line hasn't been sent" {
+test "a job is freed even if its agent had already sent its next line" {
   with_server(() => {
     expect submit("lp", 1, "Pann\n{"ldf\n".repeat(100)}", "x".repeat(1_000))
     sign_in("hall")
@@ -1225,10 +1224,51 @@ test "if a collection fails as two printers ask for work, just one of them ends 
   })
 }
 
+fn has_restarted(since: scenarios.Checkpoint) -> Bool { since.output().contains("listening") }
+
+test "whatever ends a collection before END, even a panic, its job is freed" {
+  with_server(() => {
+    expect submit("lp", 1, "Pann\nfdf\n", "text")
+    sign_in("hall")
+    since = checkpoint()
+    reply = simulate(() => say("hall", "NEXT a4"))
+    wait(5s)
+    if reply == one_line(1, "text") {
+      expect is_listed("active, on hall")
+    } else if not has_restarted(since) {
+      expect is_listed("1st, waiting for a4")
+    }
+  })
+}
+
+test "a job that a failing disk kept from being freed is freed once the disk works" {
+  with_server(() => {
+    begin_large_job()
+    since = checkpoint()
+    set_disk_fault(:error)
+    hang_up("hall")
+    wait(20s)
+    for _ in 0..3 {
+      sign_in("attic")
+      reply = write_bytes("attic", "NEXT a4\n", 10s)
+      expect reply.bytes() == "ERR down\n" and reply.is_closed()
+    }
+
+    expect since.log_lines().count(line => line.contains("can't yet free")) == 1
+    set_disk_fault(:ok)
+    wait(5s)
+    sign_in("attic")
+    expect say("attic", "NEXT a4") == raw_job(1, large())
+  })
+}
+
 test "whatever fails as a job is freed, it's kept, and is next sent whole" {
   with_server(() => {
     begin_large_job()
+    since = checkpoint()
     simulate(() => hang_up("hall"))
+    wait(5s)
+    if not has_restarted(since) { expect is_listed("1st, waiting for a4 (raw)") }
     expect next_job() == raw_job(1, large())
   })
 }
@@ -1269,6 +1309,17 @@ test "on a full disk, jobs can still be printed and removed" {
     expect say("hall", "DONE 1") == "OK\n"
     expect request(5, "lp ann 2") == "job 002pc: removed\n"
     expect is_queued(0)
+  })
+}
+
+test "a shutdown isn't held up by an agent that has stopped reading, and keeps its job" {
+  with_server(() => {
+    begin_large_job()
+    since = checkpoint()
+    send_sigterm()
+    expect since.exit_codes() == [0] and checkpoint().at - since.at < 5_000
+    start([])
+    expect next_job() == raw_job(1, large())
   })
 }
 
