@@ -61,6 +61,14 @@ def request(line, source="127.0.0.1"):
         return client.makefile("rb").read()
 
 
+def wait_for_status(status):
+    """Gives the spool a moment to list Ann's job this way."""
+    deadline = time.monotonic() + 20
+    while b"ann: %s " % status not in request(b"\4lp"):
+        assert time.monotonic() < deadline
+        time.sleep(0.05)
+
+
 class Agent:
     def __init__(self, printer):
         self.socket = connect(AGENT_PORT)
@@ -79,6 +87,12 @@ class Agent:
         while (header := self.read_words()) != ["END"]:
             parts.append(self.replies.read(int(header[-1])))
         return parts
+
+    def close(self, reset=False):
+        if reset:
+            self.socket.setsockopt(socket.SOL_SOCKET, socket.SO_LINGER, struct.pack("ii", 1, 0))
+        self.replies.close()
+        self.socket.close()
 
     def print_next(self, paper):
         """Collects and confirms a job, and returns its parts, or None if there's no job."""
@@ -114,6 +128,34 @@ def check_languages(raw):
     assert request(b"\4lp").endswith(b" rejected by printer0: " + b"x" * 131 + b"\n")
     assert first.print_next("a4") is None
     assert second.print_next("a4") == [contents, contents]
+
+
+def check_failed_collection(lines, contents, reset):
+    """The largest job is freed by a close or a reset, and is next sent whole."""
+    assert submit(b"lp", lines, contents)
+    agent = Agent("printer0")
+    job = agent.say("NEXT a4")
+    wait_for_status(b"active, on printer0")
+    agent.close(reset)
+    wait_for_status(b"1st, waiting for a4")
+    agent = Agent("printer0")
+    for report in ["DONE", "BUSY"]:
+        assert agent.say(f"{report} {job[1]}") == ["ERR", "not_yours"]
+    assert b"".join(agent.print_next("a4")) == contents
+
+
+def check_half_close(raw):
+    """An agent that only closes its sending side, and reads through END, keeps its job."""
+    assert submit(b"lp", b"ldf\n", raw)
+    agent = Agent("printer0")
+    agent.socket.sendall(b"NEXT a4\n")
+    agent.socket.shutdown(socket.SHUT_WR)
+    job = agent.read_words()
+    assert agent.read_parts() == [raw] and agent.read_words() == []
+    agent.close()
+    assert b"ann: active, on printer0 " in request(b"\4lp")
+    assert Agent("printer1").say("NEXT a4") == ["NONE"]
+    assert Agent("printer0").say(f"DONE {job[1]}") == ["OK"]
 
 
 def check_resending(raw):
@@ -254,6 +296,10 @@ def main():
         server = start()
         check_largest_jobs(raw, text)
         check_languages(raw)
+        check_failed_collection(b"ldf\n", raw, reset=False)
+        check_failed_collection(b"ldf\n", raw, reset=True)
+        check_failed_collection(b"fdf\n", text, reset=False)
+        check_half_close(raw)
         check_resending(raw)
         check_empty_files(raw)
         check_reset(0, b"the first half")
@@ -273,4 +319,5 @@ def main():
         server.kill()
 
 
-main()
+if __name__ == "__main__":
+    main()
