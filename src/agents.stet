@@ -138,6 +138,19 @@ fn run(edit connection: listener.Connection, printer: Str, edit spoken: Spoken, 
     name == printer and its_spoken == old spoken and State.offer returned some(id)
   }
 
+  // **Rule 12.** A job that isn't sent to its end is given up, and one that is sent is not.
+  claim before State.offer(_, _, _, _, _, id) {
+    any Collection.new(name) returned made { name == printer and made.id == id }
+  }
+
+  claim after Collection.new returned made {
+    after send_job failed { collections.give_up(printer, made.id) called }
+  }
+
+  claim Collection.new.calls.size <= 1
+  claim if send_job returned _ { succeeds }
+  claim if succeeds { collections.give_up never called }
+
   match command {
     :speaks(stated) => {
       spoken = :only(stated)
@@ -183,6 +196,15 @@ fn send_job(edit connection: listener.Connection, printer: Str, spoken: Spoken, 
 
   // **Rule 9.**
   claim before printout.print(_, _, its_spoken, _) { its_spoken == spoken }
+
+  // **Rule 12.** END has gone into the network, and not just into a buffer.
+  claim if succeeds {
+    last listener.Connection.send(_, bytes) returned _ and bytes == "END\n"
+  }
+
+  claim if succeeds {
+    after listener.Connection.send returned _ { listener.Connection.flush returned _ }
+  }
 
   // No other job's files are read for it.
   claim before State.files(_, its_id) { its_id == id }

@@ -2,7 +2,7 @@
 import clock { random_id }
 import tasks
 import server/rules
-import ./state { CollectionId, database }
+import ./state { CollectionId, State, database }
 
 const time_between_tries = 1s
 
@@ -18,6 +18,9 @@ pub fn Collection.new(printer: Str) -> Collection {
 pub fn Collection.finish(take self) { @cancel_cleanup() }
 
 fn give_up(printer: Str, collection: CollectionId) {
+  // **Rule 12.** The job is freed now, or it's left to be tried again.
+  claim free_job(printer, collection) returned _ or Retries.add(printer, collection) called
+
   free_job(printer, collection) catch e {
     Log.line("can't yet free any job that {printer} was collecting: {e}")
     Retries.add(printer, collection)
@@ -25,6 +28,8 @@ fn give_up(printer: Str, collection: CollectionId) {
 }
 
 fn free_job(printer: Str, collection: CollectionId) {
+  claim if succeeds { State.free(_, printer, collection) returned _ }
+
   database.change(rules.no_caller(), (state, tx) => {
     tx.allow_when_full()
     if state.free(printer, collection) is some(id) {

@@ -458,6 +458,10 @@ pub fn State.offer(
 
   claim @has_same_jobs(old self)
 
+  // **Rule 12.** From now on, this is the printer's one collection whose failure frees a job.
+  claim if result is some(id) { @picks.row(printer) == some(Pick { collection, job: id }) }
+  claim @picks.differs_only_at(old @picks, printer)
+
   found = @oldest_for(printer, papers, spoken, now)
   for id in @holds.all().keys() {
     if @is_printing(id, printer) { @holds.remove(id) }
@@ -472,6 +476,25 @@ pub fn State.offer(
 // Frees the job of a collection that has failed, and returns its id. It returns none if the printer
 // no longer has that job, or has it by a later NEXT.
 pub fn State.free(edit self, printer: Str, collection: CollectionId) -> JobId? {
+  // **Rule 12.** The job is left with no hold, so it's nobody's, and isn't set aside.
+  claim every id: JobId {
+    (result == some(id))
+      == (old @picks.row(printer) == some(Pick { collection, job: id })
+        and (old self).is_held_by(id, printer))
+  }
+
+  claim every id: JobId {
+    @holds.row(id) == if result == some(id) { none } else { (old @holds).row(id) }
+  }
+
+  // **Rule 13.** Every job keeps its id, its files and its rejections.
+  claim identical(self, State { ..old self, holds: @holds })
+
+  // **Rule 5.** One printer's failure never takes a job from another.
+  claim every id: JobId {
+    if (old @holds).row(id)?.printer is some(other) and other != printer { @is_held_by(id, other) }
+  }
+
   pick = try @picks.get(printer)
   if pick.collection != collection or not @is_printing(pick.job, printer) { return none }
   @holds.remove(pick.job)
@@ -535,6 +558,9 @@ pub fn State.report(edit self, printer: Str, id: JobId, report: Report, now: Mom
   claim if report is not :done { @has_same_jobs(old self) }
   claim if succeeds and report is :done { @jobs.row(id) is none }
   claim @differs_only_in(old self, id)
+
+  // **Rule 12.** No report keeps a collection's failure from counting.
+  claim identical(@picks, old @picks)
 
   // A printer that's still busy keeps the job.
   claim if succeeds and report is :busy {
