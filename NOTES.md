@@ -47,6 +47,7 @@
 - `raw` is a language like any other, so a printer that speaks only `raw` isn't given a PDF. `SPEAKS` takes the names in lower case.
 - A rejection goes by the printer's name in `PRINTERS`, and lasts as long as its job. Listings order those names by their bytes, so capitals come first.
 - A `BUSY` on another connection doesn't save a collection that then fails. A failure doesn't cut short the minute after a `RETURN`.
+- If a job has to wait for memory before it's sent, an agent that has closed its sending side is taken to have gone, so the spool closes the connection and frees the job.
 - If the disk fails as a job is freed, the log says so, and it's tried again every second until the spool stops. Meanwhile the job is still its printer's.
 - A job from before the spool knew languages has the start of its files read each time that the spool starts. If that fails, as when it starts on a full disk, the log says so and it's tried again every ten seconds. Meanwhile the job is listed without its languages, and offered only to agents that haven't said `SPEAKS`.
 - `T`, `W` and `I` apply to the instructions after them. The width is 132 by default, and is reduced to the paper's, which `W0` also means. The indent is reduced to half of the width.

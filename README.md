@@ -85,7 +85,11 @@ A job is the line `JOB id paper`, then its parts in order, and then `END`. A par
 
 An agent that hasn't said `SPEAKS` is offered jobs in any language, and gets every recognized file as `FILE raw`.
 
-A printer has its job for ten minutes from `NEXT` or its last `BUSY`, even if the connection drops or the spool restarts. After that, another may be given it. So read the whole job before printing it, and send `BUSY` every few minutes. A printer has one job at a time, and `NEXT` gives up any that it hasn't confirmed, so it may be sent the same id again.
+A printer has its job for ten minutes from `NEXT` or its last `BUSY`, even if the connection drops after `END` or the spool restarts. After that, another may be given it. So read the whole job before printing it, and send `BUSY` every few minutes. A printer has one job at a time, and `NEXT` gives up any that it hasn't confirmed, so it may be sent the same id again.
+
+If the connection ends after `NEXT` has picked a job and before the spool has sent `END`, the collection has failed. That goes for a close, a reset and the spool's own closing of it, but not for an agent that only closes its sending side and goes on reading. The job is freed as soon as the spool notices, even on a full disk, and the log names it and the printer. It keeps its id, place, files and rejections, and any printer that it suits may have it at once, from the beginning. Only the collection of a printer's latest `NEXT` counts. There are two limits:
+- The spool can't tell what an agent has read, so a small job that went whole into the network counts as sent.
+- If the spool itself is stopped or killed partway, the ten minutes may still apply.
 
 `ERR gone` means that the job was removed or already confirmed, and `ERR not_yours` that this printer doesn't have it. Either can answer any line about a job, or come in place of a job or its next part. The spool closes the connection after any other error. Those include `ERR bad_command`, and `ERR down`, which means that the disk failed and the line should be sent again later. It also closes one that's idle for 15 minutes, or that stops reading a job for a minute.
 
@@ -94,7 +98,7 @@ A printer has its job for ten minutes from `NEXT` or its last `BUSY`, even if th
 - A new job has every file that it names, at its full size, and an id that no job has had.
 - A job is never edited, its files come and go only with it, and it leaves nothing behind.
 - A job is deleted only in the name of the printer that has it, or of someone who may remove it.
-- No change hands a job to a printer while another's time with it is running. A change that's added later could still cut that time short.
+- No change hands a job to a printer while another's time with it is running. A failed collection cuts that time short, as a change that's added later could.
 - A rejection is kept for as long as its job is, and no change hands a job to a printer that has rejected it.
 
 **Receiving**
@@ -106,11 +110,13 @@ A printer has its job for ten minutes from `NEXT` or its last `BUSY`, even if th
 
 **Printers**
 - Only an agent whose token was accepted is served, and only in its own printer's name. No other code can call the function that reads a job's files, though their first 64 KiB are read to find an old job's languages.
-- A printer that asks is given the oldest free job for a paper that it named, that needs only languages that it speaks and that it hasn't rejected, and none only if there isn't one. It has the job for ten minutes, and only it can confirm the job, keep it for ten more, give it back or reject it. A job that's given back is nobody's, and is set aside for a minute. One that's rejected keeps its files, and is free at once.
+- A printer that asks is given the oldest free job for a paper that it named, that needs only languages that it speaks and that it hasn't rejected, and none only if there isn't one. It has the job for ten minutes, unless its collection fails, and only it can confirm the job, keep it for ten more, give it back or reject it. A job that's given back is nobody's, and is set aside for a minute. One that's rejected keeps its files, and is free at once.
+- If sending a job fails at any point up to writing `END` to the network, the store is asked to free it, and if the store fails, that's put in line to be tried again. Once `END` is written, it isn't asked.
+- The store frees a job exactly when the printer still has it by that same `NEXT`. The job is then nobody's and isn't set aside. Nothing else changes, so it keeps its place, files and rejections, and other printers keep their jobs.
 - A printer that has said what it speaks is sent no part in another language, not even a cover. That rests on a check of the job's actual files each time that it's sent, which ends the connection if it fails.
 - Each part of a job is sent only after a new check that the printer still has that job, and no other job's files are read for it.
 - Accepting, confirming or removing one job never changes another or its files, and offering one changes no job or file.
-- Only tested: parsing an agent's lines, that `SPEAKS` lasts for just its connection, finding the languages of jobs from before the spool knew them, and the replies around a job's parts.
+- Only tested: parsing an agent's lines, that `SPEAKS` lasts for just its connection, finding the languages of jobs from before the spool knew them, the replies around a job's parts, which ends of a connection make sending fail, that each `NEXT` has an id of its own (a random 63-bit number), freeing a job after a panic or on a full disk, and trying again after the disk has failed.
 
 **What's printed**
 - A file that's read from the store is the one that was saved, byte for byte.
@@ -130,4 +136,4 @@ A printer has its job for ten minutes from `NEXT` or its last `BUSY`, even if th
 
 The proofs take the store and the listener on trust, and most are about calls that don't panic. Names in LPD are believed, since it has no sign-in.
 
-Listings are only tested. So are races, and that an acknowledged job survives a crash, a power loss or a full disk. The tests' LPD client is our own, and no real `lpr` has been tried.
+Listings are only tested. So are races, and that an acknowledged job survives a crash, a power loss or a full disk. The test of an agent that stops reading for a real minute is slow/stalled_agent.py, which is run by hand. The tests' LPD client is our own, and no real `lpr` has been tried.
