@@ -36,3 +36,47 @@ Each of these was seen. All but the first two are in README.md or NOTES.md alrea
 - **Plain text that begins with `^XA`** waits for a ZPL printer, and only the long listing says why.
 - **A few senders can stop the spool.** 7,152 jobs with 44 KB control files, from ten addresses, filled 1 GB. It then refused a two-byte job, and closed on an agent that asked for a large one. A job of 16,000 copies of 64 MiB was also accepted.
 - **Some text prints badly.** Lines that end in a carriage return alone are all printed on one row. A Ctrl-Z after a full page adds a blank sheet, and so does a carriage return before that page's form feed.
+
+## 2027-01-07, a second look, at 07ae6e0
+The code is the same as above, so those bugs still stand. Tried on the built program, where that review hadn't looked:
+- A changed byte in the stored files, slow but steady readers and senders, and the disk that a backlog of up to 10 GiB takes.
+- Ten clients, four printers and three callers who list and remove, all at once in 1 GB, with jobs of up to 64 MiB. None of the 599 acknowledged jobs that weren't up for removal was lost, damaged or confirmed twice.
+- 64 MiB of each of the 256 byte values, which all came back whole. 300 jobs of unknown size from clients that close without waiting, and `DONE` followed at once by a close or a reset, which all counted.
+- About 19,000 random texts as `f` and `p`, with widths, indents, tabs and overprinting. None lost a character or ran off its sheet, and the half that were compared with a separate model of the layout all matched it.
+- Upgrading with 3,004 jobs from the builds before each of the last two tickets, going back, and moving the spool to `::1`.
+- Still not tried: a really full disk, a change of the clock, and a real `lpr` or printer.
+
+### Bugs
+The spool has `--queue lp=a4`, and the printers hall and attic.
+
+**1. One damaged job holds up all the jobs behind it, and nobody can remove it.**
+- Input: job 1 is Ann's 2 MiB PDF, jobs 2 and 3 are Bob's `hello\n`, and job 4 has 60 MiB, so that the files reach `data/store/*.table`. Stop the spool, change one byte of the PDF in that table, and start it. Hall and attic say `NEXT a4` in turn, and root and Ann each try to remove job 1.
+- Right: job 1 can't be printed, but Bob's jobs are, at the latest once root has removed it. A removal gets a reply. Or else the spool refuses to start on damaged data, as it has an exit code for that.
+- Seen: it starts, and every `NEXT` picks job 1, gets `ERR down` and frees it for the next printer to pick. `\5lp root 1` and `\5lp ann 1` each panic with `damaged_row`, and the connection is reset with no reply. `REJECT 1 bad` is `ERR not_yours`. A restart changes nothing. Meanwhile job 1 is listed as just waiting, and new jobs are still acknowledged, so their clients delete their own copies. The log says to restore the file from a backup, which README.md never mentions.
+
+**2. A slow agent that never stops reading is cut off, so it can never collect its job.**
+- Input: job 1 prints a 1 MiB PDF as `l`, and job 2 prints `hello\n`. Hall says `NEXT a4` and reads 480 bytes every quarter of a second, which is the speed of a 19,200 baud line. If it's cut off, it connects and asks again.
+- Right: hall gets `END` after about 546 s, within its ten minutes. README.md and the ticket cut off only an agent that "stops reading" for a minute, and give no lowest speed.
+- Seen: in three tries of three, the connection was reset after 128,029 bytes, and hall was next given job 1 from the beginning, so job 2 was never reached. The log says that it "didn't read anything for 60000 ms". The same happened at 960 bytes a second. At 2,500 and above, it got the whole job.
+
+**3. The spool takes far more disk than README.md says to allow.**
+- Input: 160 jobs, each 64 MiB of random bytes, from 20 addresses. Then, 200 times, hall collects and confirms one and another is sent, so that 10 GiB are always waiting.
+- Right: `data` stays within about 13 GiB. README.md says "Beside the jobs themselves, allow 3 GB of disk".
+- Seen: it reached 18.6 GiB. With 4 GiB waiting, it reached 7.2 GiB. The room came back once the queue was empty.
+
+**4. In the 1 GB that README.md asks for, the spool runs out of memory within its own limits, and resets callers.**
+- Input: with `STET_MEMORY=1G`, four addresses each send ten 64 MiB jobs of unknown size (125899906843000), one after another, while four printers collect and confirm them.
+- Right: each `NEXT` gets its job or `NONE`, after a wait if need be. A job that there's no memory for is refused with the byte 1, as NOTES.md says.
+- Seen: in five runs of five, agents that were reading at full speed were reset one to five times, and the log had `task stopped: Memory`. Each job was printed on a later try. With two printers, or with counted sizes, a run had no resets. In the mixed load above, two of 1,058 senders were likewise reset as their jobs were being saved, with no refusal.
+
+### For the owner to decide
+Each of these was seen, and isn't in the list above.
+- **A job of unknown size can be refused when its client has already gone.** With 1,000 jobs waiting from its address, a client was told to go ahead at every step, sent its file and closed. The job was then dropped as `over_quota`, and only the log says so. The spool could have known before the file was sent.
+- **A second job for the same data file is acknowledged, and then dropped.** One connection sent `df`, and then two control files that print it. Every file was acknowledged, and only the first job was queued. NOTES.md gives this rule.
+- **A printer can't reject a job on the connection that's collecting it.** Hall read `FILE raw 33554437`, said `REJECT id too big` and closed. No rejection was kept, and it was given the same job three times of three. The first review's bug 1 is the same for `BUSY`.
+- **A spool that's down for ten minutes can have a job printed twice.** Hall collected job 1 and said `BUSY`, and the spool was stopped for 605 s. Attic asked first and got the job, and hall's `DONE 1` was `ERR not_yours`.
+- **A name that's given twice in `PRINTERS` is accepted without a warning.** With `hall:A,hall:B`, both agents were sent job 1 whole.
+- **Li and Li Li can remove each other's jobs,** from one address. `\5lp Li Li`, which is Li's `lprm -`, removed Li Li's active job and left Li's. With no job of Li Li's, the same line is her plain `lprm`, and it removed Li's job.
+- **A user whose name is a number can't be picked by name.** User 10442's `lprm -` removed nothing, and root's `lprm 101`, meant for user 101, removed Bob's job 101.
+- **Records that are padded with spaces come out double-spaced.** Sixty short lines, each padded to 80 columns, took two a4 sheets, with a blank row after each. In FORTRAN records of 133 columns, an underline came two rows below its text.
+- **A page doesn't say what encoding it's in, and may have two.** A Latin-1 file that's printed as `p` has `Zoë` in UTF-8 in its heading, and in Latin-1 below. A UTF-8 byte order mark takes a column, and makes a FORTRAN file's first carriage control print as text. A row may have 78 Chinese characters, which is twice a4's width.
