@@ -7,7 +7,7 @@ pub const settings: List<Str> = [
 ]
 
 // Sends an LPD request that's a single line, and returns the reply.
-pub fn request(code: u8, operands: Str) -> Text {
+pub fn request(code: u8, operands: [u8]) -> Text {
   reply = write_bytes("request", concat([[code], operands, "\n"]), 10s)
   expect reply.is_closed()
   reply.bytes().utf8_lossy()
@@ -27,8 +27,8 @@ fn send_file(client: Str, code: Str, name: Str, contents: [u8]) -> Bool {
   is_acked(client, "{code}{contents.size} {name}\n") and is_acked(client, concat([contents, [0]]))
 }
 
-pub fn send_control(client: Str, number: Int, lines: Str) -> Bool {
-  send_file(client, "\u{2}", "cfA{number.zero_pad(3)}pc", "Hpc\n{lines}")
+pub fn send_control(client: Str, number: Int, lines: [u8]) -> Bool {
+  send_file(client, "\u{2}", "cfA{number.zero_pad(3)}pc", concat(["Hpc\n", lines]))
 }
 
 pub fn send_data(client: Str, name: Str, contents: [u8]) -> Bool {
@@ -48,7 +48,7 @@ pub fn stays_silent(client: Str, bytes: [u8], pause: Duration) {
 }
 
 // Sends a job with one data file, whose name is "df", and returns whether it was accepted.
-pub fn submit(queue: Str, number: Int, lines: Str, contents: [u8]) -> Bool {
+pub fn submit(queue: Str, number: Int, lines: [u8], contents: [u8]) -> Bool {
   client = "client-{number}"
   was_accepted = begin(client, queue)
     and send_data(client, "df", contents)

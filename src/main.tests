@@ -1024,6 +1024,45 @@ test "whoever has jobs, listings and root pick one owner by a whole name, or els
   })
 }
 
+// Sends a job from each of these users, numbered from 1.
+fn submit_as(owners: [List<u8>]) {
+  for done, owner in owners {
+    expect submit("lp", done + 1, concat(["P", owner, "\nfdf\n"]), "text")
+  }
+}
+
+// The owner and number of each job in a short listing.
+fn listed_for(list: [u8]) -> List<Text> {
+  request(3, concat(["lp ", list])).lines()[1..].map(line => line.words().list()[1..3].join(" "))
+}
+
+test "names that are shown alike are still different owners, even after a restart" {
+  // These are Šimek and Žimek in Windows-1252.
+  (first, second) = (concat([[0x8a], "imek"]), concat([[0x8e], "imek"]))
+  with_server(() => {
+    submit_as([first, second, concat(["?imek"])])
+    expect listed_for("") == ["?imek 001", "?imek 002", "?imek 003"]
+    send_sigterm()
+    start([])
+
+    expect listed_for(second) == ["?imek 002"]
+    expect request(5, concat(["lp ", first, " 2"])) == "job 002pc: permission denied\n"
+    expect request(5, concat(["lp ", first, " ", first])) == "job 001pc: removed\n"
+    expect request(5, "lp root ?imek") == "job 003pc: removed\n"
+    expect listed_for("") == ["?imek 002"]
+  })
+}
+
+test "root tells names in a DOS code page apart, and takes UTF-8 and Latin-1 for the same name" {
+  ivan: List<u8> = [0x88, 0x82, 0x80, 0x8d]
+  with_server(() => {
+    submit_as([ivan, [0x8e, 0x8b, 0x85, 0x83], ['z', 'o', 0xeb]])
+    expect request(5, concat(["lp root ", ivan])) == "job 001pc: removed\n"
+    expect request(5, "lp root zoë") == "job 003pc: removed\n"
+    expect listed_for("") == ["???? 002"]
+  })
+}
+
 test "a removal is carried out in full, even if its client doesn't wait for a reply" {
   with_server(() => {
     for number in 1..=5 { expect submit("lp", number, "Pann\nfdf\n", "text") }
