@@ -1063,6 +1063,61 @@ test "root tells names in a DOS code page apart, and takes UTF-8 and Latin-1 for
   })
 }
 
+// Letters, and each kind of character that isn't shown as itself.
+table Glyph | char: Char {
+  ascii     | 'a'
+  accented  | 'ë'
+  polish    | 'Ł'
+  question  | '?'
+  escape    | '\u{1b}'
+  delete    | '\u{7f}'
+  windows_s | '\u{8a}'
+  windows_z | '\u{8e}'
+  direction | '\u{200e}'
+}
+
+data Spelling { glyph: Glyph, prefers_latin1: Bool }
+type FewSpellings = List<Spelling> where it.size <= 6
+
+fn Spelling.after(self, stem: Str) -> List<u8> {
+  if @prefers_latin1 and u8.of(Int(@glyph.char)) is some(byte) { return concat([stem, [byte]]) }
+  concat([stem, "{@glyph.char}"])
+}
+
+type Asking = by_own_name | by_numbers | as_root
+
+test "a name picks the jobs that were sent with the same characters, and no others" (
+  owners: FewSpellings,
+  user: Spelling,
+  asking: Asking,
+  has_space: Bool,
+) {
+  stem = if has_space { "Ann " } else { "Ann" }
+  name = user.after(stem)
+  var own = List<Text>(), others = List<Text>()
+  for done, owner in owners {
+    number = (done + 1).zero_pad(3)
+    if owner.glyph == user.glyph { own.push(number) } else { others.push(number) }
+  }
+
+  operands = match asking {
+    :by_own_name => concat([name, " ", name])
+    :by_numbers => concat([name, " 1 2 3 4 5 6"])
+    :as_root => concat(["root ", name])
+  }
+
+  with_server(() => {
+    submit_as(owners.map(owner => owner.after(stem)))
+    expect numbers_listed_for(name) == own
+    _ = request(5, concat(["lp ", operands]))
+    expect numbers_listed_for("") == others
+  })
+}
+
+fn numbers_listed_for(list: [u8]) -> List<Text> {
+  request(4, concat(["lp ", list])).split_text("[job ").list()[1..].map(rest => copy rest[..3])
+}
+
 test "a removal is carried out in full, even if its client doesn't wait for a reply" {
   with_server(() => {
     for number in 1..=5 { expect submit("lp", number, "Pann\nfdf\n", "text") }
