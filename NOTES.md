@@ -9,7 +9,7 @@
 3. Once the spool has accepted my job, it keeps the job and its files until the printer confirms it or I remove it, even through a crash, and even if one of its files is empty.
 4. Pagination never drops or repeats a line of my text.
 5. While one printer has my job, no other is given it.
-6. Nobody but me or `root` can remove my job.
+6. Nobody but me or `root` can remove my job, and my removal never takes the job of someone with a different name. README.md has the limits, for names with spaces and for jobs from an older build.
 7. Apart from an empty file's lone 0, only the client's close ends a file of unknown size, and it keeps every byte.
 8. In a listing or root's removal, a list that's taken as one owner's name never picks anyone else's job.
 9. A printer that has said what it speaks is never sent a part in another language.
@@ -29,7 +29,7 @@
 - A refusal is the byte 1, and ends the connection. The log says why, unless the queue was unknown.
 - A control file needs `H`, `P` and something to print. An unknown lower-case line or a `W` or `I` that isn't a number is refused, and other unknown lines are ignored. No mail is sent for `M`.
 - An `N` line names the file of the instruction before it, or of the one after it if the first `N` comes before them all. If two `N` lines have no instruction between them, the names go to the files in order.
-- Names that aren't UTF-8 are read as Latin-1, control characters in them become `?`, and they're cut to 131 bytes. They may have spaces.
+- Hosts, titles and the other names in a control file are read, shown and cut as users' names are. They may have spaces.
 - A request to print waiting jobs does nothing, since printers call in.
 
 **Limits**

@@ -33,12 +33,17 @@ So a client that streams a lone 0 and then stalls for two seconds is taken to ha
 
 A data file's size of 1,000,000,000,000 or more, up to 18,446,744,073,709,551,615, also means that the size is unknown. Such a file ends only at the client's close, even if it's a lone 0. A smaller size that doesn't fit the job is refused at once.
 
+## Names
+A name that isn't UTF-8 is read as Latin-1, so the same letters in either are one name. It's cut to 131 bytes, counted as it's shown. Control characters are shown as `?`, and so are the letters that Windows and DOS code pages have from 0x80 to 0x9F. Names that differ in those are still different owners, so to pick such a job, give the name as its client sent it, or the job's number.
+
+**Jobs that were waiting before the spool kept exact names** have only the name that's shown. So one that's listed as `?imek` belongs to everyone whose name is shown that way: Šimek can still remove it, but so can Žimek from the same address, and either name picks it in a listing or in root's removal. That older build won't start on the data once this one has saved a job there.
+
 ## Names with spaces
 In a listing or root's removal, a list that's exactly the name of someone who has a job in that queue, and isn't just numbers, picks that owner's jobs and no others. Any other list is read word by word. LPD can't say where a name ends, so these limits remain:
 - Root's `Ann Lee` still means Ann and Lee when Ann Lee has no job there, as when hers has just been printed. Likewise `Room 12` then means Room and job 12. While she has one, ask for Ann and for Lee separately.
 - The name has to be the whole list, with the same spacing. `Ann Lee 12` means Ann, Lee and job 12.
 - A name that's just numbers, such as `12 5`, can't be picked by name.
-- Names are kept to 131 bytes. If that drops a whole word from one, give it as a listing shows it.
+- Names are kept to 131 bytes. If that drops a whole word from one, give just the part that a listing shows.
 - A removal begins with who is asking, which can be misread too. `Room 12 5` is from Room, and removes Room's jobs 12 and 5, unless Room 12 has a job in that queue from the same address. `root beer 2` is root's, unless the user `root beer` has such a job.
 
 ## Languages
@@ -129,14 +134,14 @@ If the connection ends after `NEXT` has picked a job and before the spool has se
 
 **Removal**
 
-These rules are about names as the spool keeps them: cut to 131 bytes, and with `?` for control characters and for some letters of older encodings. Two users whose names come out the same count as one, and can remove each other's jobs (REVIEWS.md).
+These rules compare names once they've been decoded and cut. For a job from before the spool kept exact names, they compare them as they're shown.
 - A job that a request picks is removed exactly when its owner or root asks from its sender's address, or root asks from the spool's own machine. The address is the connection's.
 - The line `\5QUEUE OWNER NUMBER`, from the sender's address, picks the job in its owner's name, even if that name has spaces, for names of up to 131 bytes. A list picks exactly the jobs in that queue that it names, and no other job is removed.
 - If the whole list in root's removal is the name of someone with a job in that queue, isn't just numbers and is at most 131 bytes, it picks that owner's jobs and nobody else's.
 - A request with no list picks the oldest job in that queue that a printer has and that the user may remove, and none only if there isn't one.
 - Apart from root's, a request is read as a user's only if it has that user's name, and then nothing but numbers or the name again. "Names with spaces" has the lines that can still be read in two ways.
 - Each job that was picked is tried, unless the store fails.
-- Only tested: decoding names, lists of over 131 bytes, splitting a list into its words, and that a client needn't wait for the reply.
+- Only tested: that decoding keeps different names apart, that a job is saved with its owner's exact name, lists of over 131 bytes, splitting a list into its words, and that a client needn't wait for the reply.
 
 The proofs say what happens when a request is carried out. That each one is carried out and gets the right reply is only tested, as is sending the job that `NEXT` picked.
 

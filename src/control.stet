@@ -1,5 +1,6 @@
 // Reads a job's control file (RFC 1179, section 7).
 import ./legacy_text
+import ./users { User }
 
 const max_documents = 100
 const default_width = 132
@@ -36,11 +37,12 @@ pub data Document {
 pub data Control {
   number: Size,  // the client's number for the job, which other jobs may have too
   host: Text,
-  owner: Text,
+  owner: Text,  // as it's shown, which doesn't tell users apart
   job_name: Text = "",
   class: Text = "",
   cover_for: Text? = none,  // the name on the cover sheet, if one was asked for
   documents: List<Document>,
+  exact_owner: Text? = none,  // none if the job is from before the spool kept this
 }
 
 pub type Malformed =
@@ -71,7 +73,11 @@ pub fn parse(name: [u8], contents: [u8]) -> Control fails Malformed {
     operand = line[1..]
     match command {
       'H' => control.host = label(operand)
-      'P' => control.owner = label(operand)
+      'P' => {
+        user = User(operand)
+        control.owner = user.shown
+        control.exact_owner = user.exact
+      }
       'J' => control.job_name = label(operand)
       'C' => control.class = label(operand)
       'L' => control.cover_for = label(operand)
@@ -107,7 +113,7 @@ fn job_number(name: [u8]) -> Size? {
 // The longest label that the RFC allows is a source file's name.
 pub const max_label_size = 131
 
-// A name as the spool keeps it. Names in requests are read this way too, so that they match.
+// A name as the spool shows it. To compare users' names, make each a `User`.
 pub fn label(operand: [u8]) -> Text {
   legacy_text.decode(operand.trim()).first_bytes(max_label_size)
 }

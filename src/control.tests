@@ -11,6 +11,7 @@ test "a control file from BSD's lpr is read" {
     number: 42,
     host: "pc",
     owner: "ann",
+    exact_owner: "ann",
     job_name: "report",
     class: "pc",
     cover_for: "ann",

@@ -1,11 +1,14 @@
 // Reads names from systems of any age, so that they're safe to show.
 
-// Bytes that aren't UTF-8 are taken for Latin-1. A character that could control a terminal or a
-// printer becomes a question mark.
+// Bytes that aren't UTF-8 are taken for Latin-1.
+pub fn chars(bytes: [u8]) -> List<Char> {
+  if bytes.utf8() is some(text) { text.char_list() } else { bytes.map(byte => Char(byte)) }
+}
+
+// A character that could control a terminal or a printer becomes a question mark.
 pub fn decode(bytes: [u8]) -> Text {
-  chars = if bytes.utf8() is some(text) { text.char_list() } else { bytes.map(byte => Char(byte)) }
   var shown = ""
-  for char in chars {
+  for char in chars(bytes) {
     shown.push_char(if Int(char) < ' ' or char.is_unsafe_to_print() { '?' } else { char })
   }
 

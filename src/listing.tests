@@ -1,4 +1,5 @@
 import ./samples { add_job }
+import ./users { User }
 
 const noon = Moment.epoch() + 12h
 
@@ -25,7 +26,7 @@ test "a short listing has a line for each of the queue's jobs" {
 }
 
 test "a long listing has each file, and says what a job is waiting for" {
-  expect listed([:number(7), :owner("bob")], :long) == """
+  expect listed([:number(7), :owner(User("bob"))], :long) == """
 
     ann: active, on hall                     [job 007pc]
             2 copies of report.txt           4 bytes
@@ -38,7 +39,7 @@ test "a long listing has each file, and says what a job is waiting for" {
 
 test "a job keeps its rank when others aren't shown" {
   expect listed([:number(9)], :short).contains("Size\n2nd    ann ")
-  expect listed([:number(8), :owner("eve")], each(Detail.all)) == "no entries\n"
+  expect listed([:number(8), :owner(User("eve"))], each(Detail.all)) == "no entries\n"
 }
 
 test "a job whose printer has fallen silent is waiting again" {

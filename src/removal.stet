@@ -2,22 +2,23 @@
 import addr
 import server/rules
 import server/saved_state
-import ./control { label, max_label_size }
-import ./jobs { Job, JobId, Remover, Selector }
+import ./control { max_label_size }
+import ./jobs { belongs_to, Job, JobId, Remover, Selector }
 import ./legacy_text
 import ./requests
 import ./selection { is_numbers }
 import ./state { database, Removal, State }
+import ./users { Owner, User }
 
 // Who is asking, and for which jobs.
 data Order { remover: Remover, selectors: List<Selector> }
 
 // Whether the operands are this user's name, and then just job numbers or the name again. Only
 // root has a use for any other list.
-spec fn could_be_from(name: Str, operands: [u8]) -> Bool {
+spec fn could_be_from(name: User, operands: [u8]) -> Bool {
   any end in 0..=operands.size {
-    label(operands[..end]) == name
-      and (label(operands[end..]) == name
+    User(operands[..end]) == name
+      and (User(operands[end..]) == name
         or every byte in operands[end..] { byte.is_digit() or byte.is_space() })
   }
 }
@@ -28,11 +29,11 @@ fn read_order(spool: State, queue: Str, address: addr.Addr, operands: [u8]) -> O
 
   // **Rule 6.** Whatever is in the spool, a request isn't taken for that of a user who accounts for
   // only some of its words.
-  claim result.remover.name == "root" or could_be_from(result.remover.name, operands)
+  claim result.remover.name.exact == "root" or could_be_from(result.remover.name, operands)
 
   // **Rule 8.** If what follows the user's name is an owner's name, it picks nobody else's job.
   claim any end in 0..=operands.size {
-    label(operands[..end]) == result.remover.name
+    User(operands[..end]) == result.remover.name
       and selection.honors_names(spool, queue, operands[end..], result.selectors)
   }
 
@@ -41,7 +42,7 @@ fn read_order(spool: State, queue: Str, address: addr.Addr, operands: [u8]) -> O
     if requests.is_word(operands[..end])
         and operands[end] == ' '
         and operands[end + 1..].to_u64() is some(number) {
-      result.remover.name == label(operands[..end]) and result.selectors == [:number(number)]
+      result.remover.name == User(operands[..end]) and result.selectors == [:number(number)]
     }
   }
 
@@ -51,19 +52,19 @@ fn read_order(spool: State, queue: Str, address: addr.Addr, operands: [u8]) -> O
       if spool.jobs.row(id) is some(job)
           and job.queue == queue
           and job.sender == address
-          and label(operands[..end]) == job.control.owner
+          and belongs_to(job, User(operands[..end]))
           and operands[end] == ' '
           and operands[end + 1..].to_u64() is some(number) {
-        result.remover.name == job.control.owner and result.selectors == [:number(number)]
+        belongs_to(job, result.remover.name) and result.selectors == [:number(number)]
       }
     }
   }
 
   end = name_end(owners_at(spool, queue, address), operands)
-  (name, list) = (label(operands[..end]), operands[end..])
+  (name, list) = (User(operands[..end]), operands[end..])
 
   // `lprm -` gives the user's own name as the list.
-  is_own_name = label(list) == name and not is_numbers(list)
+  is_own_name = User(list) == name and not is_numbers(list)
   selectors: List<Selector> = if is_own_name {
     [:owner(name)]
   } else {
@@ -76,25 +77,25 @@ fn read_order(spool: State, queue: Str, address: addr.Addr, operands: [u8]) -> O
 // LPD doesn't allow for a name with spaces, but clients send them. So the name is the first word,
 // unless more of the words spell an owner's name. If the list that this leaves is no use to that
 // user, the request is from someone with a longer name.
-fn name_end(owners: Set<Text>, operands: [u8]) -> Size {
-  claim result <= operands.size and is_list_for(label(operands[..result]), operands[result..])
+fn name_end(owners: Set<Owner>, operands: [u8]) -> Size {
+  claim result <= operands.size and is_list_for(User(operands[..result]), operands[result..])
 
   // The name runs up to a single number, if it's one word or an owner's.
   claim every end in 1..operands.size {
     if operands[end] == ' '
         and operands[end + 1..].to_u64() is not none
         and (requests.is_word(operands[..end])
-          or (end < 132 and owners.has(label(operands[..end])))) {
+          or (end < 132 and User(operands[..end]).is_among(owners))) {
       result == end and is_numbers(operands[end..])
     }
   }
 
   end = owner_end(owners, operands) else requests.cut_word(operands).0.size
-  if is_list_for(label(operands[..end]), operands[end..]) { end } else { numbers_start(operands) }
+  if is_list_for(User(operands[..end]), operands[end..]) { end } else { numbers_start(operands) }
 }
 
-fn is_list_for(name: Str, list: [u8]) -> Bool {
-  name == "root" or is_numbers(list) or label(list) == name
+fn is_list_for(name: User, list: [u8]) -> Bool {
+  name.is_root() or is_numbers(list) or User(list) == name
 }
 
 // Where the last word that isn't a number ends.
@@ -105,17 +106,17 @@ fn numbers_start(operands: [u8]) -> Size {
   last + (operands[last..].find_where(byte => byte.is_space()) else operands.size - last)
 }
 
-fn owners_at(spool: State, queue: Str, address: addr.Addr) -> Set<Text> {
+fn owners_at(spool: State, queue: Str, address: addr.Addr) -> Set<Owner> {
   claim every id: JobId {
     if spool.jobs.row(id) is some(job) and job.queue == queue and job.sender == address {
-      result.has(job.control.owner)
+      result.has(job.owner())
     }
   }
 
-  var owners = Set<Text>()
+  var owners = Set<Owner>()
   for row in spool.jobs.all() {
     job = row.value()
-    if job.queue == queue and job.sender == address { owners.add(job.control.owner) }
+    if job.queue == queue and job.sender == address { owners.add(job.owner()) }
   }
 
   owners
@@ -123,9 +124,9 @@ fn owners_at(spool: State, queue: Str, address: addr.Addr) -> Set<Text> {
 
 // Where the longest of these names that the operands begin with ends. A number at the very end is
 // always a job's, and never part of the name.
-fn owner_end(owners: Set<Text>, operands: [u8]) -> Size? {
+fn owner_end(owners: Set<Owner>, operands: [u8]) -> Size? {
   claim every end in 1..min(operands.size, 132) {
-    if owners.has(label(operands[..end]))
+    if User(operands[..end]).is_among(owners)
         and operands[end] == ' '
         and operands[end + 1..].to_u64() is not none {
       result == some(end)
@@ -139,7 +140,7 @@ fn owner_end(owners: Set<Text>, operands: [u8]) -> Size? {
       not ends_in_number(operands)
     }
 
-    if can_end and owners.has(label(operands[..end])) { return end }
+    if can_end and User(operands[..end]).is_among(owners) { return end }
   }
 
   none
@@ -158,7 +159,7 @@ spec fn is_named(job: Job, selectors: [Selector]) -> Bool {
   any selector in selectors {
     match selector {
       :number(number) => number == job.control.number
-      :owner(name) => name == job.control.owner
+      :owner(name) => belongs_to(job, name)
     }
   }
 }
@@ -215,7 +216,7 @@ fn requested(
 
 spec fn picks_as_owner(spool: State, id: JobId, queue: Str, order: Order, now: Moment) -> Bool {
   spool.jobs.row(id) is some(job)
-    and order.remover.name == job.control.owner
+    and belongs_to(job, order.remover.name)
     and order.remover.address == job.sender
     and requested(spool, queue, order.remover, order.selectors, now).has(id)
 }
@@ -236,7 +237,7 @@ pub proof fn owner_is_understood(
   spec line = [5] + queue + [' '] + owner + [' '] + digits
   claim if spool.jobs.row(id) is some(job)
       and legacy_text.decode(queue) == job.queue
-      and label(owner) == job.control.owner
+      and belongs_to(job, User(owner))
       and digits.to_u64() is some(number)
       and number == job.control.number {
     requests.parse_request(line) is some(request)

@@ -5,15 +5,15 @@ fn order(owners: [Str], operands: Str) -> (Text, List<Selector>) {
   var spool = State()
   for owner in owners { _ = add_job(edit spool, lines: "P{owner}\nfdf\n") }
   Order { remover, selectors } = read_order(spool, "lp", desk(1), operands)
-  (remover.name, selectors)
+  (remover.name.exact, selectors)
 }
 
 test "the user is the longest owner's name that the words spell, or else the first word" {
   expect order([], "Ann 2 3") == ("Ann", [:number(2), :number(3)])
   expect order(["Ann", "Ann Lee"], "Ann Lee 2\t3") == ("Ann Lee", [:number(2), :number(3)])
   expect order(["Ann", "Ann Lee"], "Ann Lee") == ("Ann Lee", [])
-  expect order([], "root Ann 2") == ("root", [:owner("Ann"), :number(2)])
-  expect order(["Room", "Room 12"], "Room 12 Room 12") == ("Room 12", [:owner("Room 12")])
+  expect order([], "root Ann 2") == ("root", [:owner(User("Ann")), :number(2)])
+  expect order(["Room", "Room 12"], "Room 12 Room 12") == ("Room 12", [:owner(User("Room 12"))])
 }
 
 test "words that only root could use as a list are part of the user's name" {
@@ -33,7 +33,7 @@ test "a job in another queue, or from another address, doesn't change who is ask
   var spool = State()
   _ = add_job(edit spool, "tags=a4", "PRoom 12\nfdf\n")
   _ = add_job(edit spool, lines: "PRoom 12\nfdf\n", sender: desk(2))
-  expect read_order(spool, "lp", desk(1), "Room 12 2").remover.name == "Room"
+  expect read_order(spool, "lp", desk(1), "Room 12 2").remover.name == User("Room")
 }
 
 test "root can't reach a job from elsewhere by its owner's name, and gets no other in its place" {
@@ -57,13 +57,30 @@ test "an owner can remove a job by number or by name, with the name that it was 
   expect spool.remove(id, remover) is :removed
 }
 
-type User = ann | ann_lee | ann_lee_jones | ann_ann | lee | lee_ann
+test "a job from before exact names were kept is anyone's whose name is shown as its owner's is" {
+  first_name = each("", "Jan ")
+  (last_name, is_allowed) = each(("\u{8a}imek", true), ("?imek", true), ("Simek", false))
+  var spool = State()
+  lines = "P{first_name}\u{8a}imek\nfdf\n"
+  id = add_job(edit spool, lines: lines, number: 2, has_exact_owner: false)
 
-fn User.text(self) -> Text { @name.replace("_", " ") }
+  name = "{first_name}{last_name}"
+  operands = each("{name} 2", "{name} {name}", "root {name}")
+  Order { remover, selectors } = read_order(spool, "lp", desk(1), operands)
+  for picked in requested(spool, "lp", remover, selectors, Moment.epoch()) {
+    _ = spool.remove(picked, remover)
+  }
+
+  expect spool.jobs.has(id) == not is_allowed
+}
+
+type Person = ann | ann_lee | ann_lee_jones | ann_ann | lee | lee_ann
+
+fn Person.text(self) -> Text { @name.replace("_", " ") }
 
 test "whoever has jobs, a request picks all of its user's that it names, and nobody else's" (
-  owners: List<User>,
-  user: User,
+  owners: List<Person>,
+  user: Person,
   is_by_name: Bool,
 ) {
   var spool = State(), own = List<JobId>(), removed = List<JobId>()

@@ -3,6 +3,7 @@ import ./control { FileName }
 import ./jobs { Selector }
 import ./legacy_text
 import ./listing { Detail }
+import ./users { User }
 
 // A connection begins with one of these.
 pub data Request { queue: Text, action: Action }
@@ -74,7 +75,7 @@ pub fn parse_selectors(list: [u8]) -> List<Selector> {
   list.words().map(word => if word.to_u64() is some(number) {
     Selector.number(number)
   } else {
-    Selector.owner(control.label(word))
+    Selector.owner(User(word))
   })
 }
 

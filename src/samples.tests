@@ -17,10 +17,13 @@ pub fn add_job(
   number: Int = 1,
   sender: addr.Addr = desk(1),
   contents: Str = "text",
+  has_exact_owner: Bool = true,
 ) -> JobId {
   var arrived = Assembly()
   arrived.add_file("df", Frozen.of(copy contents.bytes))
-  arrived.add_control(control.parse("cfA{number.zero_pad(3)}pc", "Hpc\n{lines}"))
+  var parsed = control.parse("cfA{number.zero_pad(3)}pc", "Hpc\n{lines}")
+  if not has_exact_owner { parsed.exact_owner = none }
+  arrived.add_control(parsed)
   job = arrived.take_job() else panic("the sample names another file")
   spool.accept(job, Queue.read(queue) else panic("the sample's queue is malformed"), sender)
 }

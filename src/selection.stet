@@ -1,22 +1,23 @@
 // Reads the list of jobs in a listing or a removal request.
 import ./control { label, max_label_size }
-import ./jobs { JobId, Selector }
+import ./jobs { belongs_to, Job, JobId, Selector }
 import ./legacy_text
 import ./requests
 import ./state { State }
+import ./users { User }
 
-// Whether the whole list is this name, and isn't just numbers.
-spec fn spells(list: [u8], name: Str) -> Bool {
-  legacy_text.decode(list.trim()) == name
-    and name.size <= 131
+// Whether the whole list is the name of this job's owner, and isn't just numbers.
+spec fn spells(list: [u8], job: Job) -> Bool {
+  belongs_to(job, User(list))
+    and legacy_text.decode(list.trim()).size <= 131
     and any byte in list { not byte.is_digit() and not byte.is_space() }
 }
 
 // **Rule 8.** A list that's the name of someone with a job in the queue selects just that owner.
 pub spec fn honors_names(spool: State, queue: Str, list: [u8], selectors: [Selector]) -> Bool {
   every id: JobId {
-    if spool.jobs.row(id) is some(job) and job.queue == queue and spells(list, job.control.owner) {
-      selectors.size == 1 and selectors[0] is :owner(name) and name == job.control.owner
+    if spool.jobs.row(id) is some(job) and job.queue == queue and spells(list, job) {
+      selectors.size == 1 and selectors[0] is :owner(name) and name == User(list)
     }
   }
 }
@@ -32,15 +33,15 @@ pub fn read_list(spool: State, queue: Str, list: [u8]) -> List<Selector> {
 
   // Any other list is read word by word.
   claim result == requests.parse_selectors(list)
-    or (result == [:owner(label(list))] and not is_numbers(list) and any id: JobId {
-      spool.jobs.row(id) is some(job) and job.queue == queue and job.control.owner == label(list)
+    or (result == [:owner(User(list))] and not is_numbers(list) and any id: JobId {
+      spool.jobs.row(id) is some(job) and job.queue == queue and belongs_to(job, User(list))
     })
 
   if not is_numbers(list) and not loses_a_word(list) {
-    name = label(list)
+    name = User(list)
     for row in spool.jobs.all() {
       job = row.value()
-      if job.queue == queue and job.control.owner == name { return [:owner(name)] }
+      if job.queue == queue and name.matches(job.owner()) { return [:owner(name)] }
     }
   }
 

@@ -8,14 +8,15 @@ fn selected(owner: Str, list: Str) -> List<Selector> {
 }
 
 test "a list is a name only if it's spaced as the name is" {
-  expect selected("Ann Lee", "\tAnn Lee ") == [:owner("Ann Lee")]
-  expect selected("Ann\tLee", " Ann\tLee") == [:owner("Ann?Lee")]
-  expect selected("Ann Lee", each(" Ann  Lee", " Ann\tLee")) == [:owner("Ann"), :owner("Lee")]
+  expect selected("Ann Lee", "\tAnn Lee ") == [:owner(User("Ann Lee"))]
+  expect selected("Ann\tLee", " Ann\tLee") == [:owner(User("Ann\tLee"))]
+  expect selected("Ann Lee", each(" Ann  Lee", " Ann\tLee"))
+    == [:owner(User("Ann")), :owner(User("Lee"))]
 }
 
 test "a long name's last word may be cut short, but a word after the name isn't lost" {
   name = "Ann {"x".repeat(each(127, 200))}"
-  expect selected(name, " {name}") == [:owner(name.first_bytes(131))]
+  expect selected(name, " {name}") == [:owner(User(name.first_bytes(131)))]
   expect selected(name, " {name}{each(" ", "\t")}12")
-    == [:owner("Ann"), :owner(name[4..].first_bytes(131)), :number(12)]
+    == [:owner(User("Ann")), :owner(User(name[4..].first_bytes(131))), :number(12)]
 }

@@ -5,7 +5,7 @@ import server/store
 import ./assembly { Files, Submission }
 import ./control { FileName }
 import ./holds { Hold, time_set_aside, time_to_print }
-import ./jobs { Job, JobId, Remover }
+import ./jobs { belongs_to, Job, JobId, Remover }
 import ./languages { Language, Spoken }
 import ./queues { Name, Queue }
 
@@ -597,9 +597,9 @@ pub fn State.report(edit self, printer: Str, id: JobId, report: Report, now: Mom
 pub type Removal = removed | denied | gone
 
 pub spec fn is_entitled(remover: Remover, job: Job) -> Bool {
-  (remover.name == job.control.owner and remover.address == job.sender)
-    or (remover.name == "root" and remover.address == job.sender)
-    or (remover.name == "root" and remover.address.scope() is :loopback)
+  (belongs_to(job, remover.name) and remover.address == job.sender)
+    or (remover.name.exact == "root" and remover.address == job.sender)
+    or (remover.name.exact == "root" and remover.address.scope() is :loopback)
 }
 
 pub fn State.remove(edit self, id: JobId, remover: Remover) -> Removal {
@@ -613,7 +613,7 @@ pub fn State.remove(edit self, id: JobId, remover: Remover) -> Removal {
   // Giving the owner's name is no use from anywhere else, not even from this machine.
   claim if old @jobs.row(id) is some(job)
       and remover.address != job.sender
-      and remover.name != "root" {
+      and remover.name.exact != "root" {
     @jobs.row(id) is not none
   }
 

@@ -1,4 +1,5 @@
 import ./samples { add_job, desk }
+import ./users { User }
 
 const noon = Moment.epoch() + 12h
 
@@ -42,7 +43,7 @@ test "an old job turns out to need what a new one does, and leaves nothing behin
   spool.recognize(id)
   expect spool.old_needs.get(id) == needs and spool.unrecognized() == []
 
-  expect spool.remove(id, Remover { name: "ann", address: desk(1) }) is :removed
+  expect spool.remove(id, Remover { name: User("ann"), address: desk(1) }) is :removed
   expect spool.old_needs.size() == 0
 }
 
@@ -144,13 +145,13 @@ test "the store refuses to change a job, or to part it from its files" {
 
 test "the store lets a job go only at the word of its printer, its owner or root" {
   unfair = "a job is deleted only when it's confirmed or removed"
-  ann = Remover { name: "ann", address: desk(1) }
+  ann = Remover { name: User("ann"), address: desk(1) }
   expect refusal(spool => spool.delete(1, :confirmed("hall"))) == ""
   expect refusal(spool => spool.delete(1, :removed(ann))) == ""
-  expect refusal(spool => spool.delete(1, :removed(Remover { ..ann, name: "root" }))) == ""
+  expect refusal(spool => spool.delete(1, :removed(Remover { ..ann, name: User("root") }))) == ""
 
   expect refusal(spool => spool.delete(1, :confirmed("attic"))) == unfair
-  expect refusal(spool => spool.delete(1, :removed(Remover { ..ann, name: "bob" }))) == unfair
+  expect refusal(spool => spool.delete(1, :removed(Remover { ..ann, name: User("bob") }))) == unfair
   expect refusal(spool => spool.delete(1, :removed(Remover { ..ann, address: desk(2) }))) == unfair
   expect refusal(spool => {
     spool.jobs.remove(1)
@@ -213,6 +214,6 @@ test "a job can be removed by its owner or root at its sender's address, or by r
 
   var spool = State {}
   id = add_job(edit spool, lines: "Pann\nfdf\n", sender: desk(1))
-  outcome = spool.remove(id, Remover { name, address })
+  outcome = spool.remove(id, Remover { name: User(name), address })
   expect outcome == if allowed.has((name, address)) { :removed } else { :denied }
 }
