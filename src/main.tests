@@ -846,6 +846,82 @@ test "another of a printer's connections can end without freeing the job that it
   })
 }
 
+// ## Keeping a job while it's collected
+// A scene's agent can't read slowly, so these move the clock while it waits. slow/slow_agent.py
+// takes the real time.
+
+fn read_on(agent: Str) -> Text { write_bytes(agent, "", 10s).bytes().utf8_lossy() }
+
+// What an agent is sent if it loses the large job during its one part.
+fn large_job_ending(error: Str) -> Text { "JOB 1 a4\n{file_part("raw", large())}ERR {error}\n" }
+
+fn collect_for_14_minutes(busy_lines: Size) {
+  expect submit("lp", 1, "Pann\nldf\n", large())
+  for printer in ["hall", "attic"] { sign_in(printer) }
+  ask_without_reading("hall", "NEXT a4\n" + "BUSY 1\n".repeat(busy_lines))
+  for _ in 0..7 {
+    scenarios.move_clock(2m)
+    expect say("attic", "NEXT a4") == "NONE\n" and is_listed("active, on hall")
+  }
+
+  expect read_on("hall") == raw_job(1, large()) + "OK\n".repeat(busy_lines)
+}
+
+test "a printer keeps its job while it's collecting, and its lines are answered afterward" {
+  with_server(() => {
+    collect_for_14_minutes(busy_lines: 6)
+    expect say("hall", "DONE 1") == "OK\n"
+  })
+}
+
+test "after a long collection, a silent printer has five to ten minutes, even through a restart" {
+  loses_power = each(false, true)
+  with_server(() => {
+    collect_for_14_minutes(busy_lines: 0)
+    if loses_power {
+      power_loss()
+      start([])
+      sign_in("attic")
+    }
+
+    scenarios.move_clock(5m)
+    expect say("attic", "NEXT a4") == "NONE\n"
+    scenarios.move_clock(5m)
+    expect say("attic", "NEXT a4") == raw_job(1, large())
+  })
+}
+
+test "a printer that begins its job again, and gives up, isn't sent END on its first connection" {
+  with_server(() => {
+    begin_large_job()
+    sign_in_hall_again()
+    ask_without_reading("hall-again")
+    hang_up("hall-again")
+    expect say("attic", "NEXT a4") == raw_job(1, large())
+    expect read_on("hall") == large_job_ending("not_yours")
+    expect say("attic", "DONE 1") == "OK\n"
+  })
+}
+
+test "a job that's removed during its last part doesn't end with END" {
+  with_server(() => {
+    begin_large_job()
+    expect request(5, "lp ann 1") == "job 001pc: removed\n"
+    expect read_on("hall") == large_job_ending("gone")
+    expect say("hall", "NEXT a4") == "NONE\n"
+  })
+}
+
+test "a job that's rejected during its last part doesn't end with END, and another gets it whole" {
+  with_server(() => {
+    begin_large_job()
+    sign_in_hall_again()
+    expect say("hall-again", "REJECT 1 no") == "OK\n"
+    expect read_on("hall") == large_job_ending("not_yours")
+    expect say("attic", "NEXT a4") == raw_job(1, large())
+  })
+}
+
 // ## Listing and removing
 
 test "a listing can pick jobs by number or by owner" {
