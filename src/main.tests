@@ -922,6 +922,65 @@ test "a job that's rejected during its last part doesn't end with END, and anoth
   })
 }
 
+// What may happen while hall is partway through a job. Its lines come on a second connection.
+table Interruption | line: Str?    | takes_job: Bool {
+  time_passes      | none          | false
+  attic_asks       | none          | false
+  busy             | "BUSY 1"      | false
+  done             | "DONE 1"      | true
+  give_back        | "RETURN 1"    | true
+  reject           | "REJECT 1 no" | true
+  other_paper      | "NEXT a3"     | true
+  collect_again    | "NEXT a4"     | true
+  begin_and_close  | none          | true
+  removal          | none          | true
+}
+
+type Interruptions = List<Interruption> where it.size <= 4
+
+test "whatever happens meanwhile, a collection reaches END exactly if its job wasn't taken from it" (
+  interruptions: Interruptions,
+  has_more_parts: Bool,
+) {
+  with_server(() => {
+    expect submit("lp", 1, "Pann\nldf\n{if has_more_parts { "ldf\n" } else { "" }}", large())
+    for printer in ["hall", "attic"] { sign_in(printer) }
+    ask_without_reading("hall")
+
+    var is_lost = false
+    for interruption in interruptions {
+      sign_in_hall_again()
+      if interruption.line is some(line) { _ = say("hall-again", line) }
+      match interruption {
+        :time_passes => scenarios.move_clock(11m)
+        :attic_asks => expect say("attic", "NEXT a4") == "NONE\n" or is_lost
+        :begin_and_close => {
+          set_disk_fault(:slow(1s), optional: true)
+          _ = write_bytes("hall-again", "NEXT a4\n", 100ms)
+          set_disk_fault(:ok)
+          wait(2s)
+        }
+        :removal => _ = request(5, "lp ann 1")
+        else => {}
+      }
+
+      hang_up("hall-again")
+      is_lost = is_lost or interruption.takes_job
+    }
+
+    part = file_part("raw", large())
+    rest = if not is_lost {
+      "{if has_more_parts { part } else { "" }}END\n"
+    } else if is_queued(0) {
+      "ERR gone\n"
+    } else {
+      "ERR not_yours\n"
+    }
+
+    expect read_on("hall").strip_prefix("JOB 1 a4\n{part}") == some(rest)
+  })
+}
+
 // ## Listing and removing
 
 test "a listing can pick jobs by number or by owner" {
