@@ -1,7 +1,7 @@
 # Notes
 
 ## Open questions
-- If a printer says `NEXT` on a second connection while it's still collecting on the first, whose failure frees the job? For now only the second's, since `NEXT` gives up what the printer had. So a dead connection that times out can't take a job from an agent that has restarted and is printing it. But if the second fails, the job is free even though the first may still reach `END`.
+- Can a removal be kept from taking someone else's job when names have spaces? LPD doesn't say where a name ends, so `Li Li` is both Li's `lprm -` and Li Li's plain `lprm`. For now the limits are those under "Names with spaces" in README.md.
 
 ## Rules that must always hold
 1. A job is offered only when every file that it names has arrived.
@@ -17,6 +17,8 @@
 11. A job that a printer rejects is kept, and never goes to that printer again.
 12. A collection that the spool has seen fail doesn't keep my job from being printed.
 13. A job that's freed this way is kept, and is next sent whole.
+14. A printer keeps my job while it's collecting it, and for at least five minutes after `END`, but for at most ten without a `BUSY`.
+15. A printer that has lost my job while collecting it is never then sent its `END`.
 
 ## Other rules
 **Receiving**

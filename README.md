@@ -90,13 +90,15 @@ A job is the line `JOB id paper`, then its parts in order, and then `END`. A par
 
 An agent that hasn't said `SPEAKS` is offered jobs in any language, and gets every recognized file as `FILE raw`.
 
-A printer has its job for ten minutes from `NEXT` or its last `BUSY`, even if the connection drops after `END` or the spool restarts. After that, another may be given it. So read the whole job before printing it, and send `BUSY` every few minutes. A printer has one job at a time, and `NEXT` gives up any that it hasn't confirmed, so it may be sent the same id again.
+A printer keeps its job for as long as it's collecting it, and for ten minutes from `NEXT` or its last `BUSY`. If fewer than nine of those are left when `END` is due, they start again, so it has at least five after `END`. That holds even if the connection drops after `END` or the spool restarts. After that, another may be given the job. So read the whole job before printing it, and send `BUSY` every few minutes. Lines that are sent during a collection are answered after it. A printer has one job at a time, and `NEXT` gives up any that it hasn't confirmed, so it may be sent the same id again.
+
+`END` is sent only if the printer still has the job by that same `NEXT`. If the job was removed, or the printer gave it up on another connection, `ERR gone` or `ERR not_yours` comes in place of the next part or of `END`, and the job mustn't be printed. `ERR down` comes in place of `END` if the ten minutes had to start again and the disk failed.
 
 If the connection ends after `NEXT` has picked a job and before the spool has sent `END`, the collection has failed. That goes for a close, a reset and the spool's own closing of it, but not for an agent that only closes its sending side and goes on reading. The job is freed as soon as the spool notices, even on a full disk, and the log names it and the printer. It keeps its id, place, files and rejections, and any printer that it suits may have it at once, from the beginning. Only the collection of a printer's latest `NEXT` counts. There are two limits:
-- The spool can't tell what an agent has read, so a small job that went whole into the network counts as sent.
+- The spool can't tell what an agent has read, so a small job that went whole into the network counts as sent, and an `END` can't be taken back once it's on its way.
 - If the spool itself is stopped or killed partway, the ten minutes may still apply.
 
-`ERR gone` means that the job was removed or already confirmed, and `ERR not_yours` that this printer doesn't have it. Either can answer any line about a job, or come in place of a job or its next part. The spool closes the connection after any other error. Those include `ERR bad_command`, and `ERR down`, which means that the disk failed and the line should be sent again later. It also closes one that's idle for 15 minutes, or that stops reading a job for a minute.
+`ERR gone` means that the job was removed or already confirmed, and `ERR not_yours` that this printer doesn't have it. Either can answer any line about a job, or come in place of a job, its next part or `END`. The spool closes the connection after any other error. Those include `ERR bad_command`, and `ERR down`, which means that the disk failed and the line should be sent again later. It also closes one that's idle for 15 minutes, or that stops reading a job for a minute.
 
 ## What's proved
 **Every change to the store,** including any that's added later, keeps these rules. They're also checked as the spool runs, and nothing is saved if one is broken.

@@ -15,7 +15,7 @@ import ./languages { Language, Spoken }
 import ./printout
 import ./queues { Name }
 import ./requests { cut_word }
-import ./state { database, NotHeld, Report, State }
+import ./state { CollectionId, database, NotHeld, Report, State }
 
 const max_line_size = 1_024
 
@@ -134,8 +134,10 @@ fn run(edit connection: listener.Connection, printer: Str, edit spoken: Spoken, 
     name == printer and command == :report(id, report)
   }
 
-  claim before send_job(_, name, its_spoken, id) {
-    name == printer and its_spoken == old spoken and State.offer returned some(id)
+  claim before send_job(_, name, collection, its_spoken, id) {
+    name == printer
+      and its_spoken == old spoken
+      and State.offer(collection: collection) returned some(id)
   }
 
   // **Rule 12.** A job that isn't sent to its end is given up, and one that is sent is not.
@@ -150,6 +152,9 @@ fn run(edit connection: listener.Connection, printer: Str, edit spoken: Spoken, 
   claim Collection.new.calls.size <= 1
   claim if send_job returned _ { succeeds }
   claim if succeeds { collections.give_up never called }
+
+  // **Rule 14.** A collection is finished exactly when its job has been sent.
+  claim (Collection.finish called) == (send_job returned _)
 
   match command {
     :speaks(stated) => {
@@ -166,13 +171,17 @@ fn run(edit connection: listener.Connection, printer: Str, edit spoken: Spoken, 
         tx.allow_when_full()
         state.offer(printer, papers, spoken, tx.now, collection.id)
       }) catch e {
-        if e.had_no_effect() { collection.finish() }
+        if e.had_no_effect() { collection.cancel() }
         fail e
       }
 
-      if offered is some(id) { send_job(edit connection, printer, spoken, id) }
+      id = offered else {
+        collection.cancel()
+        return connection.send("NONE\n")
+      }
+
+      send_job(edit connection, printer, collection.id, spoken, id)
       collection.finish()
-      if offered is none { connection.send("NONE\n") }
     }
     :report(id, report) => {
       database.change(rules.no_caller(), (state, tx) => {
@@ -188,8 +197,14 @@ fn run(edit connection: listener.Connection, printer: Str, edit spoken: Spoken, 
   }
 }
 
-// This fails with NotHeld if the job is removed, or passes to another printer, on the way.
-fn send_job(edit connection: listener.Connection, printer: Str, spoken: Spoken, id: JobId) {
+// This fails with NotHeld if the job is removed, or the printer gives it up, on the way.
+fn send_job(
+  edit connection: listener.Connection,
+  printer: Str,
+  collection: CollectionId,
+  spoken: Spoken,
+  id: JobId,
+) {
   // The job is printed once, and to its end unless this fails.
   claim printout.print.calls.size <= 1
   claim if succeeds { printout.print returned _ }
@@ -206,6 +221,12 @@ fn send_job(edit connection: listener.Connection, printer: Str, spoken: Spoken, 
     after listener.Connection.send returned _ { listener.Connection.flush returned _ }
   }
 
+  // **Rule 15.** END follows the last part, and is checked for this same NEXT.
+  claim if succeeds { send_end returned _ }
+  claim before send_end(_, name, its_collection, its_id) {
+    printout.print returned _ and name == printer and its_collection == collection and its_id == id
+  }
+
   // No other job's files are read for it.
   claim before State.files(_, its_id) { its_id == id }
 
@@ -219,17 +240,38 @@ fn send_job(edit connection: listener.Connection, printer: Str, spoken: Spoken, 
       send_part.calls.size == 1 and send_part(part: fed.part) returned _
     }
 
-    // **Rule 5.** Each part waits for a new check that the job is still this printer's.
-    claim before send_part(_, _) { State.check_holder(printer: printer, id: id) returned _ }
+    // **Rule 5.** Each part waits for a new check that the job is still this collection's.
+    claim before send_part(_, _) { State.check_collector(_, printer, collection, id) returned _ }
 
-    database.state().check_holder(printer, id)
+    database.state().check_collector(printer, collection, id)
     send_part(edit connection, fed.part)
     _ = tasks.yield_now()
   })
 
-  connection.send("END\n")
+  send_end(edit connection, printer, collection, id)
+}
 
-  // `send` holds bytes back if the agent's next line has already arrived.
+// `send` holds bytes back if the agent's next line has already arrived, so this flushes twice.
+fn send_end(
+  edit connection: listener.Connection,
+  printer: Str,
+  collection: CollectionId,
+  id: JobId,
+) {
+  // **Rules 14 and 15.** The check comes after all that can wait: the parts going into the network,
+  // and then the printer's time being saved.
+  claim before collections.leave_time_to_print(_, _, _) { listener.Connection.flush returned _ }
+  claim before listener.Connection.send(_, _) {
+    collections.leave_time_to_print(printer, collection, id) returned _
+      and after collections.leave_time_to_print returned _ {
+        State.check_collector(_, printer, collection, id) returned _
+      }
+  }
+
+  connection.flush()
+  collections.leave_time_to_print(printer, collection, id)
+  database.state().check_collector(printer, collection, id)
+  connection.send("END\n")
   connection.flush()
 }
 

@@ -2,6 +2,7 @@
 import clock { random_id }
 import tasks
 import server/rules
+import ./jobs { JobId }
 import ./state { CollectionId, State, database }
 
 const time_between_tries = 1s
@@ -14,16 +15,41 @@ pub fn Collection.new(printer: Str) -> Collection {
   Collection { printer, id: random_id(Int.max_value()) }
 }
 
-// Call this once END has been sent, or if no job was picked.
-pub fn Collection.finish(take self) { @cancel_cleanup() }
+// Call this if no job was picked.
+pub fn Collection.cancel(take self) { @cancel_cleanup() }
+
+// Call this once END has been sent. It doesn't wait, so nothing can stop it halfway.
+pub fn Collection.finish(take self) {
+  claim Endings.add(old @printer, old @id, :sent) called
+
+  Endings.add(@printer, @id, :sent)
+  @cancel_cleanup()
+}
+
+// Call this before END, so that the printer's time to print is on disk by then.
+pub fn leave_time_to_print(printer: Str, collection: CollectionId, id: JobId) {
+  // **Rule 14.**
+  claim if succeeds {
+    State.is_short_of_time(id: id) returned false
+      or State.renew(_, printer, collection, id, _) returned _
+  }
+
+  if not database.state().is_short_of_time(id, Clock.now()) { return }
+  database.change(rules.no_caller(), (state, tx) => {
+    claim before State.renew(_, _, _, _, now) { now == old tx.now }
+
+    tx.allow_when_full()
+    state.renew(printer, collection, id, tx.now)
+  })
+}
 
 fn give_up(printer: Str, collection: CollectionId) {
   // **Rule 12.** The job is freed now, or it's left to be tried again.
-  claim free_job(printer, collection) returned _ or Retries.add(printer, collection) called
+  claim free_job(printer, collection) returned _ or Endings.add(printer, collection, :failed) called
 
   free_job(printer, collection) catch e {
     Log.line("can't yet free any job that {printer} was collecting: {e}")
-    Retries.add(printer, collection)
+    Endings.add(printer, collection, :failed)
   }
 }
 
@@ -38,28 +64,42 @@ fn free_job(printer: Str, collection: CollectionId) {
   })
 }
 
-// ## Trying again
-// While the disk is failing, the store can't free a job. Its connection doesn't wait for that.
+// ## Endings that the store hasn't been told of
+// A job stays its printer's until the store knows that the collection has ended, and it can't be
+// told while the disk is failing. The connection doesn't wait for that.
 
-shared port Retries = Backlog { add, next }
-default Retries = Backlog {}
+type Outcome = sent | failed
+data Ending { printer: Text, collection: CollectionId, outcome: Outcome }
+
+shared port Endings = Backlog { add, next }
+default Endings = Backlog {}
 
 const added = tasks.Notify.new()
 
-type Backlog { failed: Deque<(Text, CollectionId)> = Deque() }
+type Backlog { endings: Deque<Ending> = Deque() }
 
-fn Backlog.add(edit self, printer: Str, collection: CollectionId) {
-  @failed.push_back((printer, collection))
+fn Backlog.add(edit self, printer: Str, collection: CollectionId, outcome: Outcome) {
+  @endings.push_back(Ending { printer, collection, outcome })
   added.wake_all()
 }
 
-fn Backlog.next(edit self) -> (Text, CollectionId)? { @failed.pop_front() }
+fn Backlog.next(edit self) -> Ending? { @endings.pop_front() }
 
 pub fn keep_trying() {
-  while added.wait_for_item(() => Retries.next()) is :ok((printer, collection)) {
-    free_job(printer, collection) catch _ {
-      Retries.add(printer, collection)
+  while added.wait_for_item(() => Endings.next()) is :ok(ending) {
+    record(ending) catch _ {
+      Endings.add(ending.printer, ending.collection, ending.outcome)
       _ = tasks.sleep(time_between_tries)
     }
+  }
+}
+
+fn record(ending: Ending) {
+  match ending.outcome {
+    :failed => free_job(ending.printer, ending.collection)
+    :sent => database.change(rules.no_caller(), (state, tx) => {
+      tx.allow_when_full()
+      state.finish(ending.printer, ending.collection)
+    })
   }
 }

@@ -3,6 +3,10 @@
 // A printer that says nothing about its job for this long is taken to have failed.
 pub const time_to_print = 10m
 
+// A printer with less than this left is given its time afresh before END. It's owed five minutes
+// after END, which may wait for a minute to be sent, and for longer in the network.
+pub const min_time_at_end = 9m
+
 // A job that a printer gave back waits this long, so that it doesn't block the jobs behind it.
 pub const time_set_aside = 1m
 

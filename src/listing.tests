@@ -3,7 +3,7 @@ import ./users { User }
 
 const noon = Moment.epoch() + 12h
 
-// Lists a queue of three jobs, of which the printer "hall" was given the first at noon.
+// Lists a queue of three jobs, of which the printer "hall" collected the first at noon.
 fn listed(selectors: [Selector], detail: Detail, now: Moment = noon) -> Text {
   var spool = State(), text = ""
   _ = add_job(edit spool, lines: "Pann\nfdf\nfdf\nNreport.txt\n", number: 7)
@@ -11,6 +11,7 @@ fn listed(selectors: [Selector], detail: Detail, now: Moment = noon) -> Text {
   _ = add_job(edit spool, lines: "Pbob\nfdf\n", number: 120, contents: "longer text")
   _ = add_job(edit spool, lines: "Pann\nfdf\nN\u{1b}[2J{"x".repeat(40)}\n", number: 9)
   _ = spool.offer("hall", ["a4"], :unstated, noon, collection: 1)
+  spool.finish("hall", 1)
   list(spool, "lp", selectors, detail, now, part => text.add(part))
   text
 }

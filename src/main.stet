@@ -25,6 +25,8 @@ claim never uses State.first_chunks except [State.recognize]
 claim never uses State.offer except [agents.run]
 claim never uses State.report except [agents.run]
 claim never uses State.free except [collections.free_job]
+claim never uses State.renew except [collections.leave_time_to_print]
+claim never uses State.finish except [collections.record]
 claim never uses State.remove except [removal.remove_jobs]
 claim never uses State.delete except [State.report, State.remove]
 claim never uses agents.send_job except [agents.run]

@@ -1491,6 +1491,36 @@ test "a job that a failing disk kept from being freed is freed once the disk wor
   })
 }
 
+test "whatever fails at the end of a long collection, a printer that's sent END has time to print" {
+  with_server(() => {
+    begin_large_job()
+    scenarios.move_clock(20m)
+    reply = simulate(() => read_on("hall"))
+
+    sign_in("attic")
+    scenarios.move_clock(5m)
+    if reply.ends_with("END\n") { expect say("attic", "NEXT a4") == "NONE\n" }
+    wait(5s)
+    scenarios.move_clock(5m)
+    expect say("attic", "NEXT a4") == raw_job(1, large())
+  })
+}
+
+test "a failing disk doesn't keep END from a quick collection, or let its printer keep the job" {
+  with_server(() => {
+    begin_large_job()
+    set_disk_fault(:error)
+    expect not submit("lp", 2, "Pann\nfdf\n", "text")
+    expect read_on("hall") == raw_job(1, large())
+
+    set_disk_fault(:ok)
+    wait(5s)
+    expect say("attic", "NEXT a4") == "NONE\n"
+    scenarios.move_clock(10m)
+    expect say("attic", "NEXT a4") == raw_job(1, large())
+  })
+}
+
 test "whatever fails as a job is freed, it's kept, and is next sent whole" {
   with_server(() => {
     begin_large_job()

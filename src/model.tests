@@ -39,6 +39,7 @@ type Step =
   | ask(Printer, List<Stock>, Skills?)
   | tell(Printer, SmallId, Report)
   | cut_off(asks_ago: SmallId)
+  | reach_end(asks_ago: SmallId)
   | remove(User, SmallId)
   | pass(Minutes)
 
@@ -48,7 +49,7 @@ data Entry {
   stock: Stock,
   kind: Kind,
   printer: Printer? = none,
-  // The position in `asked` of the request that this job was last given for.
+  // The position in `asked` of the request that this job is being collected for.
   ask: Int? = none,
   free_at: Int = 0,
   rejected_by: List<Printer> = [],
@@ -76,6 +77,7 @@ test "the spool agrees with a plain list" (steps: List<Step>) {
             and can_print(skills, entry.kind)
             and not entry.rejected_by.has(printer)
             and entry.free_at <= minute
+            and (entry.printer is none or entry.ask is none)
         )
         if at is some(i) {
           model[i] = Entry { ..model[i], printer, ask: asked.size, free_at: minute + 10 }
@@ -92,6 +94,23 @@ test "the spool agrees with a plain list" (steps: List<Step>) {
         at = model.find_where(entry => entry.ask == ask and entry.printer is not none)
         if at is some(i) { model[i] = Entry { ..model[i], printer: none, free_at: 0 } }
         expect spool.free(printer.name, ask) == at.map(i => model[i].id)
+      }
+      :reach_end(asks_ago) => {
+        ask = asked.size - asks_ago
+        printer = asked.get(ask) else continue
+        for edit entry in model {
+          if entry.ask != ask or entry.printer is none {
+            expect spool.check_collector(printer.name, ask, entry.id) fails :not_yours
+            continue
+          }
+
+          if spool.is_short_of_time(entry.id, now) { spool.renew(printer.name, ask, entry.id, now) }
+          spool.check_collector(printer.name, ask, entry.id)
+          entry.ask = none
+          if entry.free_at < minute + 9 { entry.free_at = minute + 10 }
+        }
+
+        spool.finish(printer.name, ask)
       }
       :tell(printer, id, report) => {
         at = model.find_where(entry => entry.id == id and entry.printer == printer) else {

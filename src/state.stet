@@ -4,7 +4,7 @@ import server/saved_state
 import server/store
 import ./assembly { Files, Submission }
 import ./control { FileName }
-import ./holds { Hold, time_set_aside, time_to_print }
+import ./holds { Hold, min_time_at_end, time_set_aside, time_to_print }
 import ./jobs { belongs_to, Job, JobId, Remover }
 import ./languages { Language, Spoken }
 import ./queues { Name, Queue }
@@ -44,7 +44,8 @@ pub type State {
   last_id: JobId = 0,
   // What jobs from before the spool knew languages need. It's worked out again at each start.
   old_needs: store.Table<JobId, List<Language>, store.Unsaved> = store.Table(),
-  // Each printer's latest pick. No connection outlives the process, so these aren't saved.
+  // Each printer's latest pick, until it has been sent through END. No connection outlives the
+  // process, so these aren't saved.
   picks: store.Table<Text, Pick, store.Unsaved> = store.Table(),
   // The latest deletion, for the rules to judge. It isn't saved.
   exits: store.Table<JobId, Exit, store.Unsaved> = store.Table(),
@@ -111,9 +112,11 @@ pub State is saved_state.Stored {
     proved require kept_nothing_is_left
 
     // **Rule 5.**
-    holds_are_honored = after.holds.all_changes(before.holds, (_, was, now) => {
+    holds_are_honored = after.holds.all_changes(before.holds, (id, was, now) => {
       held = was else return true
-      now?.printer is none or now?.printer == held.printer or held.until <= tx.now
+      now?.printer is none
+        or now?.printer == held.printer
+        or (held.until <= tx.now and not before.is_being_collected(id, held))
     })
 
     kept_holds_are_honored =
@@ -412,7 +415,19 @@ spec fn State.suits(
       (job.needs else @old_needs.row(id)) is some(needs)
         and every language in needs { stated.has(language) }
     })
-    and if @holds.row(id) is some(hold) { hold.printer == some(printer) or hold.until <= now }
+    and if @holds.row(id) is some(hold) {
+      hold.printer == some(printer) or (hold.until <= now and not @is_on_its_way(id))
+    }
+}
+
+// Whether the printer that has this job is still collecting it.
+spec fn State.is_on_its_way(self, id: JobId) -> Bool {
+  @holds.row(id)?.printer is some(printer) and @picks.row(printer)?.job == some(id)
+}
+
+// Whether the printer has this job, and was given it by this NEXT.
+spec fn State.is_held_for(self, id: JobId, printer: Str, collection: CollectionId) -> Bool {
+  @is_held_by(id, printer) and @picks.row(printer) == some(Pick { collection, job: id })
 }
 
 spec fn State.is_held_by(self, id: JobId, printer: Str) -> Bool {
@@ -437,6 +452,13 @@ pub fn State.offer(
   claim if result is some(id) { (old self).suits(id, printer, papers, spoken, now) }
   claim if result is some(id) {
     @holds.row(id) is some(hold) and hold.printer == some(printer) and hold.until == now + 10m
+  }
+
+  // **Rule 5.** However long another printer takes to collect a job, it keeps it.
+  claim every id: JobId {
+    if (old self).is_on_its_way(id) and not (old self).is_held_by(id, printer) {
+      result != some(id) and @is_on_its_way(id)
+    }
   }
 
   // **Rule 11.**
@@ -478,9 +500,7 @@ pub fn State.offer(
 pub fn State.free(edit self, printer: Str, collection: CollectionId) -> JobId? {
   // **Rule 12.** The job is left with no hold, so it's nobody's, and isn't set aside.
   claim every id: JobId {
-    (result == some(id))
-      == (old @picks.row(printer) == some(Pick { collection, job: id })
-        and (old self).is_held_by(id, printer))
+    (result == some(id)) == (old self).is_held_for(id, printer, collection)
   }
 
   claim every id: JobId {
@@ -501,6 +521,45 @@ pub fn State.free(edit self, printer: Str, collection: CollectionId) -> JobId? {
   pick.job
 }
 
+// Whether a printer that was sent END now would have too little time to print this job.
+pub fn State.is_short_of_time(self, id: JobId, now: Moment) -> Bool {
+  claim result == (@holds.row(id) is some(hold) and hold.until < now + 9m)
+
+  @holds.get(id) is some(hold) and hold.until < now + min_time_at_end
+}
+
+// Starts the printer's time again, if it's still collecting this job.
+pub fn State.renew(edit self, printer: Str, collection: CollectionId, id: JobId, now: Moment)
+    fails NotHeld {
+  claim succeeds
+    == (old @jobs.row(id) is not none and (old self).is_held_for(id, printer, collection))
+  claim if succeeds {
+    @is_held_by(id, printer) and @holds.row(id)?.until == some(now + 10m)
+  }
+
+  claim if fails { identical(self, old self) }
+  claim identical(self, State { ..old self, holds: @holds })
+    and @holds.differs_only_at(old @holds, id)
+
+  @check_collector(printer, collection, id)
+  @holds.put(id, Hold { printer, until: now + time_to_print })
+}
+
+// Notes that a collection has reached END, so that its printer's time can run out.
+pub fn State.finish(edit self, printer: Str, collection: CollectionId) {
+  claim @picks.row(printer)
+    == if old @picks.row(printer)?.collection == some(collection) {
+      none
+    } else {
+      old @picks.row(printer)
+    }
+
+  claim identical(self, State { ..old self, picks: @picks })
+    and @picks.differs_only_at(old @picks, printer)
+
+  if @picks.get(printer)?.collection == some(collection) { @picks.remove(printer) }
+}
+
 fn State.oldest_for(self, printer: Str, papers: [Name], spoken: Spoken, now: Moment) -> JobId? {
   claim if result is some(id) { @suits(id, printer, papers, spoken, now) }
   claim every id: JobId {
@@ -513,23 +572,36 @@ fn State.oldest_for(self, printer: Str, papers: [Name], spoken: Spoken, now: Mom
     if not row.read(job => spoken.covers(@needs(id, job))) { continue }
     if @rejections.has((id, printer)) { continue }
     hold = @holds.get(id) else return id
-    if hold.has_ended(now) or hold.printer == some(printer) { return id }
+    if @has_lapsed(id, hold, now) or hold.printer == some(printer) { return id }
   }
 
   none
+}
+
+// A printer keeps its job while it's collecting, whatever the time.
+fn State.has_lapsed(self, id: JobId, hold: Hold, now: Moment) -> Bool {
+  hold.has_ended(now) and not @is_being_collected(id, hold)
+}
+
+fn State.is_being_collected(self, id: JobId, hold: Hold) -> Bool {
+  hold.printer is some(printer) and @picks.get(printer)?.job == some(id)
 }
 
 fn State.is_printing(self, id: JobId, printer: Str) -> Bool {
   @holds.get(id) is some(hold) and hold.printer == some(printer)
 }
 
-// The printer that has this job, unless its time has run out.
+// The printer that has this job, unless it has collected it and its time has run out.
 pub fn State.active_printer(self, id: JobId, now: Moment) -> Text? {
   claim result
-    == if @holds.row(id) is some(hold) and now < hold.until { hold.printer } else { none }
+    == if @holds.row(id) is some(hold) and (now < hold.until or @is_on_its_way(id)) {
+      hold.printer
+    } else {
+      none
+    }
 
   hold = try @holds.get(id)
-  if hold.has_ended(now) { none } else { hold.printer }
+  if @has_lapsed(id, hold, now) { none } else { hold.printer }
 }
 
 // Each printer that has rejected this job, with its reason, in order of their names.
@@ -542,11 +614,19 @@ pub type Report = done | busy | give_back | reject(reason: Text)
 
 pub type NotHeld = gone | not_yours
 
-pub fn State.check_holder(self, printer: Str, id: JobId) fails NotHeld {
+fn State.check_holder(self, printer: Str, id: JobId) fails NotHeld {
   claim succeeds == (@jobs.row(id) is not none and @is_held_by(id, printer))
 
   if not @jobs.has(id) { fail NotHeld.gone }
   if not @is_printing(id, printer) { fail NotHeld.not_yours }
+}
+
+pub fn State.check_collector(self, printer: Str, collection: CollectionId, id: JobId)
+    fails NotHeld {
+  claim succeeds == (@jobs.row(id) is not none and @is_held_for(id, printer, collection))
+
+  @check_holder(printer, id)
+  if @picks.get(printer) != some(Pick { collection, job: id }) { fail NotHeld.not_yours }
 }
 
 pub fn State.report(edit self, printer: Str, id: JobId, report: Report, now: Moment) fails NotHeld {

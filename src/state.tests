@@ -59,6 +59,7 @@ test "a silent printer loses its job after ten minutes, but only if another asks
   var spool = State {}
   id = add_job(edit spool)
   expect spool.offer("hall", ["a4"], :unstated, noon, collection: 1) == id
+  spool.finish("hall", 1)
   expect spool.offer("attic", ["a4"], :unstated, noon + 10m - 1ms, collection: 1) is none
   spool.report("hall", id, :busy, noon + 1h)
   expect spool.offer("attic", ["a4"], :unstated, noon + 1h + 9m, collection: 1) is none
@@ -84,6 +85,7 @@ test "a failed collection doesn't free a job that a later one was given" {
   id = add_job(edit spool)
   (printer, later) = (each("hall", "attic"), noon + 10m)
   expect spool.offer("hall", ["a4"], :unstated, noon, collection: 1) == id
+  if printer == "attic" { spool.report("hall", id, :give_back, noon) }
   expect spool.offer(printer, ["a4"], :unstated, later, collection: 2) == id
   expect spool.free("hall", 1) is none and spool.active_printer(id, later) == printer
 }
@@ -164,6 +166,19 @@ test "the store refuses to give a job to another printer while it's held" {
   expect refusal(spool => spool.holds.put(1, Hold { printer: "hall", until: noon + 1h })) == ""
   expect refusal(spool => spool.holds.put(1, Hold { printer: "attic", until: noon + 10m }))
     == "a job that's held isn't given to another printer"
+}
+
+test "the store refuses to give a job to another printer while it's being collected, however late" {
+  var before = State {}
+  _ = add_job(edit before)
+  _ = before.offer("hall", ["a4"], :unstated, noon, collection: 1)
+  is_collected = each(false, true)
+  if is_collected { before.finish("hall", 1) }
+
+  var after = copy before, tx = saved_state.fake_tx("", noon + 1h)
+  after.holds.put(1, Hold { printer: "attic", until: noon + 2h })
+  saved_state.run_rules(before, after, edit tx)
+  expect (tx.broken_rule is none) == is_collected
 }
 
 test "the store refuses to forget a rejection, or to give the job to that printer" {

@@ -144,6 +144,29 @@ def check_failed_collection(lines, contents, reset):
     assert b"".join(agent.print_next("a4")) == contents
 
 
+def check_lost_job(raw):
+    """A printer that loses the largest job during its one part gets the rest of that, but no END."""
+    def begin():
+        agent = Agent("printer0")
+        assert agent.say("NEXT a4")[0] == "JOB"
+        assert agent.read_words() == ["FILE", "raw", str(len(raw))]
+        return agent
+
+    assert submit(b"lp", b"ldf\n", raw)
+    first = begin()
+    begin().close()
+    wait_for_status(b"1st, waiting for a4")
+    assert Agent("printer1").print_next("a4") == [raw]
+    assert first.replies.read(len(raw)) == raw and first.read_words() == ["ERR", "gone"]
+
+    assert submit(b"lp", b"ldf\n", raw)
+    first, second = begin(), begin()
+    assert first.replies.read(len(raw)) == raw and first.read_words() == ["ERR", "not_yours"]
+    assert request(b"\5lp ann 1") == b"job 001pc: removed\n"
+    assert second.replies.read(len(raw)) == raw and second.read_words() == ["ERR", "gone"]
+    assert second.say("NEXT a4") == ["NONE"]
+
+
 def check_half_close(raw):
     """An agent that only closes its sending side, and reads through END, keeps its job."""
     assert submit(b"lp", b"ldf\n", raw)
@@ -299,6 +322,7 @@ def main():
         check_failed_collection(b"ldf\n", raw, reset=False)
         check_failed_collection(b"ldf\n", raw, reset=True)
         check_failed_collection(b"fdf\n", text, reset=False)
+        check_lost_job(raw)
         check_half_close(raw)
         check_resending(raw)
         check_empty_files(raw)
