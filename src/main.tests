@@ -1,4 +1,5 @@
 // These tests run the real main on a simulated network, disk and clock.
+import sim
 import server/scenarios {
   checkpoint, close, connect_to, kill, power_loss, send_sigterm, set_disk_fault, start, wait,
   write_bytes, write_bytes_until,
@@ -1297,6 +1298,69 @@ test "a job that's removed while it's being sent stops after the current page" {
     ask_without_reading("hall")
     expect request(5, "lp ann 1") == "job 001pc: removed\n"
     expect write_bytes("hall", "", 10s).bytes().ends_with("x\nERR gone\n")
+  })
+}
+
+// ## Damaged jobs
+
+// Stops the spool, changes a byte of each of these texts in the store's tables, and starts it.
+fn damage_on_disk(texts: [Text]) {
+  // This job pushes the others' files out of the log, and into the tables.
+  expect submit("tags", 999, "Pcy\nldf\n", large())
+  wait(1m)
+  send_sigterm()
+  for text in texts {
+    expect scenarios.main_host().edit_disk(disk => {
+      var was_found = false
+      for path in disk.files.keys().filter(name => name.ends_with(".table")) {
+        at = disk.files[path].find_bytes(text) else continue
+        var changed = copy disk.files[path]
+        changed[at] = '!'
+        disk.write_file(path, changed)
+        was_found = true
+      }
+
+      was_found
+    })
+  }
+
+  start([])
+}
+
+fn status_lines() -> List<Text> {
+  request(4, "lp")
+    .lines()
+    .filter(line => line.contains("[job "))
+    .map(line => copy line.cut('[').0.trim())
+}
+
+fn submit_damaged_pdf_and_two_more() {
+  sim.allow_panics(2)  // That's how the store stops a task that reads a damaged row.
+  expect submit("lp", 1, "Pann\nfdf\n", "{pdf}{large()}the middle{large()}")
+  for number in 2..=3 { expect submit("lp", number, "Pbob\nfdf\n", "hello\n") }
+  damage_on_disk(["the middle"])
+}
+
+test "a damaged job is kept and passed over, and the jobs behind it are printed" {
+  with_server(() => {
+    submit_damaged_pdf_and_two_more()
+    since = checkpoint()
+    expect next_job() == "ERR down\n"
+    expect next_job() == one_line(2, "hello") and say("hall", "DONE 2") == "OK\n"
+    expect since.was_logged("job 1 is damaged")
+    expect status_lines() == ["ann: 1st, damaged", "bob: 2nd, waiting for a4"]
+
+    expect request(5, "lp root 1 3") == "job 001pc: damaged, not removed\njob 003pc: removed\n"
+    expect say("hall", "NEXT a4") == "NONE\n" and status_lines() == ["ann: 1st, damaged"]
+  })
+}
+
+test "a removal that finds a job damaged says so, and goes on to the rest" {
+  with_server(() => {
+    submit_damaged_pdf_and_two_more()
+    expect request(5, "lp bob 1") == "job 001pc: permission denied\n"
+    expect request(5, "lp root 1 3") == "job 001pc: damaged, not removed\njob 003pc: removed\n"
+    expect next_job() == one_line(2, "hello")
   })
 }
 
