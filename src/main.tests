@@ -1,4 +1,5 @@
 // These tests run the real main on a simulated network, disk and clock.
+import random
 import sim
 import server/scenarios {
   checkpoint, close, connect_to, kill, power_loss, send_sigterm, set_disk_fault, start, wait,
@@ -580,15 +581,15 @@ test "SPEAKS lasts for one connection, and a bad line leaves the printer its job
 // 1 prints the PDF on lp, and job 2 prints "^XA^XZ" and "hello\n" on tags, all as `f`.
 const old_data = embed "old_data/"
 
-fn with_old_data(scenario: fn()) {
-  paths = old_data.map(((name, _)) => "data/{name}")
+fn with_data(folder: [(Str, [u8])], scenario: fn()) {
+  paths = folder.map(((name, _)) => "data/{name}")
   var files = List<(Str, [u8])>()
-  for position, (_, bytes) in old_data { files.push((paths[position], bytes)) }
+  for position, (_, bytes) in folder { files.push((paths[position], bytes)) }
   scenarios.run(main, settings: clients.settings, files: files, scenario)
 }
 
 test "jobs from before the spool knew languages are recognized at each start" {
-  with_old_data(() => {
+  with_data(old_data, () => {
     for _ in 0..2 {
       expect request(4, "lp").contains("ann: 1st, waiting for a4 (pdf) ")
       expect request(4, "tags").contains("ann: 1st, waiting for labels (text, zpl) ")
@@ -604,7 +605,7 @@ test "jobs from before the spool knew languages are recognized at each start" {
 }
 
 test "if the spool starts on a full disk, its old jobs are recognized once there's room" {
-  with_old_data(() => {
+  with_data(old_data, () => {
     power_loss()
     scenarios.main_host().edit_disk(disk => { disk.free_bytes = 0 })
     start([])
@@ -1361,6 +1362,100 @@ test "a removal that finds a job damaged says so, and goes on to the rest" {
     expect request(5, "lp bob 1") == "job 001pc: permission denied\n"
     expect request(5, "lp root 1 3") == "job 001pc: damaged, not removed\njob 003pc: removed\n"
     expect next_job() == one_line(2, "hello")
+  })
+}
+
+// Smaller files share a block of the store's, and are damaged together. This one won't compress, so
+// its text can be found there.
+fn text_of_job(id: Int) -> Text {
+  var rng = random.new(u64(id)), text = ""
+  for _ in 0..5_000 { text.push_char(Char(u8('#' + rng.below(90)))) }
+  text
+}
+
+data Stored { is_damaged: Bool, is_up_for_removal: Bool }
+type FewStored = List<Stored> where 1 <= it.size <= 4
+
+test "whichever jobs are damaged, and whoever finds that, just the others are printed or removed" (
+  stored: FewStored,
+  is_first_collected: Bool,
+) {
+  sim.allow_panics(2 * stored.size)
+  ids = List.filled_by(stored.size, done => done + 1)
+  damaged = ids.filter(id => stored[id - 1].is_damaged)
+  picked = ids.filter(id => stored[id - 1].is_up_for_removal)
+  with_server(() => {
+    for id in ids { expect submit("lp", id, "Pann\nldf\n", text_of_job(id)) }
+
+    if is_first_collected { expect next_job() == raw_job(1, text_of_job(1)) }
+    damage_on_disk(damaged.map(id => text_of_job(id).first_bytes(16)))
+
+    // An agent sends a line again after ERR down, so that mustn't be its answer forever.
+    var left = copy ids
+    if is_first_collected {
+      sign_in("hall")
+      expect say("hall", "DONE 1") == if damaged.has(1) { "ERR down\n" } else { "OK\n" }
+      sign_in("hall")
+      expect say("hall", "DONE 1") == if damaged.has(1) { "ERR not_yours\n" } else { "ERR gone\n" }
+      left.retain(id => id != 1 or damaged.has(1))
+    }
+
+    answers = picked
+      .filter(id => left.has(id))
+      .map(
+        id => "job 00{id}pc: {if damaged.has(id) { "damaged, not removed" } else { "removed" }}\n"
+      )
+    expect request(5, "lp root 0 {picked.map(id => "{id}").join(" ")}")
+      == if answers.is_empty() { "no matching jobs\n" } else { answers.join("") }
+
+    for id in left {
+      if picked.has(id) or (id == 1 and is_first_collected) { continue }
+      if damaged.has(id) {
+        expect next_job() == "ERR down\n"
+      } else {
+        expect next_job() == raw_job(id, text_of_job(id)) and say("hall", "DONE {id}") == "OK\n"
+      }
+    }
+
+    expect next_job() == "NONE\n" and numbers_listed_for("") == damaged.map(id => id.zero_pad(3))
+    expect status_lines().all(line => line.ends_with(", damaged"))
+  })
+}
+
+// The same build wrote this as `old_data`. Jobs 1 and 2 each print a PDF on lp, and job 1's has 5
+// KB.
+const old_long_pdf = embed "old_long_pdf/"
+
+test "a damaged job from before the spool knew languages doesn't keep it from starting" {
+  sim.allow_panics(1)
+  with_data(old_long_pdf, () => {
+    damage_on_disk(["the end"])
+    wait(1m)
+    expect status_lines() == ["ann: 1st, damaged", "ann: 2nd, waiting for a4 (pdf)"]
+    expect next_job() == raw_job(2, pdf)
+  })
+}
+
+test "a passing disk failure doesn't make a job damaged, and its removal is still answered" {
+  sim.allow_panics(2)
+  is_removal = each(false, true)
+  with_server(() => {
+    for number in 1..=2 { expect submit("lp", number, "Pann\nfdf\n", "job {number}") }
+    damage_on_disk([])
+    sign_in("hall")
+    simulate(only: [:error, :slow], () => {
+      if is_removal {
+        reply = write_bytes("lprm", "\u{5}lp ann 1 2\n", 5m).bytes().utf8_lossy()
+        expect reply.lines().map(line => line.cut(':').0) == ["job 001pc", "job 002pc"]
+        expect not reply.contains("damaged")
+      } else {
+        _ = say("hall", "NEXT a4")
+      }
+    })
+
+    wait(5s)
+    expect not request(4, "lp").contains("damaged")
+    if not is_removal { expect next_job() == one_line(1, "job 1") }
   })
 }
 

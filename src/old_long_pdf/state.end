@@ -1,0 +1,2 @@
+
+3217153007 9408 12 2 3830

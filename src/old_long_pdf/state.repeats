@@ -1,0 +1,2 @@
+!MЏbч§ЁзћшаЦ8VГфНМ
+7lTЦ"ЋR».lmEi_
