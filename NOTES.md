@@ -1,6 +1,7 @@
 # Notes
 
 ## Open questions
+- May a job that was found damaged be offered again before a restart? The store reports a failed read as damage, so "passed over until the spool restarts" would let a passing failure make a job damaged. For now it's offered again once all of its files have been read without fault, which a job that's still damaged never is.
 - Can a removal be kept from taking someone else's job when names have spaces? LPD doesn't say where a name ends, so `Li Li` is both Li's `lprm -` and Li Li's plain `lprm`. For now the limits are those under "Names with spaces" in README.md.
 
 ## Rules that must always hold
@@ -19,6 +20,7 @@
 13. A job that's freed this way is kept, and is next sent whole.
 14. A printer keeps my job while it's collecting it, and for at least five minutes after `END`, but for at most ten without a `BUSY`.
 15. A printer that has lost my job while collecting it is never then sent its `END`.
+16. A damaged job doesn't keep an undamaged one from being offered, and a passing disk failure doesn't leave my job damaged.
 
 ## Other rules
 **Receiving**
@@ -62,10 +64,12 @@
 **Listing and removing**
 - Users see the client's three-digit job number, which several jobs may share, and a removal by number covers each that the user may remove. A word of digits is always a number, and not a name.
 - A removal's user is its first word, unless more of its words spell the owner of a job that its address has in that queue. Then it's the longest such name, of up to 131 bytes, though a number at the end of the line is always a job's. Anyone but `root` may list either numbers or just their own name. With any other list, their name is taken to run up to the numbers at the end.
+- A damaged job keeps its rank in a listing, and the short listing doesn't mark it.
 - Anyone may list a queue, and so see its jobs' languages and why they were rejected.
 - Anyone can give any name, so a removal only reaches jobs that were sent from the same address, unless it's by `root` on the spool's own machine.
 - Users may remove their own jobs by name, as `lprm -` does.
 - A job that's removed is gone, even if a printer has it.
 - "The spool's own machine" means a loopback address.
+- If the disk fails during a removal, each job that it couldn't remove is answered with `it may not have been removed, so try again`, and the rest are still tried.
 - A removal with no list is for the oldest job in that queue that a printer has and that the user may remove.
 - A queue that's no longer set up takes no new jobs, but its old ones can still be printed, listed and removed.

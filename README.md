@@ -98,7 +98,19 @@ If the connection ends after `NEXT` has picked a job and before the spool has se
 - The spool can't tell what an agent has read, so a small job that went whole into the network counts as sent, and an `END` can't be taken back once it's on its way.
 - If the spool itself is stopped or killed partway, the ten minutes may still apply.
 
-`ERR gone` means that the job was removed or already confirmed, and `ERR not_yours` that this printer doesn't have it. Either can answer any line about a job, or come in place of a job, its next part or `END`. The spool closes the connection after any other error. Those include `ERR bad_command`, and `ERR down`, which means that the disk failed and the line should be sent again later. It also closes one that's idle for 15 minutes, or that stops reading a job for a minute.
+`ERR gone` means that the job was removed or already confirmed, and `ERR not_yours` that this printer doesn't have it. Either can answer any line about a job, or come in place of a job, its next part or `END`. The spool closes the connection after any other error. Those include `ERR bad_command`, and `ERR down`, which means that the disk failed or the job is damaged, and the line should be sent again later. It also closes one that's idle for 15 minutes, or that stops reading a job for a minute.
+
+## Damaged jobs
+The spool finds that a job's files have changed on disk only when it reads them, for a `NEXT`, a `DONE` or a removal, or at its start for a job from before it knew languages. The log then says `job 1 is damaged`, and the long listing has `damaged` in place of the job's waiting status. The job is kept, and isn't offered. After a restart it's listed as waiting until it's found again.
+- The `NEXT` that finds it gets `ERR down`, and the next one gets the job behind it.
+- It can't be deleted, so a removal answers `job 001pc: damaged, not removed`, and goes on to the rest. It still counts toward its sender's limits.
+- If a printer already has it, `DONE` is `ERR down` until that printer's ten minutes are up, and soon after that `ERR not_yours`. The printer may say `NEXT` at any time.
+
+The store can't tell damage from a disk that fails a read, so a job is also listed as `damaged` while that lasts. The spool reads each such job again after a second, and then after pauses that double up to ten minutes. Once it reads whole, it's offered again, and the log says so.
+
+**Damage may stop more than its own job, so deal with it soon.** Small files share a block on disk, and are damaged together. The store can't merge a damaged table, so it stops giving back that room, and it may come to refuse new jobs, `DONE` and removals, after which unconfirmed jobs are printed again. If the damage is in the store's own records, or shares a block with them, the spool won't start, and exits with 4.
+
+To mend it, stop the spool and copy the damaged file in `data/store` from a backup. The log names that file. With no backup, keep clients away while the printers finish the other jobs, and note the damaged ones in each queue's long listing. Then stop the spool, move its data folder aside, start it afresh, and have those jobs sent again.
 
 ## What's proved
 **Every change to the store,** including any that's added later, keeps these rules. They're also checked as the spool runs, and nothing is saved if one is broken.

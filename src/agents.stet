@@ -9,6 +9,7 @@ import server/store
 import ./assembly { Files, max_job_size }
 import ./collections { Collection }
 import ./control
+import ./damage
 import ./feed { Part }
 import ./jobs { Job, JobId }
 import ./languages { Language, Spoken }
@@ -184,13 +185,13 @@ fn run(edit connection: listener.Connection, printer: Str, edit spoken: Spoken, 
       collection.finish()
     }
     :report(id, report) => {
-      database.change(rules.no_caller(), (state, tx) => {
+      damage.contain(id, () => database.change(rules.no_caller(), (state, tx) => {
         claim before State.report(_, _, _, _, now) { now == old tx.now }
 
         tx.allow_when_full()
         state.report(printer, id, report, tx.now)
         if report is :done { tx.log_after_commit("job {id} was printed by {printer}") }
-      })
+      }))
 
       connection.send("OK\n")
     }
@@ -232,7 +233,12 @@ fn send_job(
 
   job = database.state().jobs.get(id) else fail NotHeld.gone
   connection.reserve_memory(job.size())
-  files = store.read_state(database.state(), state => state.files(id)) else fail NotHeld.gone
+  found = store.read_state(database.state(), state => state.files(id)) catch e {
+    damage.note(id, e)
+    fail e
+  }
+
+  files = found else fail NotHeld.gone
 
   connection.send("JOB {id} {job.paper.name}\n")
   _ = printout.print(job, files, spoken, Clock.now(), fed => {

@@ -47,6 +47,8 @@ fn short_entry(job: Job, rank: Str) -> Text {
 fn long_entry(spool: State, id: JobId, job: Job, rank: Str, printer: Text?) -> Text {
   status = if printer is some(name) {
     "on {name}"
+  } else if spool.is_damaged(id) {
+    "damaged"
   } else {
     "waiting for {job.paper.name}{language_note(spool.needs(id, job))}"
   }

@@ -16,6 +16,7 @@ import ./old_jobs
 import ./queues { Queue }
 import ./removal
 import ./state { database, State }
+import ./damage
 
 // Whatever is added later, only a printer's agent is given a job's files, or takes or confirms a
 // job.
@@ -27,6 +28,8 @@ claim never uses State.report except [agents.run]
 claim never uses State.free except [collections.free_job]
 claim never uses State.renew except [collections.leave_time_to_print]
 claim never uses State.finish except [collections.record]
+claim never uses State.mark_damaged except [damage.note]
+claim never uses State.clear_damage except [damage.check_again]
 claim never uses State.remove except [removal.remove_jobs]
 claim never uses State.delete except [State.report, State.remove]
 claim never uses agents.send_job except [agents.run]
@@ -64,7 +67,9 @@ fn serve_agents(address: net.Address, tokens: config.Tokens) {
     port => Console.line("listening for agents on {address.line_with_port(port)}"),
     connection => agents.handle_connection(edit connection, tokens),
     (_, _) => {},
-    background: () => { _ = tasks.all(old_jobs.keep_trying, collections.keep_trying) },
+    background: () => {
+      _ = tasks.all(old_jobs.keep_trying, collections.keep_trying, damage.keep_checking)
+    },
   )
   if not has_listened { tasks.quit(1) }
 }

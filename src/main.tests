@@ -1304,27 +1304,33 @@ test "a job that's removed while it's being sent stops after the current page" {
 
 // ## Damaged jobs
 
+// Replaces a text in the store's tables with another of the same size.
+fn edit_tables(text: [u8], replacement: [u8]) {
+  expect scenarios.main_host().edit_disk(disk => {
+    var was_found = false
+    for path, edit contents in disk.files {
+      at = contents.find_bytes(text) else continue
+      if not path.ends_with(".table") { continue }
+      for offset, byte in replacement { contents[at + offset] = byte }
+      was_found = true
+    }
+
+    was_found
+  })
+}
+
+fn garbled(text: Str) -> Text { "!{text[1..]}" }
+
 // Stops the spool, changes a byte of each of these texts in the store's tables, and starts it.
 fn damage_on_disk(texts: [Text]) {
+  // The store stops a task that reads a damaged row with a panic, and the spool keeps trying them.
+  if not texts.is_empty() { sim.allow_panics(100) }
+
   // This job pushes the others' files out of the log, and into the tables.
   expect submit("tags", 999, "Pcy\nldf\n", large())
   wait(1m)
   send_sigterm()
-  for text in texts {
-    expect scenarios.main_host().edit_disk(disk => {
-      var was_found = false
-      for path in disk.files.keys().filter(name => name.ends_with(".table")) {
-        at = disk.files[path].find_bytes(text) else continue
-        var changed = copy disk.files[path]
-        changed[at] = '!'
-        disk.write_file(path, changed)
-        was_found = true
-      }
-
-      was_found
-    })
-  }
-
+  for text in texts { edit_tables(text, garbled(text)) }
   start([])
 }
 
@@ -1336,7 +1342,6 @@ fn status_lines() -> List<Text> {
 }
 
 fn submit_damaged_pdf_and_two_more() {
-  sim.allow_panics(2)  // That's how the store stops a task that reads a damaged row.
   expect submit("lp", 1, "Pann\nfdf\n", "{pdf}{large()}the middle{large()}")
   for number in 2..=3 { expect submit("lp", number, "Pbob\nfdf\n", "hello\n") }
   damage_on_disk(["the middle"])
@@ -1352,6 +1357,7 @@ test "a damaged job is kept and passed over, and the jobs behind it are printed"
     expect status_lines() == ["ann: 1st, damaged", "bob: 2nd, waiting for a4"]
 
     expect request(5, "lp root 1 3") == "job 001pc: damaged, not removed\njob 003pc: removed\n"
+    wait(10m)
     expect say("hall", "NEXT a4") == "NONE\n" and status_lines() == ["ann: 1st, damaged"]
   })
 }
@@ -1380,7 +1386,6 @@ test "whichever jobs are damaged, and whoever finds that, just the others are pr
   stored: FewStored,
   is_first_collected: Bool,
 ) {
-  sim.allow_panics(2 * stored.size)
   ids = List.filled_by(stored.size, done => done + 1)
   damaged = ids.filter(id => stored[id - 1].is_damaged)
   picked = ids.filter(id => stored[id - 1].is_up_for_removal)
@@ -1395,6 +1400,9 @@ test "whichever jobs are damaged, and whoever finds that, just the others are pr
     if is_first_collected {
       sign_in("hall")
       expect say("hall", "DONE 1") == if damaged.has(1) { "ERR down\n" } else { "OK\n" }
+      scenarios.move_clock(10m)
+      sign_in("hall")
+      expect say("hall", "DONE 1") == if damaged.has(1) { "ERR down\n" } else { "ERR gone\n" }
       sign_in("hall")
       expect say("hall", "DONE 1") == if damaged.has(1) { "ERR not_yours\n" } else { "ERR gone\n" }
       left.retain(id => id != 1 or damaged.has(1))
@@ -1427,7 +1435,6 @@ test "whichever jobs are damaged, and whoever finds that, just the others are pr
 const old_long_pdf = embed "old_long_pdf/"
 
 test "a damaged job from before the spool knew languages doesn't keep it from starting" {
-  sim.allow_panics(1)
   with_data(old_long_pdf, () => {
     damage_on_disk(["the end"])
     wait(1m)
@@ -1436,8 +1443,31 @@ test "a damaged job from before the spool knew languages doesn't keep it from st
   })
 }
 
+// A scene can't fail a read, but the store takes one that fails for a damaged row.
+test "a job that can't be read for a while is printed once it can be, and just once" {
+  (is_collected, outage) = (each(false, true), each(0s, 2m))
+  start_of_file = text_of_job(1).first_bytes(16)
+  with_server(() => {
+    expect submit("lp", 1, "Pann\nldf\n", text_of_job(1))
+    if is_collected { expect next_job() == raw_job(1, text_of_job(1)) }
+    damage_on_disk([start_of_file])
+    sign_in("hall")
+    expect say("hall", if is_collected { "DONE 1" } else { "NEXT a4" }) == "ERR down\n"
+    wait(outage)
+    edit_tables(garbled(start_of_file), start_of_file)
+    wait(outage + 1s)
+
+    if not is_collected {
+      expect status_lines() == ["ann: 1st, waiting for a4 (raw)"]
+      expect next_job() == raw_job(1, text_of_job(1))
+    }
+
+    for printer in ["hall", "attic"] { sign_in(printer) }
+    expect say("attic", "NEXT a4") == "NONE\n" and say("hall", "DONE 1") == "OK\n"
+  })
+}
+
 test "a passing disk failure doesn't make a job damaged, and its removal is still answered" {
-  sim.allow_panics(2)
   is_removal = each(false, true)
   with_server(() => {
     for number in 1..=2 { expect submit("lp", number, "Pann\nfdf\n", "job {number}") }

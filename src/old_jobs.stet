@@ -1,6 +1,7 @@
 // Catches up with jobs that were accepted before the spool knew languages.
 import tasks
 import server/rules
+import ./damage
 import ./state { database }
 
 const time_between_tries = 10s
@@ -9,10 +10,11 @@ const time_between_tries = 10s
 pub fn recognize_all() {
   var has_failed = false
   for id in database.state().unrecognized() {
-    database.change(rules.no_caller(), (state, tx) => {
+    if database.state().is_damaged(id) { continue }
+    damage.contain(id, () => database.change(rules.no_caller(), (state, tx) => {
       tx.allow_when_full()
       state.recognize(id)
-    }) catch e {
+    })) catch e {
       if not has_failed {
         Log.line("can't tell yet which languages job {id} needs: {e}")
       }

@@ -3,6 +3,7 @@ import addr
 import server/rules
 import server/saved_state
 import ./control { max_label_size }
+import ./damage
 import ./jobs { belongs_to, Job, JobId, Remover, Selector }
 import ./legacy_text
 import ./requests
@@ -271,9 +272,9 @@ pub fn remove_jobs(queue: Str, address: addr.Addr, operands: [u8]) -> Text {
       and any requested(_, _, _, _, _) returned ids { ids.has(id) }
   }
 
-  // Each of them is tried, unless the store fails.
+  // Each of them is tried, whatever becomes of the others.
   claim after requested(_, _, _, _, _) returned ids {
-    remove_job failed or every picked in ids { remove_job(id: picked) returned _ }
+    every picked in ids { try_to_remove(id: picked) returned _ }
   }
 
   Order { remover, selectors } = read_order(database.state(), queue, address, operands)
@@ -283,23 +284,27 @@ pub fn remove_jobs(queue: Str, address: addr.Addr, operands: [u8]) -> Text {
 
   var reply = ""
   for position, id in ids {
-    invariant every picked in ids[..position] { remove_job(id: picked) returned _ }
+    invariant every picked in ids[..position] { try_to_remove(id: picked) returned _ }
 
-    outcome = remove_job(id, remover) catch e {
-      Log.line("can't remove job {id}: {e}")
-      return "{reply}job {labels[position]}: it may not have been removed, so try again\n"
-    }
-
-    verdict = match outcome {
-      :removed => "removed"
-      :denied => "permission denied"
-      :gone => "already gone"
-    }
-
-    reply.add("job {labels[position]}: {verdict}\n")
+    reply.add("job {labels[position]}: {try_to_remove(id, remover)}\n")
   }
 
   reply
+}
+
+// Returns what to tell the user.
+fn try_to_remove(id: JobId, remover: Remover) -> Text {
+  outcome = damage.contain(id, () => remove_job(id, remover)) catch e {
+    Log.line("can't remove job {id}: {e}")
+    if e.cause is :damaged { return "damaged, not removed" }
+    return "it may not have been removed, so try again"
+  }
+
+  match outcome {
+    :removed => "removed"
+    :denied => "permission denied"
+    :gone => "already gone"
+  }
 }
 
 // Each job is a change of its own, since a change holds the files that it removes in memory.

@@ -47,6 +47,8 @@ pub type State {
   // Each printer's latest pick, until it has been sent through END. No connection outlives the
   // process, so these aren't saved.
   picks: store.Table<Text, Pick, store.Unsaved> = store.Table(),
+  // The jobs whose files couldn't be read. After a restart, they're found again if that's still so.
+  damaged: store.Table<JobId, (), store.Unsaved> = store.Table(),
   // The latest deletion, for the rules to judge. It isn't saved.
   exits: store.Table<JobId, Exit, store.Unsaved> = store.Table(),
 }
@@ -106,7 +108,8 @@ pub State is saved_state.Stored {
         or (after.chunks.count_under(id) == 0
           and not after.holds.has(id)
           and after.rejections.count_under(id) == 0
-          and not after.old_needs.has(id)),
+          and not after.old_needs.has(id)
+          and not after.damaged.has(id)),
     )
     kept_nothing_is_left = tx.keeps_rule("a job that's gone leaves nothing behind", nothing_is_left)
     proved require kept_nothing_is_left
@@ -265,6 +268,37 @@ pub fn State.files(self, id: JobId) -> Files? {
   files
 }
 
+// ## Damage
+
+pub fn State.is_damaged(self, id: JobId) -> Bool { @damaged.has(id) }
+
+pub fn State.damaged_jobs(self) -> List<JobId> { @damaged.all().keys() }
+
+// Returns whether that's news. A printer that has the job can't confirm it, so it may go on trying
+// only until its time is up.
+pub fn State.mark_damaged(edit self, id: JobId, now: Moment) -> Bool {
+  claim result == (old @jobs.row(id) is not none and old @damaged.row(id) is none)
+  claim if result { @damaged.row(id) is not none }
+
+  // **Rules 3, 14 and 16.** The job is kept, its printer's time isn't cut short, and no other job
+  // is touched.
+  claim identical(self, State { ..old self, holds: @holds, damaged: @damaged })
+  claim @holds.differs_only_at(old @holds, id) and @damaged.differs_only_at(old @damaged, id)
+  claim @active_printer(id, now) == (old self).active_printer(id, now)
+
+  if @holds.get(id) is some(hold) and @has_lapsed(id, hold, now) { @holds.remove(id) }
+  if not @jobs.has(id) or @is_damaged(id) { return false }
+  @damaged.put(id, ())
+  true
+}
+
+pub fn State.clear_damage(edit self, id: JobId) { @damaged.remove(id) }
+
+// This reads all that printing or deleting the job would.
+pub fn State.stored_size(self, id: JobId) -> Int {
+  @chunks.all().under(id).map(row => row.read(chunk => chunk.bytes.size)).sum()
+}
+
 // ## Languages
 
 // What a printer has to speak to print this job, if that's known.
@@ -411,6 +445,7 @@ spec fn State.suits(
   @jobs.row(id) is some(job)
     and papers.has(job.paper.name)
     and @rejections.row((id, printer)) is none
+    and @damaged.row(id) is none
     and (if spoken is :only(stated) {
       (job.needs else @old_needs.row(id)) is some(needs)
         and every language in needs { stated.has(language) }
@@ -464,7 +499,7 @@ pub fn State.offer(
   // **Rule 11.**
   claim if result is some(id) { @rejections.row((id, printer)) is none }
 
-  // No job that suits is passed over, for a newer one or for none at all.
+  // **Rule 16.** No job that suits is passed over, for a newer one or for none at all.
   claim every id: JobId {
     if (old self).suits(id, printer, papers, spoken, now) {
       result is some(chosen) and chosen <= id
@@ -570,7 +605,7 @@ fn State.oldest_for(self, printer: Str, papers: [Name], spoken: Spoken, now: Mom
     if not row.read(job => papers.has(job.paper.name)) { continue }
     id = row.key()
     if not row.read(job => spoken.covers(@needs(id, job))) { continue }
-    if @rejections.has((id, printer)) { continue }
+    if @rejections.has((id, printer)) or @is_damaged(id) { continue }
     hold = @holds.get(id) else return id
     if @has_lapsed(id, hold, now) or hold.printer == some(printer) { return id }
   }
@@ -720,6 +755,7 @@ fn State.delete(edit self, id: JobId, take exit: Exit) {
   @jobs.remove(id)
   @holds.remove(id)
   @old_needs.remove(id)
+  @damaged.remove(id)
   _ = @rejections.remove_range(:under(id))
   _ = @chunks.remove_range(:under(id))
 }
