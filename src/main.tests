@@ -237,6 +237,27 @@ test "a control file may have exactly 64 KiB" {
   })
 }
 
+test "a file of unknown size is refused at its line if the sender has no room for another job" {
+  with_server(() => {
+    expect begin("many", "lp")
+    for number in 0..1_000 {
+      expect send_control("many", number, "Pann\nfdf\n") and send_data("many", "df", "text")
+    }
+
+    for size in [125_899_906_843_000, 0] {
+      since = checkpoint()
+      expect begin("a", "lp") and send_control("a", 1, "Pann\nfdf\n")
+      expect is_refused("a", "\u{3}{size} df\n") and since.was_logged("over_quota")
+    }
+
+    expect next_job() == one_line(1, "text") and say("hall", "DONE 1") == "OK\n"
+    announce("a", "f", 125_899_906_843_000)
+    stays_silent("a", "hello\n", 100ms)
+    close("a")
+    expect is_queued(1_000)
+  })
+}
+
 test "a job that can't be saved is refused" {
   with_server(() => {
     set_disk_fault(:full)
