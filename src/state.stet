@@ -388,7 +388,7 @@ pub fn State.accept(edit self, job: Submission, queue: Queue, sender: addr.Addr)
 }
 
 // The limits are written out as NOTES.md gives them, so that a slip in a constant is caught too.
-spec fn State.has_room_for(self, sender: addr.Addr, size: Int) -> Bool {
+pub spec fn State.has_room_for(self, sender: addr.Addr, size: Int) -> Bool {
   @jobs.count_in(:all) < 10_000
     and count_from(@jobs.entries(), sender) < 1_000
     and bytes_from(@jobs.entries(), sender) + size <= 1 << 30
