@@ -21,6 +21,7 @@
 14. A printer keeps my job while it's collecting it, and for at least five minutes after `END`, but for at most ten without a `BUSY`.
 15. A printer that has lost my job while collecting it is never then sent its `END`.
 16. A damaged job doesn't keep an undamaged one from being offered, and a passing disk failure doesn't leave my job damaged.
+17. If there may be no room for my job of unknown size, it's refused while my client is still listening. README.md has the limits.
 
 ## Other rules
 **Receiving**

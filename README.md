@@ -33,6 +33,13 @@ So a client that streams a lone 0 and then stalls for two seconds is taken to ha
 
 A data file's size of 1,000,000,000,000 or more, up to 18,446,744,073,709,551,615, also means that the size is unknown. Such a file ends only at the client's close, even if it's a lone 0. A smaller size that doesn't fit the job is refused at once.
 
+A client that has closed can't be told of a refusal. So a file of size 0 or of unknown size is refused at the line that announces it, unless the spool and that address have room for one more job of 64 MiB: under 10,000 jobs in all, and under 1,000 jobs and at most 960 MiB from that address. The room isn't reserved, so such a job can still be refused after the close, and then only the log says so. That happens if:
+- other jobs take the room while it's arriving,
+- its files come to over 64 MiB, or the file is its 101st,
+- the disk fails, or the disk or memory is full.
+
+It's also lost if its control file, or another of its files, hadn't been sent by the close.
+
 ## Names
 A name that isn't UTF-8 is read as Latin-1, so the same letters in either are one name. It's cut to 131 bytes, counted as it's shown. Control characters are shown as `?`, and so are the letters that Windows and DOS code pages have from 0x80 to 0x9F. Names that differ in those are still different owners, so to pick such a job, give the name as its client sent it, or the job's number.
 

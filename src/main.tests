@@ -255,6 +255,15 @@ test "a file of unknown size is refused at its line if the sender has no room fo
     stays_silent("a", "hello\n", 100ms)
     close("a")
     expect is_queued(1_000)
+
+    // The room may also go while a file waits for its turn.
+    expect next_job() == one_line(2, "text") and say("hall", "DONE 2") == "OK\n"
+    for client in ["a", "b"] { announce(client, "l", 0) }
+    expect begin("c", "lp") and not is_acked("c", "\u{3}0 df\n")
+    expect submit("lp", 1, "Pann\nfdf\n", "text")
+    expect begin("d", "lp") and is_refused("d", "\u{3}0 df\n")
+    close("a")
+    expect is_refused("c", "")
   })
 }
 

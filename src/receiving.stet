@@ -30,6 +30,7 @@ pub const refused: [u8; 1] = [1]
 
 type Malformed = bad_subcommand | control_file_too_large | bad_end_of_file
 data Busy {}
+data NoRoomForUncounted { why: state.NoRoom }
 
 // After a refusal, the connection ends, since the client may send the file anyway.
 pub fn receive_jobs(edit connection: listener.Connection, queue: Queue, sender: addr.Addr) {
@@ -51,6 +52,7 @@ pub fn receive_jobs(edit connection: listener.Connection, queue: Queue, sender: 
       control.Malformed(why) => "{why}"
       assembly.Refusal(why) => "{why}"
       state.NoRoom(why) => "{why}"
+      NoRoomForUncounted(lack) => "{lack.why}, as a file of unknown size needs room for 64 MiB"
       error.Error(why) => "{why}"
     }
 
@@ -70,6 +72,11 @@ fn receive_until_end(
     if not makes_job_large(subcommand, arrived) {
       follow(edit connection, edit arrived, subcommand, queue, sender)
       continue
+    }
+
+    // A file that's going to be refused doesn't wait for a turn.
+    if subcommand is :data_file(size, _) and not is_counted(size) {
+      check_room_for_uncounted(sender)
     }
 
     // A large job waits for a slot, and keeps it for as long as its files are in memory.
@@ -101,6 +108,17 @@ fn makes_job_large(subcommand: Subcommand, arrived: Assembly) -> Bool {
 
 fn is_counted(size: u64) -> Bool { 0 < size < min_uncounted_size }
 
+// Once a file of unknown size has ended, its client is no longer there to be refused.
+fn check_room_for_uncounted(sender: addr.Addr) fails NoRoomForUncounted {
+  claim any saved_state.Database<State>.state(_) returned spool {
+    succeeds == spool.has_room_for(sender, 64 << 20)
+  }
+
+  database.state().check_room_for(sender, assembly.max_job_size) catch why {
+    fail NoRoomForUncounted { why }
+  }
+}
+
 fn ack_and_read_next(edit connection: listener.Connection, arrived: Assembly) -> Subcommand {
   connection.send(accepted)
   connection.flush()
@@ -127,12 +145,14 @@ fn follow(
   claim before listener.Connection.send(_, _) { not Assembly.take_job called }
 
   // A client is told to go ahead with exactly the data files that would fit, or that it hasn't
-  // counted.
+  // counted if there's room for the largest job.
   claim if subcommand is :data_file(size, name) {
     (listener.Connection.send called)
-      == (size == 0
-        or size >= 1_000_000_000_000
-        or assembly.would_fit(old arrived.files, name, size))
+      == if size == 0 or size >= 1_000_000_000_000 {
+        check_room_for_uncounted(sender) returned _
+      } else {
+        assembly.would_fit(old arrived.files, name, size)
+      }
   }
 
   // **Rule 7.** A file is read to its size if it has one, and only size 0 can be an empty file's.
@@ -174,6 +194,7 @@ fn follow(
     :data_file(size, name) => {
       room = arrived.room_for(name)
       if is_counted(size) and i128(size) > room { fail assembly.Refusal.too_large }
+      if not is_counted(size) { check_room_for_uncounted(sender) }
       connection.send(accepted)
       contents = if is_counted(size) {
         read_file(edit connection, Int(size))

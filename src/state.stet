@@ -378,7 +378,7 @@ pub fn State.accept(edit self, job: Submission, queue: Queue, sender: addr.Addr)
     needs: languages.needed_by(job.control.documents, job.files),
   }
 
-  @check_room_for(row)
+  @check_room_for(sender, row.size())
 
   @last_id += 1
   id = @last_id
@@ -404,24 +404,24 @@ spec fn bytes_from(rows: [(JobId, Job)], sender: addr.Addr) -> Int {
 
 spec fn size_of(job: Job) -> Int { job.file_sizes.values().sum() }
 
-fn State.check_room_for(self, job: Job) fails NoRoom {
-  claim succeeds == @has_room_for(job.sender, size_of(job))
+pub fn State.check_room_for(self, sender: addr.Addr, job_size: Int) fails NoRoom {
+  claim succeeds == @has_room_for(sender, job_size)
 
   if @jobs.size() >= max_jobs { fail NoRoom.spool_full }
-  var count = 1, size = job.size()
+  var count = 1, size = job_size
   spec rows = @jobs.entries()
   for done, row in @jobs.all() {
     invariant _rest.rows_left().size() == rows.size - done
     invariant every i in 0..rows.size { _rest.rows_left().has(rows[i].0) == (i >= done) }
-    invariant count == 1 + count_from(rows[..done], job.sender)
-    invariant size == size_of(job) + bytes_from(rows[..done], job.sender)
+    invariant count == 1 + count_from(rows[..done], sender)
+    invariant size == job_size + bytes_from(rows[..done], sender)
 
     prove done < rows.size
     prove row.key() == rows[done].0
     prove identical(row.value(), rows[done].1)
 
     // This runs for every waiting job, so it reads just what it needs and copies no row.
-    if row.read(other => other.sender) == job.sender {
+    if row.read(other => other.sender) == sender {
       count += 1
       size += row.read(other => other.size())
     }

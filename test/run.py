@@ -271,6 +271,14 @@ def check_many_clients():
         assert sorted(sum(pool.map(print_all, TOKENS), [])) == sorted(texts)
 
 
+def is_told_to_go_ahead(size, source="127.0.0.1"):
+    with connect(LPD_PORT, source) as client:
+        client.sendall(b"\2lp\n")
+        assert client.recv(1) == b"\0"
+        client.sendall(b"\3%d df\n" % size)
+        return {b"\0": True, b"\1": False}[client.recv(1)]
+
+
 def cpu_ticks(server, work):
     """The processor time that the server spends on 500 calls of `work`."""
     def so_far():
@@ -295,6 +303,7 @@ def check_full_spool(server):
     assert not submit(b"lp", b"fdf\n", b"text\n", source="127.0.0.2")
     when_full = cpu_ticks(server, lambda: accept(1))
     assert not submit(b"lp", b"fdf\n", b"text\n", source="127.0.0.11")
+    assert not is_told_to_go_ahead(HUGE_SIZE, "127.0.0.11")
     assert when_full < 4 * when_empty, (when_empty, when_full)
 
     agent = Agent("printer0")
