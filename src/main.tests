@@ -399,6 +399,30 @@ test "text is paginated for the job's paper, other formats are untouched, and co
   })
 }
 
+test "a heading is in Latin-1 if its file isn't UTF-8, and otherwise in UTF-8" {
+  (latin1, utf8) = (concat(["Zo", [0xeb]]), concat(["Zoë"]))
+  polish = concat(["Łódź"])
+  cases: List<(List<u8>, List<u8>, List<u8>)> = [
+    (latin1, latin1, latin1),
+    (polish, latin1, ['?', 0xf3, 'd', '?']),
+    (latin1, utf8, utf8),
+    (polish, utf8, polish),
+    (latin1, concat(["hello"]), utf8),
+    (polish, concat(["hello"]), polish),
+  ]
+
+  (title, line, shown) = each(cases)
+  with_server(() => {
+    expect submit("lp", 1, concat(["Pann\nT", title, "\npdf\n"]), concat([line, "\n"]))
+    sign_in("hall")
+    reply = write_bytes("hall", "NEXT a4\n", 10s).bytes()
+    sheet = reply["JOB 1 a4\nPAGE 00\n".size..reply.size - "END\n".size]
+    expect reply == concat(["JOB 1 a4\nPAGE {sheet.size}\n", sheet, "END\n"])
+    expect sheet.contains(concat([" UTC  ", shown, " "]))
+    expect sheet.ends_with(concat([" Page 1\n\n", line, "\n"]))
+  })
+}
+
 test "a job stays with its printer through a power failure, until it's confirmed" {
   with_server(() => {
     expect submit("lp", 1, "Pann\nfdf\n", "text")
