@@ -3,13 +3,17 @@ import ./state { State }
 
 // Returns the pages of a job on paper of this size.
 fn pages_of(size: Str, lines: Str, contents: Str) -> List<Text> {
-  var spool = State(), printed = List<Text>()
+  sheets_of(size, lines, contents).map(sheet => sheet.utf8_lossy())
+}
+
+fn sheets_of(size: Str, lines: Str, contents: [u8]) -> List<List<u8>> {
+  var spool = State(), printed = List<List<u8>>()
   id = add_job(edit spool, "lp=plain:{size}", "Pann\n{lines}", number: 42, contents: contents)
   job = spool.jobs.get(id) else panic("it was just added")
   files = spool.files(id) else panic("it was just added")
   _ = print(job, files, :unstated, Moment.epoch() + 9h + 5m, fed => printed.push(match fed.part {
-    :cover(text) => text
-    :page(top, body) => "{top}{body.bytes().utf8_lossy()}"
+    :cover(text) => copy text.bytes
+    :page(top, body) => concat([top, body.bytes()])
     :file(_, _) => panic("plain text is sent as pages")
   }))
 
@@ -42,6 +46,29 @@ test "each page of headed text has the date, the title and its number" {
     "1970-01-01 09:05 UTC  Minutes     Page 2\n\nx\n",
   ]
   expect pages_of("40x10", "pdf\nNminutes.txt\n", "x")[0].contains("UTC  minutes.txt Page 1")
+}
+
+test "read as its file is, each heading has all of its title that the file's encoding has" (
+  title: Text,
+  is_source_name: Bool,
+  last_line: List<u8>,
+) {
+  lines = "L\n{if is_source_name { "N" } else { "T" }}ë{title.replace("\n", " ")}Ł\npdf\n"
+  first_page = "x\n".repeat(8)
+  in_ascii = pages_of("40x10", lines, first_page + "x")
+  contents = concat([first_page, "x", last_line])
+  sheets = sheets_of("40x10", lines, contents)
+  expect sheets[0] == in_ascii[0]  // The cover is always in UTF-8.
+
+  for page in 1..=2 {
+    (heading, wanted) = (sheets[page].cut('\n').0, in_ascii[page].cut('\n').0)
+    if contents.utf8() is none {
+      expect heading.map(byte => Char(byte))
+        == wanted.char_list().map(char => if char is '\u{0}'..='ÿ' { char } else { '?' })
+    } else {
+      expect heading == wanted
+    }
+  }
 }
 
 test "a width and an indent apply to the instructions after them" {

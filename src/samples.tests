@@ -16,11 +16,11 @@ pub fn add_job(
   lines: Str = "Pann\nfdf\n",
   number: Int = 1,
   sender: addr.Addr = desk(1),
-  contents: Str = "text",
+  contents: [u8] = "text",
   has_exact_owner: Bool = true,
 ) -> JobId {
   var arrived = Assembly()
-  arrived.add_file("df", Frozen.of(copy contents.bytes))
+  arrived.add_file("df", Frozen.of(copy contents))
   var parsed = control.parse("cfA{number.zero_pad(3)}pc", "Hpc\n{lines}")
   if not has_exact_owner { parsed.exact_owner = none }
   arrived.add_control(parsed)
