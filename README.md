@@ -92,7 +92,7 @@ An agent sends one line at a time, of up to 1,024 bytes. A longer `REJECT` is cu
 | `REJECT id reason` | It can never be printed here. Other printers may have it at once, and if they all reject it, it stays until it's removed. The reason is the rest of the line, cut to 131 bytes. | `OK` |
 
 A job is the line `JOB id paper`, then its parts in order, and then `END`. A part is a line followed by that many bytes:
-- `PAGE size` is one sheet of plain text, to print and eject.
+- `PAGE size` is one sheet of plain text, to print and eject. It's in its file's encoding. If a `p` file isn't UTF-8, its headings are in Latin-1, with `?` for each character that Latin-1 lacks. Other headings and cover sheets are in UTF-8.
 - `FILE language size` is a file just as the client sent it, in any language but `text`.
 
 An agent that hasn't said `SPEAKS` is offered jobs in any language, and gets every recognized file as `FILE raw`.

@@ -292,7 +292,7 @@ fn send_part(edit connection: listener.Connection, part: Part) {
     match part {
       :cover(text) => is_sheet_sent(text.bytes)
       :page(heading, body) =>
-        is_sheet_sent(heading.bytes + body.rows.flat_map(row => row.printed + ['\n']))
+        is_sheet_sent(heading + body.rows.flat_map(row => row.printed + ['\n']))
       :file(language, bytes) => listener.Connection.send.calls.size == 2
         and (any listener.Connection.send(_, line) returned _ {
           line == "FILE {language.name} {bytes.size}\n"

@@ -4,7 +4,7 @@ import ./pages { Page, wording_of_rows }
 
 // A cover and a page are each one sheet of plain text. A file is in a printer's own language, and
 // is left as it came.
-pub type Part = cover(Text) | page(heading: Text, body: Page) | file(Language, [u8])
+pub type Part = cover(Text) | page(heading: List<u8>, body: Page) | file(Language, [u8])
 
 // What a part has of the user's own files. Covers and headings are the spool's.
 pub spec fn text_of(part: Part) -> [u8] {

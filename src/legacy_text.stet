@@ -1,4 +1,4 @@
-// Reads names from systems of any age, so that they're safe to show.
+// Reads names from systems of any age, so that they're safe to show, and writes them back.
 
 // Bytes that aren't UTF-8 are taken for Latin-1.
 pub fn chars(bytes: [u8]) -> List<Char> {
@@ -13,6 +13,12 @@ pub fn decode(bytes: [u8]) -> Text {
   }
 
   shown
+}
+
+// The text in UTF-8, or else in Latin-1, with a question mark for each character that it lacks.
+pub fn encode(text: Str, is_utf8: Bool) -> List<u8> {
+  if is_utf8 { return copy text.bytes }
+  text.char_list().map(char => u8.of(Int(char)) else '?')
 }
 
 // Cuts or pads a text to exactly this many characters.

@@ -132,18 +132,23 @@ fn print_document<E>(
   match document.format {
     :text => {
       layout = layout_for(contents, paper, document.width, document.indent)
-      print_pages(edit out, Pages(contents, layout, paper.lines), _ => "", emit)
+      print_pages(edit out, Pages(contents, layout, paper.lines), _ => [], emit)
     }
     :headed_text => {
       layout = layout_for(contents, paper, document.width)
       title = if document.title.is_empty() { document.source } else { document.title }
       body = Pages(contents, layout, paper.lines - heading_rows)
-      print_pages(edit out, body, number => heading(title, number, paper, now), emit)
+      print_pages(
+        edit out,
+        body,
+        number => legacy_text.encode(heading(title, number, paper, now), layout.is_utf8),
+        emit,
+      )
     }
     :fortran => {
       plain = fortran.to_plain(contents)
       layout = layout_for(plain, paper, paper.columns)
-      print_pages(edit out, Pages(plain, layout, paper.lines), _ => "", emit)
+      print_pages(edit out, Pages(plain, layout, paper.lines), _ => [], emit)
     }
     :raw | :postscript | :cif | :dvi | :plot | :ditroff | :troff | :raster =>
       out.put(:file(languages.of_format(document.format), contents), emit)
@@ -151,8 +156,12 @@ fn print_document<E>(
 }
 
 // `heading_for` is given each page's number, from 1.
-fn print_pages<E>(edit out: Feed, body: Pages, heading_for: fn(Int) -> Text, emit: fn(Fed) fails E)
-    fails E {
+fn print_pages<E>(
+  edit out: Feed,
+  body: Pages,
+  heading_for: fn(Int) -> List<u8>,
+  emit: fn(Fed) fails E,
+) fails E {
   claim if succeeds { out.text == old out.text + wording(body.rest) }
 
   spec whole = out.text + wording(body.rest)
