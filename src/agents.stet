@@ -247,9 +247,9 @@ fn send_job(
     }
 
     // **Rule 5.** Each part waits for a new check that the job is still this collection's.
-    claim before send_part(_, _) { State.check_collector(_, printer, collection, id) returned _ }
+    claim before send_part(_, _) { collections.check(printer, collection, id) returned _ }
 
-    database.state().check_collector(printer, collection, id)
+    collections.check(printer, collection, id)
     send_part(edit connection, fed.part)
     _ = tasks.yield_now()
   })
@@ -270,13 +270,13 @@ fn send_end(
   claim before listener.Connection.send(_, _) {
     collections.leave_time_to_print(printer, collection, id) returned _
       and after collections.leave_time_to_print returned _ {
-        State.check_collector(_, printer, collection, id) returned _
+        collections.check(printer, collection, id) returned _
       }
   }
 
   connection.flush()
   collections.leave_time_to_print(printer, collection, id)
-  database.state().check_collector(printer, collection, id)
+  collections.check(printer, collection, id)
   connection.send("END\n")
   connection.flush()
 }

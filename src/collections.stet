@@ -26,6 +26,13 @@ pub fn Collection.finish(take self) {
   @cancel_cleanup()
 }
 
+// Fails unless the printer still has the job by this collection.
+pub fn check(printer: Str, collection: CollectionId, id: JobId) {
+  claim succeeds == (State.check_collector(_, printer, collection, id) returned _)
+
+  database.state().check_collector(printer, collection, id)
+}
+
 // Call this before END, so that the printer's time to print is on disk by then.
 pub fn leave_time_to_print(printer: Str, collection: CollectionId, id: JobId) {
   // **Rule 14.**

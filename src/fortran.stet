@@ -40,6 +40,7 @@ spec fn wording_of_lines(lines: [[u8]]) -> [u8] {
 pub fn to_plain(output: [u8]) -> List<u8> {
   // **Rule 4.** Each line comes out once, and in order.
   claim wording(result) == wording_of(output)
+  claim (result.size == 0) == (output.size == 0)
 
   var plain = List<u8>()
   if output.is_empty() { return plain }

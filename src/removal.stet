@@ -294,6 +294,10 @@ pub fn remove_jobs(queue: Str, address: addr.Addr, operands: [u8]) -> Text {
 
 // Returns what to tell the user.
 fn try_to_remove(id: JobId, remover: Remover) -> Text {
+  // The removal is tried unless its task is stopped, and "removed" is said only if it was.
+  claim remove_job(id, remover) called or damage.failure_for called
+  claim if result == "removed" { remove_job(id, remover) returned :removed }
+
   outcome = damage.contain(id, () => remove_job(id, remover)) catch e {
     Log.line("can't remove job {id}: {e}")
     if e.cause is :damaged { return "damaged, not removed" }

@@ -41,7 +41,12 @@ pub fn read_list(spool: State, queue: Str, list: [u8]) -> List<Selector> {
     name = User(list)
     for row in spool.jobs.all() {
       job = row.value()
-      if job.queue == queue and name.matches(job.owner()) { return [:owner(name)] }
+      if job.queue == queue and name.matches(job.owner()) {
+        prove spool.jobs.row(row.key()) is some(saved)
+          and saved.queue == queue
+          and belongs_to(saved, User(list))
+        return [:owner(name)]
+      }
     }
   }
 
