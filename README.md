@@ -124,48 +124,48 @@ To mend it, stop the spool and copy the damaged file in `data/store` from a back
 - A new job has every file that it names, at its full size, and an id that no job has had.
 - A job is never edited, its files come and go only with it, and it leaves nothing behind.
 - A job is deleted only in the name of the printer that has it, or of someone who may remove it.
-- A job never passes straight from one printer to another while the first one's time is running. This doesn't stop a change from ending that time early, as a failed collection does.
+- A job never passes straight from one printer to another while the first one is collecting it or its time is running. This doesn't stop a change from ending that time early, as a failed collection does.
 - A rejection is kept for as long as its job is, and no change hands a job to a printer that has rejected it.
 
 **Receiving**
 - A data file is exactly the bytes that were read from the client, under the name that it gave. One of unknown size ends only when the client closes the connection. The exception is a lone 0 after size 0 that's followed by the close or by a two-second wait that times out, which is an empty file. A job is put together exactly when its control file and every file that it names have arrived, and nothing else can be saved as a job.
-- A client is told to go ahead with a data file exactly when its announced size fits the job, is 0, or is at least 1,000,000,000,000, once the job has any turn that it needs as a large one. The file is read to that size, unless it's 0 or that huge.
+- Once its job has any turn that it needs as a large one, a client is told to go ahead with a data file exactly when its announced size fits the job. If that size is 0 or at least 1,000,000,000,000, it's exactly when the spool and the sender have room for another job of 64 MiB. The file is read to its size, unless that's 0 or that huge.
 - The job is saved with those files, its sender's address, its queue, that queue's paper and the languages that its files need. Once a job is whole, the spool doesn't go on until the store has said that it's saved.
 - A file is added to a job unless that would pass 64 MiB or 100 files, and a whole job is taken unless the spool has 10,000 jobs, or its sender would pass 1,000 jobs or 1 GiB. It can still be refused if the disk fails, or the disk or memory is full.
-- Only tested: parsing lines and control files, passing on the size that a control file's line announced, when acknowledgements are sent, that the listener sees the close or silence after a lone 0, and the limits on control files, on files of unknown size and on large jobs at once.
+- Only tested: parsing lines and control files, passing on the size that a control file's line announced, when acknowledgements are sent, that the listener sees the close or silence after a lone 0, that a file with no room is refused without waiting for a turn, and the limits on control files, on how much a file of unknown size may have and on large jobs at once.
 
 **Printers**
-- Only an agent whose token was accepted is served, and only in its own printer's name. No other code can call the function that reads a job's files, though their first 64 KiB are read to find an old job's languages.
-- `NEXT` picks the oldest free job that suits the printer, and none only if there isn't one. A job suits if the printer named its paper, speaks its languages and hasn't rejected it.
-- The printer is given ten minutes, which run even while it's collecting. Only it can confirm the job, keep it for ten more, give it back or reject it. A job that's given back is nobody's, and is set aside for a minute. One that's rejected keeps its files, and is free at once.
+- Only an agent whose token was accepted is served, and only in its own printer's name. No other code can call the function that reads a job's files, though their first 64 KiB are read to find an old job's languages, and a damaged job's are measured to see if they can be read.
+- `NEXT` picks the oldest free job that suits the printer, and none only if there isn't one. A job suits if the printer named its paper, speaks its languages and hasn't rejected it, and it isn't marked as damaged. It isn't free while another printer is collecting it, however long that takes.
+- The printer is given ten minutes, and before `END` it's seen to have nine left or is given ten again. Only it can confirm the job, keep it for ten more, give it back or reject it. A job that's given back is nobody's, and is set aside for a minute. One that's rejected keeps its files, and is free at once.
 - If sending a job fails before `END` has gone into the network, the spool tries to free it, and notes it for another try if the disk fails. After `END`, it doesn't try.
 - That frees the job exactly when the printer still has it by that same `NEXT`. A freed job is nobody's and isn't set aside. It keeps its place, files and rejections, and other printers keep their jobs.
 - A printer that has said what it speaks is sent no part in another language, not even a cover. That rests on a check of the job's actual files each time that it's sent, which ends the connection if it fails.
-- Each part of a job is sent only after a new check that the printer still has that job, and no other job's files are read for it. Nothing is checked during a part or before `END`, so a printer that loses its job during the last part still gets all of it.
+- Each part of a job is sent only after a new check that the printer still has it by that same `NEXT`, and no other job's files are read for it. So is `END`, whose check comes after the last part has gone into the network and the printer's time has been saved.
+- A job is marked as damaged only when the store reports damage, and the mark is cleared only after its files have been read. Marking changes no job or file, touches no other job, and doesn't cut its printer's time short.
 - Accepting, confirming or removing one job never changes another or its files, and offering one changes no job or file.
-- It isn't proved that a `BUSY` counts when it's sent. One that's sent on a connection that's still collecting isn't read until the job's end, which can be too late (REVIEWS.md).
-- Only tested: parsing an agent's lines, that `SPEAKS` lasts for just its connection, finding the languages of jobs from before the spool knew them, the replies around a job's parts, which ends of a connection make sending fail, that each `NEXT` has an id of its own (a random 63-bit number), freeing a job after a panic or on a full disk, and trying again after the disk has failed.
+- Only tested: parsing an agent's lines, that `SPEAKS` lasts for just its connection, finding the languages of jobs from before the spool knew them, the replies around a job's parts, which ends of a connection make sending fail, that each `NEXT` has an id of its own (a random 63-bit number), freeing a job after a panic or on a full disk, trying again after the disk has failed, that a printer's time can run out once it has been sent `END`, that the job whose files are damaged is the one that's found and marked, and that it's offered again after a passing failure.
 
 **What's printed**
 - A file that's read from the store is the one that was saved, byte for byte.
 - A job's parts hold each copy of each document, once and in order. For paginated files that means every visible character and line end, with FORTRAN's first column turned into line ends. For other files it means every byte.
 - A file is recognized exactly when it's printed as `f` or `l` and begins as in the table above, and the first four rows give its language. Each copy is then one part with all of its bytes, in that language, or in `raw` if the agent hasn't said what it speaks.
 - No page of text has more rows than its paper, allowing two for a heading. A part that's passed on for sending is sent once, with its size and exactly its bytes, unless the sending stops with an error.
-- Only tested: which language a PJL header names, which one an unrecognized file's `FILE` line has, that the job and files that were read are the ones passed on for printing, that each part is passed on for sending, spaces, tabs, where overprinting lands, the width of rows, where pages break, and the text of cover sheets and headings.
+- Only tested: which language a PJL header names, which one an unrecognized file's `FILE` line has, that the job and files that were read are the ones passed on for printing, that each part is passed on for sending, spaces, tabs, where overprinting lands, the width of rows, where pages break, and the text and encoding of cover sheets and headings.
 
 **Removal**
 
 These rules compare names once they've been decoded and cut. For a job from before the spool kept exact names, they compare them as they're shown.
-- A job that a request picks is removed exactly when its owner or root asks from its sender's address, or root asks from the spool's own machine. The address is the connection's.
+- Unless the store fails or the job is damaged, a job that a request picks is removed exactly when its owner or root asks from its sender's address, or root asks from the spool's own machine. The address is the connection's.
 - The line `\5QUEUE OWNER NUMBER`, from the sender's address, picks the job in its owner's name, even if that name has spaces, for names of up to 131 bytes. A list picks exactly the jobs in that queue that it names, and no other job is removed.
 - If the whole list in root's removal is the name of someone with a job in that queue, isn't just numbers and is at most 131 bytes, it picks that owner's jobs and nobody else's.
 - A request with no list picks the oldest job in that queue that a printer has and that the user may remove, and none only if there isn't one.
 - Apart from root's, a request is read as a user's only if it has that user's name, and then nothing but numbers or the name again. "Names with spaces" has the lines that can still be read in two ways.
-- Each job that was picked is tried, unless the store fails.
-- Only tested: that decoding keeps different names apart, that a job is saved with its owner's exact name, lists of over 131 bytes, splitting a list into its words, and that a client needn't wait for the reply.
+- Each job that was picked is tried, whatever becomes of the others, and is answered `removed` only if it was.
+- Only tested: that decoding keeps different names apart, that a job is saved with its owner's exact name, lists of over 131 bytes, splitting a list into its words, the other answers, and that a client needn't wait for the reply.
 
 The proofs say what happens when a request is carried out. That each one is carried out and gets the right reply is only tested, as is sending the job that `NEXT` picked.
 
 The proofs take the store and the listener on trust, and most are about calls that don't panic. Names in LPD are believed, since it has no sign-in.
 
-Listings are only tested. So are races, and that an acknowledged job survives a crash, a power loss or a full disk. The test of an agent that stops reading for a real minute is slow/stalled_agent.py, which is run by hand. The tests' LPD client is our own, and no real `lpr` has been tried.
+Listings are only tested. So are races, and that an acknowledged job survives a crash, a power loss or a full disk. The scripts in slow/ are run by hand: an agent that stops reading for a real minute, and two that take 13 minutes over a job. The tests' LPD client is our own, and no real `lpr` has been tried.
