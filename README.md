@@ -142,9 +142,9 @@ To mend it, stop the spool and copy the damaged file in `data/store` from a back
 - That frees the job exactly when the printer still has it by that same `NEXT`. A freed job is nobody's and isn't set aside. It keeps its place, files and rejections, and other printers keep their jobs.
 - A printer that has said what it speaks is sent no part in another language, not even a cover. That rests on a check of the job's actual files each time that it's sent, which ends the connection if it fails.
 - Each part of a job is sent only after a new check that the printer still has it by that same `NEXT`, and no other job's files are read for it. So is `END`, whose check comes after the last part has gone into the network and the printer's time has been saved.
-- A job is marked as damaged only when the store reports damage, and the mark is cleared only after its files have been read. Marking changes no job or file, touches no other job, and doesn't cut its printer's time short.
+- A job is marked as damaged only when the store reports damage. Marking changes no job or file, touches no other job, and doesn't cut its printer's time short.
 - Accepting, confirming or removing one job never changes another or its files, and offering one changes no job or file.
-- Only tested: parsing an agent's lines, that `SPEAKS` lasts for just its connection, finding the languages of jobs from before the spool knew them, the replies around a job's parts, which ends of a connection make sending fail, that each `NEXT` has an id of its own (a random 63-bit number), freeing a job after a panic or on a full disk, trying again after the disk has failed, that a printer's time can run out once it has been sent `END`, that the job whose files are damaged is the one that's found and marked, and that it's offered again after a passing failure.
+- Only tested: parsing an agent's lines, that `SPEAKS` lasts for just its connection, finding the languages of jobs from before the spool knew them, the replies around a job's parts, which ends of a connection make sending fail, that each `NEXT` has an id of its own (a random 63-bit number), freeing a job after a panic or on a full disk, trying again after the disk has failed, that a printer's time can run out once it has been sent `END`, that the job whose files are damaged is the one that's found and marked, and that it's offered again once they can be read, and not before.
 
 **What's printed**
 - A file that's read from the store is the one that was saved, byte for byte.

@@ -44,6 +44,8 @@ pub fn contain<R: Copy + Owned, E: Copy>(
 }
 
 fn failure_for(stop: tasks.StopReport) -> error.Error {
+  claim if result.cause is :damaged { stop.code == some(tasks.damaged_row_code) }
+
   if stop.code == some(tasks.damaged_row_code) {
     error.failed("the job's files are damaged", :damaged, :store)
   } else {
