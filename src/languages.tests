@@ -33,6 +33,7 @@ test "the first line of PJL that enters a language says which it is" {
     ("@PJL ENTER LANGUAGE=HPGL2\n@PJL ENTER LANGUAGE=PDF\n", :raw),
     ("@PJL SET LANGUAGE=PCL\n@PJL ENTER LANGUAGE=PDF\n", :pdf),
     ("@PJL ENTER LANGUAGE= \r\n@PJL ENTER LANGUAGE=PCL 5\n@PJL ENTER LANGUAGE=PDF\n", :pdf),
+    ("@PJL JOB NAME=@PJL ENTER LANGUAGE= \"\n@PJL ENTER LANGUAGE=PCL\n", :raw),
     ("@PJL ENTER LANGUAGE=PCL3GUI\n", :raw),
     ("@PJL ENTER LANGUAGE=TEXT\n", :raw),
     ("@PJL ENTER LANGUAGE=ZPL\n", :raw),
@@ -55,6 +56,8 @@ test "any bytes may follow that line, or be in a setting before it" (
   body: List<u8>,
 ) {
   name = setting.first_items(16_000).replace("\n", " ")
-  contents = concat([pjl, "@PJL JOB NAME=", name, " \"\n@PJL ENTER LANGUAGE=PCL\n", body])
+
+  // Two words follow the name, so its line can't end with a command that enters a language.
+  contents = concat([pjl, "@PJL JOB NAME=", name, " \" START\n@PJL ENTER LANGUAGE=PCL\n", body])
   expect recognize(:raw, contents) == Language.pcl
 }
