@@ -1,27 +1,21 @@
 # Notes
 
-## Open questions
-- May a job that was found damaged be offered again before a restart? The store reports a failed read as damage, so "passed over until the spool restarts" would let a passing failure make a job damaged. For now it's offered again once all of its files have been read without fault, which a job that's still damaged never is.
-- Can a removal be kept from taking someone else's job when names have spaces? LPD doesn't say where a name ends, so `Li Li` is both Li's `lprm -` and Li Li's plain `lprm`. For now the limits are those under "Names with spaces" in README.md.
-
 ## Rules that must always hold
 1. A job is offered only when every file that it names has arrived.
 2. A job goes only to a printer that has its paper loaded.
 3. Once the spool has accepted my job, it keeps the job and its files until the printer confirms it or I remove it, even through a crash, and even if one of its files is empty.
 4. Pagination never drops or repeats a line of my text.
-5. While one printer has my job, no other is given it.
+5. While one printer has my job, no other is given it. A printer has it while it's collecting it, and for at least five minutes after `END`, but for at most ten without a `BUSY`.
 6. Nobody but me or `root` can remove my job, and my removal never takes the job of someone with a different name. README.md has the limits, for names with spaces and for jobs from an older build.
 7. Apart from an empty file's lone 0, only the client's close ends a file of unknown size, and it keeps every byte.
 8. In a listing or root's removal, a list that's taken as one owner's name never picks anyone else's job.
 9. A printer that has said what it speaks is never sent a part in another language.
 10. A recognized file reaches the printer byte for byte, once for each copy.
 11. A job that a printer rejects is kept, and never goes to that printer again.
-12. A collection that the spool has seen fail doesn't keep my job from being printed.
-13. A job that's freed this way is kept, and is next sent whole.
-14. A printer keeps my job while it's collecting it, and for at least five minutes after `END`, but for at most ten without a `BUSY`.
-15. A printer that has lost my job while collecting it is never then sent its `END`.
-16. A damaged job doesn't keep an undamaged one from being offered, and a passing disk failure doesn't leave my job damaged.
-17. If there may be no room for my job of unknown size, it's refused while my client is still listening. README.md has the limits.
+12. If the spool sees a collection fail, it frees my job, keeps it, and next sends it whole.
+13. A printer that has lost my job while collecting it is never then sent its `END`.
+14. A damaged job doesn't keep an undamaged one from being offered, and a passing disk failure doesn't leave my job damaged.
+15. If there may be no room for my job of unknown size, it's refused while my client is still listening. README.md has the limits.
 
 ## Other rules
 **Receiving**

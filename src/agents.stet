@@ -154,7 +154,7 @@ fn run(edit connection: listener.Connection, printer: Str, edit spoken: Spoken, 
   claim if send_job returned _ { succeeds }
   claim if succeeds { collections.give_up never called }
 
-  // **Rule 14.** A collection is finished exactly when its job has been sent.
+  // **Rule 5.** A collection is finished exactly when its job has been sent.
   claim (Collection.finish called) == (send_job returned _)
 
   match command {
@@ -222,7 +222,7 @@ fn send_job(
     after listener.Connection.send returned _ { listener.Connection.flush returned _ }
   }
 
-  // **Rule 15.** END follows the last part, and is checked for this same NEXT.
+  // **Rule 13.** END follows the last part, and is checked for this same NEXT.
   claim if succeeds { send_end returned _ }
   claim before send_end(_, name, its_collection, its_id) {
     printout.print returned _ and name == printer and its_collection == collection and its_id == id
@@ -264,7 +264,7 @@ fn send_end(
   collection: CollectionId,
   id: JobId,
 ) {
-  // **Rules 14 and 15.** The check comes after all that can wait: the parts going into the network,
+  // **Rules 5 and 13.** The check comes after all that can wait: the parts going into the network,
   // and then the printer's time being saved.
   claim before collections.leave_time_to_print(_, _, _) { listener.Connection.flush returned _ }
   claim before listener.Connection.send(_, _) {

@@ -35,7 +35,7 @@ pub fn check(printer: Str, collection: CollectionId, id: JobId) {
 
 // Call this before END, so that the printer's time to print is on disk by then.
 pub fn leave_time_to_print(printer: Str, collection: CollectionId, id: JobId) {
-  // **Rule 14.**
+  // **Rule 5.**
   claim if succeeds {
     State.is_short_of_time(id: id) returned false
       or State.renew(_, printer, collection, id, _) returned _

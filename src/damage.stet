@@ -13,7 +13,7 @@ const marked = tasks.Notify.new()
 
 // Marks the job as damaged, if the store says that's why its files couldn't be read.
 pub fn note(id: JobId, failure: error.Error) {
-  // **Rule 16.** No other failure marks a job, and no other job is marked.
+  // **Rule 14.** No other failure marks a job, and no other job is marked.
   claim before State.mark_damaged(_, its_id, _) { its_id == id and failure.cause is :damaged }
 
   if failure.cause is not :damaged { return }
@@ -73,7 +73,7 @@ pub fn keep_checking() {
 }
 
 fn check_again(id: JobId) {
-  // **Rule 16.** A job is passed over until all of its files have been read.
+  // **Rule 14.** A job is passed over until all of its files have been read.
   claim before State.clear_damage(_, its_id) {
     its_id == id and State.stored_size(_, id) returned _
   }

@@ -165,7 +165,7 @@ fn follow(
       and if may_be_empty { size == 0 } else { size >= 1_000_000_000_000 }
   }
 
-  // **Rule 17.** A file that only the client's close will end is begun only if the largest job
+  // **Rule 15.** A file that only the client's close will end is begun only if the largest job
   // would be taken.
   claim before read_to_end(_, _, _) {
     any saved_state.Database<State>.state(_) returned spool { spool.has_room_for(sender, 64 << 20) }

@@ -280,7 +280,7 @@ pub fn State.mark_damaged(edit self, id: JobId, now: Moment) -> Bool {
   claim result == (old @jobs.row(id) is not none and old @damaged.row(id) is none)
   claim if result { @damaged.row(id) is not none }
 
-  // **Rules 3, 14 and 16.** The job is kept, its printer's time isn't cut short, and no other job
+  // **Rules 3, 5 and 14.** The job is kept, its printer's time isn't cut short, and no other job
   // is touched.
   claim identical(self, State { ..old self, holds: @holds, damaged: @damaged })
   claim @holds.differs_only_at(old @holds, id) and @damaged.differs_only_at(old @damaged, id)
@@ -499,7 +499,7 @@ pub fn State.offer(
   // **Rule 11.**
   claim if result is some(id) { @rejections.row((id, printer)) is none }
 
-  // **Rule 16.** No job that suits is passed over, for a newer one or for none at all.
+  // **Rule 14.** No job that suits is passed over, for a newer one or for none at all.
   claim every id: JobId {
     if (old self).suits(id, printer, papers, spoken, now) {
       result is some(chosen) and chosen <= id
@@ -542,7 +542,7 @@ pub fn State.free(edit self, printer: Str, collection: CollectionId) -> JobId? {
     @holds.row(id) == if result == some(id) { none } else { (old @holds).row(id) }
   }
 
-  // **Rule 13.** Every job keeps its id, its files and its rejections.
+  // **Rule 12.** Every job keeps its id, its files and its rejections.
   claim identical(self, State { ..old self, holds: @holds })
 
   // **Rule 5.** One printer's failure never takes a job from another.
