@@ -74,6 +74,27 @@ test "a job can't be finished with another connection's file, or one from before
   })
 }
 
+test "an abort drops the unfinished job, and not one that was already acknowledged" {
+  with_server(() => {
+    expect begin("a", "lp") and send_control("a", 1, "Pann\nfdf\n") and send_data("a", "df", "one")
+    expect send_control("a", 2, "Pann\nfdf\n") and is_acked("a", "\u{1}\n")
+    expect send_data("a", "df", "two")
+    hang_up("a")
+    expect numbers_listed_for("") == ["001"]
+  })
+}
+
+test "a data file belongs to the first job that's completed with it" {
+  with_server(() => {
+    expect begin("a", "lp") and send_data("a", "df", "text")
+    for number in 1..=2 { expect send_control("a", number, "Pann\nfdf\n") }
+    since = checkpoint()
+    hang_up("a")
+    expect numbers_listed_for("") == ["001"]
+    expect since.was_logged("dropped an unfinished job for lp")
+  })
+}
+
 test "a file that's cut short or badly ended isn't printed" {
   with_server(() => {
     for client in ["cut", "bad"] {
@@ -396,6 +417,18 @@ test "text is paginated for the job's paper, other formats are untouched, and co
       == "JOB 1 labels\nPAGE 20\n{text}PAGE 2\nE\n"
         + "FILE raw 22\n{text}\u{1b}E".repeat(2)
         + "FILE postscript 22\n{text}\u{1b}EEND\n"
+  })
+}
+
+test "a Ctrl-Z after a full page adds a blank sheet, and a lone carriage return ends no line" {
+  full_page = "x\n".repeat(64)
+  with_server(() => {
+    expect submit("lp", 1, "Pann\nfdf\n", "{full_page}\u{1a}")
+    expect next_job() == "JOB 1 a4\nPAGE 128\n{full_page}PAGE 1\n\nEND\n"
+    expect say("hall", "DONE 1") == "OK\n"
+
+    expect submit("lp", 2, "Pann\nfdf\n", "one\rtwo\r")
+    expect next_job() == "JOB 2 a4\nPAGE 9\none\rtwo\r\nEND\n"
   })
 }
 
@@ -870,6 +903,22 @@ test "a job is freed even if its agent had already sent its next line" {
   })
 }
 
+test "a rejection that's sent during a collection counts only if its agent reads to the end" {
+  with_server(() => {
+    expect submit("lp", 1, "Pann\nldf\n", large())
+    sign_in("hall")
+    ask_without_reading("hall", "NEXT a4\nREJECT 1 too big\n")
+    hang_up("hall")
+    expect is_listed("1st, waiting for a4 (raw)") and not request(4, "lp").contains("rejected")
+
+    sign_in("hall")
+    ask_without_reading("hall", "NEXT a4\nREJECT 1 too big\n")
+    expect read_on("hall") == raw_job(1, large()) + "OK\n"
+    expect request(4, "lp").contains("rejected by hall: too big\n")
+    expect say("hall", "NEXT a4") == "NONE\n"
+  })
+}
+
 test "a job that's removed while it's being collected doesn't come back when that fails" {
   with_server(() => {
     begin_large_job()
@@ -1077,6 +1126,15 @@ test "a job keeps its paper, and can still be listed, after its queue is dropped
     expect is_queued(1)
     sign_in("hall")
     expect say("hall", "NEXT a4") == one_line(1, "text")
+  })
+}
+
+test "a job can be removed after its queue is dropped, and that queue is then unknown" {
+  with_server(() => {
+    expect submit("lp", 1, "Pann\nfdf\n", "text")
+    start(["--listen", "127.0.0.1:8090", "--agents", "127.0.0.1:9515", "--queue", "new=letter"])
+    expect request(5, "lp ann 1") == "job 001pc: removed\n"
+    expect request(3, "lp") == "lp: unknown queue\n"
   })
 }
 
@@ -1422,6 +1480,27 @@ test "a removal that finds a job damaged says so, and goes on to the rest" {
     expect request(5, "lp bob 1") == "job 001pc: permission denied\n"
     expect request(5, "lp root 1 3") == "job 001pc: damaged, not removed\njob 003pc: removed\n"
     expect next_job() == one_line(2, "hello")
+  })
+}
+
+test "a damaged job is found again after a restart, and is printed once its table is put back" {
+  contents = "{pdf}{large()}the middle{large()}"
+  with_server(() => {
+    expect submit("lp", 1, "Pann\nfdf\n", contents)
+    damage_on_disk(["the middle"])
+    for _ in 0..2 {
+      expect status_lines() == ["ann: 1st, waiting for a4 (pdf)"]
+      expect next_job() == "ERR down\n" and status_lines() == ["ann: 1st, damaged"]
+      expect request(3, "lp").lines()[1..]
+        == ["1st    ann        001  (standard input)                      400019 bytes"]
+      send_sigterm()
+      start([])
+    }
+
+    send_sigterm()
+    edit_tables(garbled("the middle"), "the middle")
+    start([])
+    expect next_job() == raw_job(1, contents) and say("hall", "DONE 1") == "OK\n"
   })
 }
 
