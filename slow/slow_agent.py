@@ -1,14 +1,14 @@
 #!/usr/bin/env python3
 """Two printers each take 13 minutes to read a job, and keep it, though only one says BUSY.
 
-This takes 24 minutes. Run it in an empty folder, with PROGRAM and PORT set as for test/run.py.
+This takes 24 minutes. Run it in an empty folder, with PROGRAM and PORT set as test/spool.py says.
 """
 import sys
 import time
 from pathlib import Path
 
 sys.path.insert(0, str(Path(__file__).resolve().parent.parent / "test"))
-from run import Agent, start, submit
+from spool import Agent, start, submit
 
 SECONDS = 13 * 60
 BYTES_PER_SECOND = 43_000

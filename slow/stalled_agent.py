@@ -1,14 +1,14 @@
 #!/usr/bin/env python3
 """A job is freed when the spool gives up on an agent that has stopped reading, after a minute.
 
-Run this in an empty folder, with PROGRAM and PORT set as for test/run.py.
+Run this in an empty folder, with PROGRAM and PORT set as test/spool.py says.
 """
 import sys
 import time
 from pathlib import Path
 
 sys.path.insert(0, str(Path(__file__).resolve().parent.parent / "test"))
-from run import MAX_JOB_SIZE, Agent, start, submit
+from spool import MAX_JOB_SIZE, Agent, start, submit
 
 server = start()
 try:

@@ -4,7 +4,7 @@ import random
 import time
 from pathlib import Path
 
-from run import MAX_JOB_SIZE, Agent, request, start, submit
+from spool import MAX_JOB_SIZE, Agent, request, start, submit
 
 
 def change_stored_byte(bytes_there):

@@ -1,6 +1,6 @@
 #!/usr/bin/env python3
 """A file of unknown size may begin with 960 MiB waiting from its address, and no more."""
-from run import HUGE_SIZE, MAX_JOB_SIZE, is_told_to_go_ahead, request, start, submit
+from spool import HUGE_SIZE, MAX_JOB_SIZE, is_told_to_go_ahead, request, start, submit
 
 server = start()
 try:
