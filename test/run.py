@@ -8,7 +8,7 @@ import time
 from concurrent.futures import ThreadPoolExecutor
 
 from spool import (HUGE_SIZE, LPD_PORT, MAX_JOB_SIZE, TOKENS, Agent, connect, is_told_to_go_ahead,
-                   request, start, submit, wait_for_status)
+                   request, start, stop, submit, wait_for_status)
 
 
 def check_largest_jobs(raw, text):
@@ -49,6 +49,27 @@ def check_failed_collection(lines, contents, reset):
     for report in ["DONE", "BUSY"]:
         assert agent.say(f"{report} {job[1]}") == ["ERR", "not_yours"]
     assert b"".join(agent.print_next("a4")) == contents
+
+
+def check_rejection_while_collecting():
+    """A REJECT is lost if its agent closes before the job's end, and counts if it reads on."""
+    contents = b"x" * (32 << 20)
+    assert submit(b"lp", b"ldf\n", contents)
+    agent = Agent("printer0")
+    job = agent.say("NEXT a4")
+    rejection = f"REJECT {job[1]} too big\n".encode()
+    agent.socket.sendall(rejection)
+    agent.close()
+    wait_for_status(b"1st, waiting for a4")
+    assert b"rejected" not in request(b"\4lp")
+
+    agent = Agent("printer0")
+    assert agent.say("NEXT a4") == job
+    agent.socket.sendall(rejection)
+    assert agent.read_parts() == [contents] and agent.read_words() == ["OK"]
+    assert b"rejected by printer0: too big\n" in request(b"\4lp")
+    assert agent.say("NEXT a4") == ["NONE"]
+    assert request(b"\5lp ann 1") == b"job 001pc: removed\n"
 
 
 def check_lost_job(raw):
@@ -230,6 +251,7 @@ def main():
         check_failed_collection(b"ldf\n", raw, reset=False)
         check_failed_collection(b"ldf\n", raw, reset=True)
         check_failed_collection(b"fdf\n", text, reset=False)
+        check_rejection_while_collecting()
         check_lost_job(raw)
         check_half_close(raw)
         check_resending(raw)
@@ -245,8 +267,7 @@ def main():
         assert submit(b"lp", b"ldf\n", raw)
         assert request(b"\5lp ann 1") == b"job 001pc: removed\n"
         check_full_spool(server)
-        server.terminate()
-        assert server.wait(30) == 0
+        stop(server)
     finally:
         server.kill()
 

@@ -14,18 +14,26 @@ AGENT_PORT = LPD_PORT + 1
 MAX_JOB_SIZE = 64 << 20
 HUGE_SIZE = 125_899_906_843_000
 TOKENS = {f"printer{i}": f"token-{i}-0123456789abcdef" for i in range(4)}
+ENVIRONMENT = {**os.environ, "PRINTERS": ",".join(f"{n}:{t}" for n, t in TOKENS.items())}
+
+
+def command(queues, port=LPD_PORT):
+    """The spool's command line. Agents get the port after this one."""
+    return [os.environ["PROGRAM"], *(word for queue in queues for word in ["--queue", queue]),
+            "--listen", f"127.0.0.1:{port}", "--agents", f"127.0.0.1:{port + 1}"]
 
 
 def start():
-    server = subprocess.Popen(
-        [os.environ["PROGRAM"], "--queue", "lp=a4", "--queue", "wide=fanfold",
-         "--listen", f"127.0.0.1:{LPD_PORT}", "--agents", f"127.0.0.1:{AGENT_PORT}"],
-        env={**os.environ, "PRINTERS": ",".join(f"{n}:{t}" for n, t in TOKENS.items())},
-        stdout=subprocess.PIPE,
-    )
+    server = subprocess.Popen(command(["lp=a4", "wide=fanfold"]), env=ENVIRONMENT,
+                              stdout=subprocess.PIPE)
     for _ in range(2):
         assert server.stdout.readline().startswith(b"listening")
     return server
+
+
+def stop(server):
+    server.terminate()
+    assert server.wait(30) == 0
 
 
 def connect(port, source="127.0.0.1"):
