@@ -106,7 +106,7 @@ fn record(ending: Ending) {
     :failed => free_job(ending.printer, ending.collection)
     :sent => database.change(rules.no_caller(), (state, tx) => {
       tx.allow_when_full()
-      state.finish(ending.printer, ending.collection)
+      state.note_end_sent(ending.printer, ending.collection)
     })
   }
 }

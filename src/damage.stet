@@ -14,12 +14,16 @@ const marked = tasks.Notify.new()
 // Marks the job as damaged, if the store says that's why its files couldn't be read.
 pub fn note(id: JobId, failure: error.Error) {
   // **Rule 14.** No other failure marks a job, and no other job is marked.
-  claim before State.mark_damaged(_, its_id, _) { its_id == id and failure.cause is :damaged }
+  claim before State.mark_damaged(_, its_id) { its_id == id and failure.cause is :damaged }
+  claim before State.drop_expired_hold(_, its_id, _) { its_id == id and failure.cause is :damaged }
 
   if failure.cause is not :damaged { return }
   is_news = database.change(rules.no_caller(), (state, tx) => {
     tx.allow_when_full()
-    state.mark_damaged(id, tx.now)
+
+    // A printer can't confirm a damaged job, so it may go on trying only until its time is up.
+    state.drop_expired_hold(id, tx.now)
+    state.mark_damaged(id)
   }) catch e {
     return Log.line("job {id} is damaged, but can't be passed over yet: {e}")
   }
@@ -75,10 +79,10 @@ pub fn keep_checking() {
 fn check_again(id: JobId) {
   // **Rule 14.** A job is passed over until all of its files have been read.
   claim before State.clear_damage(_, its_id) {
-    its_id == id and State.stored_size(_, id) returned _
+    its_id == id and State.check_readable(_, id) returned _
   }
 
-  _ = store.read_state(database.state(), state => state.stored_size(id))
+  store.read_state(database.state(), state => state.check_readable(id))
   database.change(rules.no_caller(), (state, tx) => {
     tx.allow_when_full()
     state.clear_damage(id)

@@ -11,7 +11,7 @@ fn listed(selectors: [Selector], detail: Detail, now: Moment = noon) -> Text {
   _ = add_job(edit spool, lines: "Pbob\nfdf\n", number: 120, contents: "longer text")
   _ = add_job(edit spool, lines: "Pann\nfdf\nN\u{1b}[2J{"x".repeat(40)}\n", number: 9)
   _ = spool.offer("hall", ["a4"], :unstated, noon, collection: 1)
-  spool.finish("hall", 1)
+  spool.note_end_sent("hall", 1)
   list(spool, "lp", selectors, detail, now, part => text.add(part))
   text
 }

@@ -27,8 +27,9 @@ claim never uses State.offer except [agents.run]
 claim never uses State.report except [agents.run]
 claim never uses State.free except [collections.free_job]
 claim never uses State.renew except [collections.leave_time_to_print]
-claim never uses State.finish except [collections.record]
+claim never uses State.note_end_sent except [collections.record]
 claim never uses State.mark_damaged except [damage.note]
+claim never uses State.drop_expired_hold except [damage.note]
 claim never uses State.clear_damage except [damage.check_again]
 claim never uses State.remove except [removal.remove_jobs]
 claim never uses State.delete except [State.report, State.remove]

@@ -110,7 +110,7 @@ test "the spool agrees with a plain list" (steps: List<Step>) {
           if entry.free_at < minute + 9 { entry.free_at = minute + 10 }
         }
 
-        spool.finish(printer.name, ask)
+        spool.note_end_sent(printer.name, ask)
       }
       :tell(printer, id, report) => {
         at = model.find_where(entry => entry.id == id and entry.printer == printer) else {

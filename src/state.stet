@@ -7,7 +7,7 @@ import server/saved_state
 import server/store
 import ./assembly { Files, Submission }
 import ./control { FileName }
-import ./holds { Hold, min_time_at_end, time_set_aside, time_to_print }
+import ./holds { Hold }
 import ./jobs { belongs_to, Job, JobId, Remover }
 import ./languages { Language, Spoken }
 import ./queues { Name, Queue }
@@ -42,8 +42,8 @@ pub type State {
   last_id: JobId = 0,
   // What jobs from before the spool knew languages need. It's worked out again at each start.
   old_needs: store.Table<JobId, List<Language>, store.Unsaved> = store.Table(),
-  // Each printer's latest pick, until it has been sent through END. No connection outlives the
-  // process, so these aren't saved.
+  // Each printer's latest pick, until it has been sent through END. A pick counts only while its
+  // printer holds that job. No connection outlives the process, so these aren't saved.
   picks: store.Table<Text, Pick, store.Unsaved> = store.Table(),
   // The jobs whose files couldn't be read. After a restart, they're found again if that's still so.
   damaged: store.Table<JobId, (), store.Unsaved> = store.Table(),

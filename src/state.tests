@@ -59,7 +59,7 @@ test "a silent printer loses its job after ten minutes, but only if another asks
   var spool = State {}
   id = add_job(edit spool)
   expect spool.offer("hall", ["a4"], :unstated, noon, collection: 1) == id
-  spool.finish("hall", 1)
+  spool.note_end_sent("hall", 1)
   expect spool.offer("attic", ["a4"], :unstated, noon + 10m - 1ms, collection: 1) is none
   spool.report("hall", id, :busy, noon + 1h)
   expect spool.offer("attic", ["a4"], :unstated, noon + 1h + 9m, collection: 1) is none
@@ -173,7 +173,7 @@ test "the store refuses to give a job to another printer while it's being collec
   _ = add_job(edit before)
   _ = before.offer("hall", ["a4"], :unstated, noon, collection: 1)
   is_collected = each(false, true)
-  if is_collected { before.finish("hall", 1) }
+  if is_collected { before.note_end_sent("hall", 1) }
 
   var after = copy before, tx = saved_state.fake_tx("", noon + 1h)
   after.holds.put(1, Hold { printer: "attic", until: noon + 2h })

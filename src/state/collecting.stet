@@ -3,6 +3,9 @@ part of state
 
 // Frees the job of a collection that has failed, and returns its id. It returns none if the printer
 // no longer has that job, or has it by a later NEXT.
+//
+// The pick can stay. It doesn't count without the hold, and the printer gets another hold only by a
+// NEXT, which replaces it.
 pub fn State.free(edit self, printer: Str, collection: CollectionId) -> JobId? {
   // **Rule 12.** The job is left with no hold, so it's nobody's, and isn't set aside.
   claim every id: JobId {
@@ -22,7 +25,7 @@ pub fn State.free(edit self, printer: Str, collection: CollectionId) -> JobId? {
   }
 
   pick = try @picks.get(printer)
-  if pick.collection != collection or not @is_printing(pick.job, printer) { return none }
+  if pick.collection != collection or not @is_holder(pick.job, printer) { return none }
   @holds.remove(pick.job)
   pick.job
 }
@@ -31,7 +34,7 @@ pub fn State.free(edit self, printer: Str, collection: CollectionId) -> JobId? {
 pub fn State.is_short_of_time(self, id: JobId, now: Moment) -> Bool {
   claim result == (@holds.row(id) is some(hold) and hold.until < now + 9m)
 
-  @holds.get(id) is some(hold) and hold.until < now + min_time_at_end
+  @holds.get(id) is some(hold) and hold.is_too_short_for_end(now)
 }
 
 // Starts the printer's time again, if it's still collecting this job.
@@ -48,11 +51,12 @@ pub fn State.renew(edit self, printer: Str, collection: CollectionId, id: JobId,
     and @holds.differs_only_at(old @holds, id)
 
   @check_collector(printer, collection, id)
-  @holds.put(id, Hold { printer, until: now + time_to_print })
+  @holds.put(id, Hold.for_printing(printer, now))
 }
 
-// Notes that a collection has reached END, so that its printer's time can run out.
-pub fn State.finish(edit self, printer: Str, collection: CollectionId) {
+// The printer still holds the job after END, so its pick has to go, or the job would count as being
+// collected and its time would never run out.
+pub fn State.note_end_sent(edit self, printer: Str, collection: CollectionId) {
   claim @picks.row(printer)
     == if old @picks.row(printer)?.collection == some(collection) {
       none

@@ -72,11 +72,11 @@ pub fn State.offer(
 
   found = @oldest_for(printer, papers, spoken, now)
   for id in @holds.all().keys() {
-    if @is_printing(id, printer) { @holds.remove(id) }
+    if @is_holder(id, printer) { @holds.remove(id) }
   }
 
   id = try found
-  @holds.put(id, Hold { printer, until: now + time_to_print })
+  @holds.put(id, Hold.for_printing(printer, now))
   @picks.put(printer, Pick { collection, job: id })
   id
 }
@@ -93,7 +93,7 @@ fn State.oldest_for(self, printer: Str, papers: [Name], spoken: Spoken, now: Mom
     if not row.read(job => spoken.covers(@needs(id, job))) { continue }
     if @rejections.has((id, printer)) or @is_damaged(id) { continue }
     hold = @holds.get(id) else return id
-    if @has_lapsed(id, hold, now) or hold.printer == some(printer) { return id }
+    if not @is_in_force(id, hold, now) or hold.printer == some(printer) { return id }
   }
 
   none

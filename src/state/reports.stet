@@ -38,8 +38,8 @@ pub fn State.report(edit self, printer: Str, id: JobId, report: Report, now: Mom
   @check_holder(printer, id)
   match report {
     :done => @delete(id, :confirmed(printer))
-    :busy => @holds.put(id, Hold { printer, until: now + time_to_print })
-    :give_back => @holds.put(id, Hold { printer: none, until: now + time_set_aside })
+    :busy => @holds.put(id, Hold.for_printing(printer, now))
+    :give_back => @holds.put(id, Hold.set_aside(now))
     :reject(reason) => {
       @holds.remove(id)
       @rejections.put((id, printer), Rejection { reason })

@@ -95,7 +95,7 @@ fn State.allows(self, id: JobId, exit: Exit?) -> Bool {
   }
 
   match exit {
-    some(:confirmed(printer)) => @is_printing(id, printer)
+    some(:confirmed(printer)) => @is_holder(id, printer)
     some(:removed(remover)) => @jobs.get(id) is some(job) and remover.may_remove(job)
     none => false
   }
