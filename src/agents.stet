@@ -8,11 +8,11 @@ import server/rules
 import server/store
 import ./assembly { Files, max_job_size }
 import ./collections { Collection }
-import ./control
 import ./damage
 import ./feed { Part }
 import ./jobs { Job, JobId }
 import ./languages { Language, Spoken }
+import ./names
 import ./printout
 import ./queues { Name }
 import ./requests { cut_word }
@@ -57,7 +57,7 @@ fn parse_command(line: [u8]) -> Command? {
 // The reason is read as a name is, so it needn't be UTF-8.
 fn parse_rejection(operands: [u8]) -> Command? {
   (id, rest) = cut_word(operands)
-  reason = control.label(rest)
+  reason = names.shown_name(rest)
   if reason.is_empty() { return none }
   :report(try id.parse_digits(10), :reject(reason))
 }

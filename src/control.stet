@@ -1,6 +1,5 @@
 // Reads a job's control file (RFC 1179, section 7).
-import ./legacy_text
-import ./users { User }
+import ./names { shown_name, User }
 
 const max_documents = 100
 const default_width = 132
@@ -34,10 +33,12 @@ pub data Document {
   indent: Size = 0,
 }
 
+// `owner` and `exact_owner` are the two halves of the `User` who sent the job. They're saved apart,
+// since older jobs have only the first. To tell whose a job is, ask `Job.is_owned_by`.
 pub data Control {
   number: Size,  // the client's number for the job, which other jobs may have too
   host: Text,
-  owner: Text,  // as it's shown, which doesn't tell users apart
+  owner: Text,  // as it's shown
   job_name: Text = "",
   class: Text = "",
   cover_for: Text? = none,  // the name on the cover sheet, if one was asked for
@@ -72,17 +73,17 @@ pub fn parse(name: [u8], contents: [u8]) -> Control fails Malformed {
     command = line.first() else continue
     operand = line[1..]
     match command {
-      'H' => control.host = label(operand)
+      'H' => control.host = shown_name(operand)
       'P' => {
         user = User(operand)
         control.owner = user.shown
         control.exact_owner = user.exact
       }
-      'J' => control.job_name = label(operand)
-      'C' => control.class = label(operand)
-      'L' => control.cover_for = label(operand)
-      'N' => sources.push(Source { name: label(operand), after: printed.size })
-      'T' => title = label(operand)
+      'J' => control.job_name = shown_name(operand)
+      'C' => control.class = shown_name(operand)
+      'L' => control.cover_for = shown_name(operand)
+      'N' => sources.push(Source { name: shown_name(operand), after: printed.size })
+      'T' => title = shown_name(operand)
       'W' => width = count(operand)
       'I' => indent = count(operand)
       'a'..='z' => {
@@ -108,14 +109,6 @@ pub fn parse(name: [u8], contents: [u8]) -> Control fails Malformed {
 fn job_number(name: [u8]) -> Size? {
   if not name.starts_with("cf") { return none }
   Size.of(try (try name.slice(3, 6)).parse_digits(10))
-}
-
-// The longest label that the RFC allows is a source file's name.
-pub const max_label_size = 131
-
-// A name as the spool shows it. To compare users' names, make each a `User`.
-pub fn label(operand: [u8]) -> Text {
-  legacy_text.decode(operand.trim()).first_bytes(max_label_size)
 }
 
 fn count(operand: [u8]) -> Size fails Malformed {

@@ -3,7 +3,7 @@ import addr
 import ./control { Control, FileName }
 import ./languages { Language }
 import ./queues { Name, Paper }
-import ./users { Owner, User }
+import ./names { User }
 
 // The spool's own number for a job. These go up in the order that jobs are accepted.
 pub type JobId = Int
@@ -22,10 +22,32 @@ pub data Job {
 pub fn Job.size(self) -> Int { @file_sizes.values().sum() }
 
 // What a user knows the job by.
-pub fn Job.label(self) -> Text { "{@control.number.zero_pad(3)}{@control.host}" }
+pub fn Job.number_and_host(self) -> Text { "{@control.number.zero_pad(3)}{@control.host}" }
 
-pub fn Job.owner(self) -> Owner {
-  if @control.exact_owner is some(name) { :exactly(name) } else { :shown_as(@control.owner) }
+// The spool used to keep only how an owner's name is shown, so that's all there is to go by for a
+// job from then.
+pub fn Job.is_owned_by(self, user: User) -> Bool {
+  if @control.exact_owner is some(name) { name == user.exact } else { @control.owner == user.shown }
+}
+
+// The owners of some jobs, for looking up many users without going through the jobs each time.
+pub type Owners { exact: Set<Text> = Set(), only_shown: Set<Text> = Set() }
+
+pub fn Owners.new() -> Owners { Owners {} }
+
+pub fn Owners.add(edit self, job: Job) {
+  claim every user: User {
+    @has(user) == ((old self).has(user) or belongs_to(job, user))
+  }
+
+  match job.control.exact_owner {
+    some(name) => @exact.add(name)
+    none => @only_shown.add(job.control.owner)
+  }
+}
+
+pub fn Owners.has(self, user: User) -> Bool {
+  @exact.has(user.exact) or @only_shown.has(user.shown)
 }
 
 // **Rule 6.** A job is a user's only if their names have the same characters, where that's known.
@@ -40,10 +62,9 @@ pub spec fn belongs_to(job: Job, user: User) -> Bool {
 pub type Selector = number(u64) | owner(User)
 
 pub fn Job.is_selected_by(self, selectors: [Selector]) -> Bool {
-  owner = @owner()
   selectors.any(selector => match selector {
     :number(number) => i128(number) == @control.number
-    :owner(user) => user.matches(owner)
+    :owner(user) => @is_owned_by(user)
   })
 }
 
@@ -53,5 +74,5 @@ pub data Remover { name: User, address: addr.Addr }
 pub fn Remover.may_remove(self, job: Job) -> Bool {
   is_root = @name.is_root()
   if is_root and @address.scope() is :loopback { return true }
-  @address == job.sender and (is_root or @name.matches(job.owner()))
+  @address == job.sender and (is_root or job.is_owned_by(@name))
 }

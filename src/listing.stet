@@ -54,7 +54,7 @@ fn long_entry(spool: State, id: JobId, job: Job, rank: Str, printer: Text?) -> T
   }
 
   summary = "{job.control.owner}: {rank}, {status}"
-  var entry = "\n{summary.pad_end(40)} [job {job.label()}]\n"
+  var entry = "\n{summary.pad_end(40)} [job {job.number_and_host()}]\n"
   for document in job.control.documents {
     copies = if document.copies > 1 { "{document.copies} copies of " } else { "" }
     name = "{copies}{name_of(document)}"

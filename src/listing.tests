@@ -1,5 +1,5 @@
 import ./samples { add_job }
-import ./users { User }
+import ./names { User }
 
 const noon = Moment.epoch() + 12h
 

@@ -4,7 +4,7 @@ import ./languages { Spoken }
 import ./samples { add_job, desk }
 import ./state { Report, State }
 import ./queues
-import ./users
+import ./names
 
 type Printer = hall | attic
 type Stock = a4 | letter
@@ -131,7 +131,7 @@ test "the spool agrees with a plain list" (steps: List<Step>) {
       }
       :remove(user, id) => {
         model.retain(entry => entry.id != id or entry.owner != user)
-        _ = spool.remove(id, Remover { name: users.User(user.name), address: desk(1) })
+        _ = spool.remove(id, Remover { name: names.User(user.name), address: desk(1) })
       }
       :pass(minutes) => minute += minutes
     }

@@ -2,14 +2,13 @@
 import addr
 import server/rules
 import server/saved_state
-import ./control { max_label_size }
 import ./damage
-import ./jobs { belongs_to, Job, JobId, Remover, Selector }
+import ./jobs { belongs_to, Job, JobId, Owners, Remover, Selector }
 import ./legacy_text
 import ./requests
 import ./selection { is_numbers }
 import ./state { database, Removal, State }
-import ./users { Owner, User }
+import ./names { max_name_size, User }
 
 // Who is asking, and for which jobs.
 data Order { remover: Remover, selectors: List<Selector> }
@@ -78,7 +77,7 @@ fn read_order(spool: State, queue: Str, address: addr.Addr, operands: [u8]) -> O
 // LPD doesn't allow for a name with spaces, but clients send them. So the name is the first word,
 // unless more of the words spell an owner's name. If the list that this leaves is no use to that
 // user, the request is from someone with a longer name.
-fn name_end(owners: Set<Owner>, operands: [u8]) -> Size {
+fn name_end(owners: Owners, operands: [u8]) -> Size {
   claim result <= operands.size and is_list_for(User(operands[..result]), operands[result..])
 
   // The name runs up to a single number, if it's one word or an owner's.
@@ -86,7 +85,7 @@ fn name_end(owners: Set<Owner>, operands: [u8]) -> Size {
     if operands[end] == ' '
         and operands[end + 1..].to_u64() is not none
         and (requests.is_word(operands[..end])
-          or (end < 132 and User(operands[..end]).is_among(owners))) {
+          or (end < 132 and owners.has(User(operands[..end])))) {
       result == end and is_numbers(operands[end..])
     }
   }
@@ -107,17 +106,19 @@ fn numbers_start(operands: [u8]) -> Size {
   last + (operands[last..].find_where(byte => byte.is_space()) else operands.size - last)
 }
 
-fn owners_at(spool: State, queue: Str, address: addr.Addr) -> Set<Owner> {
+fn owners_at(spool: State, queue: Str, address: addr.Addr) -> Owners {
   claim every id: JobId {
     if spool.jobs.row(id) is some(job) and job.queue == queue and job.sender == address {
-      result.has(job.owner())
+      every user: User {
+        if belongs_to(job, user) { result.has(user) }
+      }
     }
   }
 
-  var owners = Set<Owner>()
+  var owners = Owners()
   for row in spool.jobs.all() {
     job = row.value()
-    if job.queue == queue and job.sender == address { owners.add(job.owner()) }
+    if job.queue == queue and job.sender == address { owners.add(job) }
   }
 
   owners
@@ -125,23 +126,23 @@ fn owners_at(spool: State, queue: Str, address: addr.Addr) -> Set<Owner> {
 
 // Where the longest of these names that the operands begin with ends. A number at the very end is
 // always a job's, and never part of the name.
-fn owner_end(owners: Set<Owner>, operands: [u8]) -> Size? {
+fn owner_end(owners: Owners, operands: [u8]) -> Size? {
   claim every end in 1..min(operands.size, 132) {
-    if User(operands[..end]).is_among(owners)
+    if owners.has(User(operands[..end]))
         and operands[end] == ' '
         and operands[end + 1..].to_u64() is not none {
       result == some(end)
     }
   }
 
-  for end in reverse 1..min(operands.size, max_label_size) + 1 {
+  for end in reverse 1..min(operands.size, max_name_size) + 1 {
     can_end = if operands.get(end) is some(next) {
       next.is_space()
     } else {
       not ends_in_number(operands)
     }
 
-    if can_end and User(operands[..end]).is_among(owners) { return end }
+    if can_end and owners.has(User(operands[..end])) { return end }
   }
 
   none
@@ -279,14 +280,15 @@ pub fn remove_jobs(queue: Str, address: addr.Addr, operands: [u8]) -> Text {
 
   Order { remover, selectors } = read_order(database.state(), queue, address, operands)
   ids = requested(database.state(), queue, remover, selectors, Clock.now())
-  labels = ids.map(id => database.state().jobs.get(id)?.label() else panic("it was just picked"))
+  known_as =
+    ids.map(id => database.state().jobs.get(id)?.number_and_host() else panic("it was just picked"))
   if ids.is_empty() { return "no matching jobs\n" }
 
   var reply = ""
   for position, id in ids {
     invariant every picked in ids[..position] { try_to_remove(id: picked) returned _ }
 
-    reply.add("job {labels[position]}: {try_to_remove(id, remover)}\n")
+    reply.add("job {known_as[position]}: {try_to_remove(id, remover)}\n")
   }
 
   reply

@@ -3,7 +3,7 @@ import ./control { FileName }
 import ./jobs { Selector }
 import ./legacy_text
 import ./listing { Detail }
-import ./users { User }
+import ./names { User }
 
 // A connection begins with one of these.
 pub data Request { queue: Text, action: Action }

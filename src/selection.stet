@@ -1,10 +1,9 @@
 // Reads the list of jobs in a listing or a removal request.
-import ./control { label, max_label_size }
 import ./jobs { belongs_to, Job, JobId, Selector }
 import ./legacy_text
 import ./requests
 import ./state { State }
-import ./users { User }
+import ./names { max_name_size, shown_name, User }
 
 // Whether the whole list is the name of this job's owner, and isn't just numbers.
 spec fn spells(list: [u8], job: Job) -> Bool {
@@ -41,7 +40,7 @@ pub fn read_list(spool: State, queue: Str, list: [u8]) -> List<Selector> {
     name = User(list)
     for row in spool.jobs.all() {
       job = row.value()
-      if job.queue == queue and name.matches(job.owner()) {
+      if job.queue == queue and job.is_owned_by(name) {
         prove spool.jobs.row(row.key()) is some(saved)
           and saved.queue == queue
           and belongs_to(saved, User(list))
@@ -59,5 +58,6 @@ pub fn is_numbers(list: [u8]) -> Bool { list.all(byte => byte.is_digit() or byte
 fn loses_a_word(list: [u8]) -> Bool {
   words = list.trim()
   last_space = words.find_last_where(byte => byte.is_space()) else return false
-  legacy_text.decode(words).size > max_label_size and label(words[..last_space]) == label(list)
+  legacy_text.decode(words).size > max_name_size
+    and shown_name(words[..last_space]) == shown_name(list)
 }

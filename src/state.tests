@@ -1,5 +1,5 @@
 import ./samples { add_job, desk }
-import ./users { User }
+import ./names { User }
 
 const noon = Moment.epoch() + 12h
 
