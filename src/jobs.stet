@@ -2,8 +2,8 @@
 import addr
 import ./control { Control, FileName }
 import ./languages { Language }
-import ./queues { Name, Paper }
 import ./names { User }
+import ./queues { Name, Paper }
 
 // The spool's own number for a job. These go up in the order that jobs are accepted.
 pub type JobId = Int

@@ -1,5 +1,5 @@
-import ./samples { add_job }
 import ./names { User }
+import ./samples { add_job }
 
 const noon = Moment.epoch() + 12h
 

@@ -11,12 +11,12 @@ import server/saved_state
 import server/saved_state_disk
 import ./agents
 import ./collections
+import ./damage
 import ./lpd
 import ./old_jobs
 import ./queues { Queue }
 import ./removal
 import ./state { database, State }
-import ./damage
 
 // Whatever is added later, only a printer's agent is given a job's files, or takes or confirms a
 // job.

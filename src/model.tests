@@ -1,10 +1,10 @@
 // Compares the spool with a plain list of jobs, written from the rules in README.md.
 import ./jobs { Remover }
 import ./languages { Spoken }
+import ./names
+import ./queues
 import ./samples { add_job, desk }
 import ./state { Report, State }
-import ./queues
-import ./names
 
 type Printer = hall | attic
 type Stock = a4 | letter

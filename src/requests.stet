@@ -1,14 +1,12 @@
 // Parses the lines that an LPD client sends (RFC 1179, sections 5 and 6).
 import ./control { FileName }
-import ./jobs { Selector }
 import ./legacy_text
 import ./listing { Detail }
-import ./names { User }
 
 // A connection begins with one of these.
 pub data Request { queue: Text, action: Action }
 
-// Operands are passed on unread, since only the spool's jobs can say where a name with spaces ends.
+// Operands are left for selection.stet, since only the spool's jobs can say where a name ends.
 pub type Action =
   | print_waiting
   | receive
@@ -61,22 +59,6 @@ pub fn cut_word(bytes: [u8]) -> ([u8], [u8]) {
   text = bytes.trim_start()
   end = text.find_where(byte => byte.is_space()) else text.size
   (text[..end], text[end..])
-}
-
-pub fn parse_selectors(list: [u8]) -> List<Selector> {
-  claim if list.size > 0 and list[0] == ' ' and list[1..].to_u64() is some(number) {
-    result == [:number(number)]
-  }
-
-  prove if list.size > 0 and list[0] == ' ' and list[1..].to_u64() is not none {
-    list.word_list() == [list[1..]]
-  }
-
-  list.words().map(word => if word.to_u64() is some(number) {
-    Selector.number(number)
-  } else {
-    Selector.owner(User(word))
-  })
 }
 
 pub fn parse_subcommand(line: [u8]) -> Subcommand? {

@@ -1,5 +1,5 @@
-import ./samples { add_job, desk }
 import ./names { User }
+import ./samples { add_job, desk }
 
 const noon = Moment.epoch() + 12h
 
