@@ -8,17 +8,14 @@ import server/rules
 import server/saved_state
 import server/slots
 import ./assembly { Assembly, Submission }
-import ./control
+import ./control { FileName }
 import ./queues { Queue }
 import ./requests { Subcommand }
 import ./state { database, State }
+import ./transfer { BadEndOfFile, length_of, read_file, read_to_end }
 
 const max_control_size = 64 << 10
 const max_line_size = 512
-const silence_after_empty_file = 2s
-
-// A client that doesn't count its bytes announces size 0, or at least this.
-const min_uncounted_size = 1_000_000_000_000
 
 // A job is held in memory until all of it has arrived, so only a few at once may be large.
 pub const max_small_job_size = 1 << 20
@@ -28,7 +25,7 @@ const time_for_large_job = 10m
 pub const accepted: [u8; 1] = [0]
 pub const refused: [u8; 1] = [1]
 
-type Malformed = bad_subcommand | control_file_too_large | bad_end_of_file
+type Malformed = bad_subcommand | control_file_too_large
 data Busy {}
 data NoRoomForUncounted { why: state.NoRoom }
 
@@ -48,6 +45,7 @@ pub fn receive_jobs(edit connection: listener.Connection, queue: Queue, sender: 
         fail end
       }
       Malformed(why) => "{why}"
+      BadEndOfFile(_) => "bad_end_of_file"
       Busy(_) => "too many large jobs are arriving"
       control.Malformed(why) => "{why}"
       assembly.Refusal(why) => "{why}"
@@ -69,44 +67,74 @@ fn receive_until_end(
 ) {
   loop {
     subcommand = ack_and_read_next(edit connection, arrived)
-    if not makes_job_large(subcommand, arrived) {
+    if makes_job_large(subcommand, arrived) {
+      receive_large_job(edit connection, edit arrived, subcommand, queue, sender)
+    } else {
       follow(edit connection, edit arrived, subcommand, queue, sender)
-      continue
     }
-
-    // A file that's going to be refused doesn't wait for a turn.
-    if subcommand is :data_file(size, _) and not is_counted(size) {
-      check_room_for_uncounted(sender)
-    }
-
-    // A large job waits for a slot, and keeps it for as long as its files are in memory.
-    slots.run_when_free("large jobs", () => large_jobs_at_once, 1m, max_per_tenant: 2, () => {
-      tasks.limit_waits(time_for_large_job, () => {
-        follow(edit connection, edit arrived, subcommand, queue, sender)
-
-        // A file that turns out to be empty doesn't make its job large.
-        if subcommand is :data_file(_, name) and arrived.files.get(name)?.size == 0 { return }
-        while not arrived.is_empty() {
-          next = ack_and_read_next(edit connection, arrived)
-          follow(edit connection, edit arrived, next, queue, sender)
-        }
-      })
-    }) else fail Busy {}
   }
 }
+
+// ## Large jobs
 
 fn makes_job_large(subcommand: Subcommand, arrived: Assembly) -> Bool {
-  // A file that's going to be refused for its size doesn't wait for a turn.
-  claim if result and subcommand is :data_file(size, name) and 0 < size < 1_000_000_000_000 {
-    assembly.would_fit(arrived.files, name, size)
+  :data_file(size, _) = subcommand else return false
+  match length_of(size) {
+    :counted(count) => count + arrived.size() > max_small_job_size
+    :uncounted(_) => true
   }
-
-  :data_file(size, name) = subcommand else return false
-  if not is_counted(size) { return true }
-  Int(size) <= arrived.room_for(name) and Int(size) + arrived.size() > max_small_job_size
 }
 
-fn is_counted(size: u64) -> Bool { 0 < size < min_uncounted_size }
+// Receives the rest of a job, from the subcommand that made it large. A turn and its time limit
+// last for just one call, so the job is finished here, and not by the connection's own loop.
+fn receive_large_job(
+  edit connection: listener.Connection,
+  edit arrived: Assembly,
+  first: Subcommand,
+  queue: Queue,
+  sender: addr.Addr,
+) {
+  // A file that's going to be refused for its size doesn't wait for a turn.
+  claim before take_turn(_) {
+    if first is :data_file(size, name) and 0 < size < 1_000_000_000_000 {
+      assembly.would_fit(old arrived.files, name, size)
+    }
+  }
+
+  // This spares a file the wait if it has no room now. The room may also go during the wait, so
+  // `follow` checks again.
+  if first is :data_file(size, name) { check_room_for_file(arrived, name, size, sender) }
+
+  take_turn(() => {
+    follow(edit connection, edit arrived, first, queue, sender)
+    if brought_empty_file(first, arrived) { return }
+    while not arrived.is_empty() {
+      next = ack_and_read_next(edit connection, arrived)
+      follow(edit connection, edit arrived, next, queue, sender)
+    }
+  })
+}
+
+fn take_turn<E>(receive: fn() fails E) fails E | Busy {
+  slots.run_when_free("large jobs", () => large_jobs_at_once, 1m, max_per_tenant: 2, () => {
+    tasks.limit_waits(time_for_large_job, receive)
+  }) else fail Busy {}
+}
+
+// A file of unknown size that turns out to be empty hasn't made its job large after all.
+fn brought_empty_file(subcommand: Subcommand, arrived: Assembly) -> Bool {
+  subcommand is :data_file(_, name) and arrived.files.get(name)?.size == 0
+}
+
+// ## Subcommands
+
+// Fails if a data file that's announced with this size is to be refused at its line.
+fn check_room_for_file(arrived: Assembly, name: FileName, size: u64, sender: addr.Addr) {
+  match length_of(size) {
+    :counted(count) => if count > arrived.room_for(name) { fail assembly.Refusal.too_large }
+    :uncounted(_) => check_room_for_uncounted(sender)
+  }
+}
 
 // Once a file of unknown size has ended, its client is no longer there to be refused.
 fn check_room_for_uncounted(sender: addr.Addr) fails NoRoomForUncounted {
@@ -192,14 +220,12 @@ fn follow(
       arrived.add_control(control.parse(name, read_file(edit connection, Int(size))))
     }
     :data_file(size, name) => {
-      room = arrived.room_for(name)
-      if is_counted(size) and i128(size) > room { fail assembly.Refusal.too_large }
-      if not is_counted(size) { check_room_for_uncounted(sender) }
+      check_room_for_file(arrived, name, size, sender)
       connection.send(accepted)
-      contents = if is_counted(size) {
-        read_file(edit connection, Int(size))
-      } else {
-        read_to_end(edit connection, room, may_be_empty: size == 0)
+      contents = match length_of(size) {
+        :counted(count) => read_file(edit connection, count)
+        :uncounted(may_be_empty) =>
+          read_to_end(edit connection, arrived.room_for(name), may_be_empty)
       }
 
       arrived.add_file(name, Frozen.of(contents))
@@ -219,69 +245,4 @@ fn save(job: Submission, queue: Queue, sender: addr.Addr) {
   })
 
   Log.line("accepted job {id} for {queue.name}")
-}
-
-// A client that couldn't read all of its file sends something other than 0 after it.
-fn read_file(edit connection: listener.Connection, size: Size) -> List<u8> {
-  // The file is exactly the next `size` bytes from the client, however they were split up.
-  claim if succeeds {
-    result.size == size and connection.consumed == old connection.consumed + result + [0]
-  }
-
-  contents = connection.read_exact(size)
-  if connection.read_exact(1) != [0] { fail Malformed.bad_end_of_file }
-  contents
-}
-
-// Reads a file whose size isn't known. If it may be empty, a lone 0 is the mark at its end.
-fn read_to_end(
-  edit connection: listener.Connection,
-  max_size: Int,
-  may_be_empty: Bool,
-) -> List<u8> {
-  // **Rules 1 and 7.** Only the client's close ends the file, and it keeps every byte. After a
-  // reset, a silence or a shutdown, the rest of it is missing. The one exception is an empty file's
-  // lone 0.
-  claim if succeeds {
-    (connection.consumed == old connection.consumed + result
-        and listener.Connection.read_some failed :closed)
-      or (may_be_empty
-        and result.size == 0
-        and connection.consumed == old connection.consumed + [0]
-        and last sends_no_more returned true)
-  }
-
-  // A lone 0 is kept as data only if the client was seen to send more.
-  claim if succeeds and may_be_empty and result == [0] { sends_no_more returned false }
-
-  var contents = List<u8>()
-  loop {
-    more = connection.read_some(64 << 10) catch :closed { return contents }
-    is_first_zero = contents.is_empty() and more == [0]
-    if may_be_empty and is_first_zero and sends_no_more(edit connection) { return [] }
-    if more.size > max_size - contents.size { fail assembly.Refusal.too_large }
-    contents.extend(more)
-  }
-}
-
-// Whether the client closes the connection or stays silent, as it does after an empty file.
-fn sends_no_more(edit connection: listener.Connection) -> Bool {
-  claim connection.consumed == old connection.consumed
-  claim if succeeds {
-    result
-      == (listener.Connection.wait_for_input_or(timeout: 2s) returned :timed_out
-        or listener.Connection.wait_for_input_or failed :closed)
-  }
-
-  outcome = connection.wait_for_input_or(
-    tasks.Notify(),
-    silence_after_empty_file,
-    () => false,
-  ) catch :closed {
-    return true
-  }
-
-  // The end of a large job's time looks like silence, but may cut it short.
-  if tasks.is_canceled() { fail listener.EndReason.idle }
-  outcome is :timed_out
 }
