@@ -4,7 +4,6 @@ import tasks
 import server/auth_throttle
 import server/config
 import server/listener
-import server/rules
 import server/store
 import ./assembly { Files, max_job_size }
 import ./collections { Collection }
@@ -16,7 +15,7 @@ import ./names
 import ./printout
 import ./queues { Name }
 import ./requests { cut_word }
-import ./state { CollectionId, database, NotHeld, Report, State }
+import ./state { change_even_when_full, CollectionId, database, NotHeld, Report, State }
 
 const max_line_size = 1_024
 
@@ -122,7 +121,6 @@ fn sign_in(edit connection: listener.Connection, tokens: config.Tokens) -> Text?
   none
 }
 
-// Printing is what makes room, so these changes have to work when the disk is full.
 fn run(edit connection: listener.Connection, printer: Str, edit spoken: Spoken, command: Command) {
   // **Rule 9.** What a printer says it speaks lasts until it says so again, and is what its jobs
   // are chosen and sent by.
@@ -165,11 +163,10 @@ fn run(edit connection: listener.Connection, printer: Str, edit spoken: Spoken, 
     :next(papers) => {
       // This comes first, since a change that fails or is stopped may still have picked a job.
       collection = Collection(printer)
-      offered = database.change(rules.no_caller(), (state, tx) => {
+      offered = change_even_when_full((state, tx) => {
         // A hold runs from the time of the change.
         claim before State.offer(_, _, _, _, now, _) { now == old tx.now }
 
-        tx.allow_when_full()
         state.offer(printer, papers, spoken, tx.now, collection.id)
       }) catch e {
         if e.had_no_effect() { collection.cancel() }
@@ -185,10 +182,9 @@ fn run(edit connection: listener.Connection, printer: Str, edit spoken: Spoken, 
       collection.finish()
     }
     :report(id, report) => {
-      damage.contain(id, () => database.change(rules.no_caller(), (state, tx) => {
+      damage.contain(id, () => change_even_when_full((state, tx) => {
         claim before State.report(_, _, _, _, now) { now == old tx.now }
 
-        tx.allow_when_full()
         state.report(printer, id, report, tx.now)
         if report is :done { tx.log_after_commit("job {id} was printed by {printer}") }
       }))

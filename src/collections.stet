@@ -1,9 +1,8 @@
 // A collection runs from a printer's NEXT until the spool has sent END.
 import clock { random_id }
 import tasks
-import server/rules
 import ./jobs { JobId }
-import ./state { CollectionId, State, database }
+import ./state { change_even_when_full, CollectionId, State, database }
 
 const time_between_tries = 1s
 
@@ -42,10 +41,9 @@ pub fn leave_time_to_print(printer: Str, collection: CollectionId, id: JobId) {
   }
 
   if not database.state().is_short_of_time(id, Clock.now()) { return }
-  database.change(rules.no_caller(), (state, tx) => {
+  change_even_when_full((state, tx) => {
     claim before State.renew(_, _, _, _, now) { now == old tx.now }
 
-    tx.allow_when_full()
     state.renew(printer, collection, id, tx.now)
   })
 }
@@ -63,8 +61,7 @@ fn give_up(printer: Str, collection: CollectionId) {
 fn free_job(printer: Str, collection: CollectionId) {
   claim if succeeds { State.free(_, printer, collection) returned _ }
 
-  database.change(rules.no_caller(), (state, tx) => {
-    tx.allow_when_full()
+  change_even_when_full((state, tx) => {
     if state.free(printer, collection) is some(id) {
       tx.log_after_commit("job {id} is free again, since {printer} didn't finish collecting it")
     }
@@ -104,9 +101,7 @@ pub fn keep_trying() {
 fn record(ending: Ending) {
   match ending.outcome {
     :failed => free_job(ending.printer, ending.collection)
-    :sent => database.change(rules.no_caller(), (state, tx) => {
-      tx.allow_when_full()
-      state.note_end_sent(ending.printer, ending.collection)
-    })
+    :sent =>
+      change_even_when_full((state, _) => state.note_end_sent(ending.printer, ending.collection))
   }
 }

@@ -1,10 +1,9 @@
 // Notices that a job's files have been damaged on disk, which shows only when they're read.
 import error
 import tasks
-import server/rules
 import server/store
 import ./jobs { JobId }
-import ./state { database, State }
+import ./state { change_even_when_full, database, State }
 
 const first_pause = 1s
 const longest_pause = 10m
@@ -18,9 +17,7 @@ pub fn note(id: JobId, failure: error.Error) {
   claim before State.drop_expired_hold(_, its_id, _) { its_id == id and failure.cause is :damaged }
 
   if failure.cause is not :damaged { return }
-  is_news = database.change(rules.no_caller(), (state, tx) => {
-    tx.allow_when_full()
-
+  is_news = change_even_when_full((state, tx) => {
     // A printer can't confirm a damaged job, so it may go on trying only until its time is up.
     state.drop_expired_hold(id, tx.now)
     state.mark_damaged(id)
@@ -83,10 +80,7 @@ fn check_again(id: JobId) {
   }
 
   store.read_state(database.state(), state => state.check_readable(id))
-  database.change(rules.no_caller(), (state, tx) => {
-    tx.allow_when_full()
-    state.clear_damage(id)
-  })
+  change_even_when_full((state, _) => state.clear_damage(id))
 
   Log.line("job {id} can be read again, so it isn't damaged")
 }

@@ -1,8 +1,7 @@
 // Catches up with jobs that were accepted before the spool knew languages.
 import tasks
-import server/rules
 import ./damage
-import ./state { database }
+import ./state { change_even_when_full, database }
 
 const time_between_tries = 10s
 
@@ -11,10 +10,7 @@ pub fn recognize_all() {
   var has_failed = false
   for id in database.state().unrecognized() {
     if database.state().is_damaged(id) { continue }
-    damage.contain(id, () => database.change(rules.no_caller(), (state, tx) => {
-      tx.allow_when_full()
-      state.recognize(id)
-    })) catch e {
+    damage.contain(id, () => change_even_when_full((state, _) => state.recognize(id))) catch e {
       if not has_failed {
         Log.line("can't tell yet which languages job {id} needs: {e}")
       }

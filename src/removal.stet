@@ -1,6 +1,5 @@
 // Carries out a request to remove jobs.
 import addr
-import server/rules
 import server/saved_state
 import ./damage
 import ./jobs { belongs_to, Job, JobId, Remover, Selector }
@@ -8,7 +7,7 @@ import ./legacy_text
 import ./names { User }
 import ./requests
 import ./selection { Order, read_order }
-import ./state { database, Removal, State }
+import ./state { change_even_when_full, database, Removal, State }
 
 spec fn is_named(job: Job, selectors: [Selector]) -> Bool {
   any selector in selectors {
@@ -170,10 +169,9 @@ fn try_to_remove(id: JobId, remover: Remover) -> Text {
 fn remove_job(id: JobId, remover: Remover) -> Removal {
   claim if succeeds { saved_state.Database.change returned _ }
 
-  database.change(rules.no_caller(), (state, tx) => {
+  change_even_when_full((state, tx) => {
     claim State.remove(id: id, remover: remover) returned _
 
-    tx.allow_when_full()
     outcome = state.remove(id, remover)
     if outcome is :removed { tx.log_after_commit("job {id} was removed") }
     outcome

@@ -3,6 +3,8 @@ part state/rules, state/files, state/accepting, state/needs, state/holders, stat
 part state/collecting, state/reports, state/deleting, state/damage
 
 import addr
+import error
+import server/rules
 import server/saved_state
 import server/store
 import ./assembly { Files, Submission }
@@ -54,6 +56,17 @@ pub type State {
 pub State is store.Tables
 
 pub const database = saved_state.Database<State>.new()
+
+// Printing and removing jobs is what makes room, so every change but accepting a job has to work
+// when the disk is full or memory is short.
+pub fn change_even_when_full<T: Copy + Owned, E: Copy + Owned>(
+  make_change: saved_state.Edit<State, T, E>,
+) -> T fails E | error.Error {
+  database.change(rules.no_caller(), (state, tx) => {
+    tx.allow_when_full()
+    make_change(edit state, edit tx)
+  })
+}
 
 pub fn State.new() -> State { State {} }
 
