@@ -4,18 +4,16 @@ import tasks
 import server/auth_throttle
 import server/config
 import server/listener
-import server/store
-import ./assembly { Files, max_job_size }
-import ./collections { Collection }
+import ./assembly { max_job_size }
+import ./collections { Attempt }
 import ./damage
-import ./feed { Part }
-import ./jobs { Job, JobId }
+import ./jobs { JobId }
 import ./languages { Language, Spoken }
 import ./names
-import ./printout
 import ./queues { Name }
 import ./requests { cut_word }
-import ./state { change_even_when_full, CollectionId, database, NotHeld, Report, State }
+import ./sending { send_job }
+import ./state { change_even_when_full, Collection, NotHeld, Report, State }
 
 const max_line_size = 1_024
 
@@ -125,188 +123,87 @@ fn run(edit connection: listener.Connection, printer: Str, edit spoken: Spoken, 
   // **Rule 9.** What a printer says it speaks lasts until it says so again, and is what its jobs
   // are chosen and sent by.
   claim spoken == if command is :speaks(stated) { Spoken.only(stated) } else { old spoken }
-  claim before State.offer(_, name, papers, its_spoken, _, _) {
+  claim before answer_next(_, name, papers, its_spoken) {
     name == printer and command == :next(papers) and its_spoken == old spoken
   }
 
-  claim before State.report(_, name, id, report, _) {
+  claim before answer_report(_, name, id, report) {
     name == printer and command == :report(id, report)
   }
 
-  claim before send_job(_, name, collection, its_spoken, id) {
-    name == printer
-      and its_spoken == old spoken
-      and State.offer(collection: collection) returned some(id)
-  }
-
-  // **Rule 12.** A job that isn't sent to its end is given up, and one that is sent is not.
-  claim before State.offer(_, _, _, _, _, id) {
-    any Collection.new(name) returned made { name == printer and made.id == id }
-  }
-
-  claim after Collection.new returned made {
-    after send_job failed { collections.give_up(printer, made.id) called }
-  }
-
-  claim Collection.new.calls.size <= 1
-  claim if send_job returned _ { succeeds }
-  claim if succeeds { collections.give_up never called }
-
-  // **Rule 5.** A collection is finished exactly when its job has been sent.
-  claim (Collection.finish called) == (send_job returned _)
+  // A NEXT is carried out once, and nothing fails after it.
+  claim answer_next.calls.size <= 1
+  claim if answer_next returned _ { succeeds }
 
   match command {
     :speaks(stated) => {
       spoken = :only(stated)
       connection.send("OK\n")
     }
-    :next(papers) => {
-      // This comes first, since a change that fails or is stopped may still have picked a job.
-      collection = Collection(printer)
-      offered = change_even_when_full((state, tx) => {
-        // A hold runs from the time of the change.
-        claim before State.offer(_, _, _, _, now, _) { now == old tx.now }
-
-        state.offer(printer, papers, spoken, tx.now, collection.id)
-      }) catch e {
-        if e.had_no_effect() { collection.cancel() }
-        fail e
-      }
-
-      id = offered else {
-        collection.cancel()
-        return connection.send("NONE\n")
-      }
-
-      send_job(edit connection, printer, collection.id, spoken, id)
-      collection.finish()
-    }
-    :report(id, report) => {
-      damage.contain(id, () => change_even_when_full((state, tx) => {
-        claim before State.report(_, _, _, _, now) { now == old tx.now }
-
-        state.report(printer, id, report, tx.now)
-        if report is :done { tx.log_after_commit("job {id} was printed by {printer}") }
-      }))
-
-      connection.send("OK\n")
-    }
+    :next(papers) => answer_next(edit connection, printer, papers, spoken)
+    :report(id, report) => answer_report(edit connection, printer, id, report)
   }
 }
 
-// This fails with NotHeld if the job is removed, or the printer gives it up, on the way.
-fn send_job(
-  edit connection: listener.Connection,
-  printer: Str,
-  collection: CollectionId,
-  spoken: Spoken,
-  id: JobId,
-) {
-  // The job is printed once, and to its end unless this fails.
-  claim printout.print.calls.size <= 1
-  claim if succeeds { printout.print returned _ }
-
-  // **Rule 9.**
-  claim before printout.print(_, _, its_spoken, _) { its_spoken == spoken }
-
-  // **Rule 12.** END has gone into the network, and not just into a buffer.
-  claim if succeeds {
-    last listener.Connection.send(_, bytes) returned _ and bytes == "END\n"
+fn answer_next(edit connection: listener.Connection, printer: Str, papers: [Name], spoken: Spoken) {
+  // **Rule 9.** A job is chosen for this printer, and that's the job that it's sent.
+  claim before State.offer(_, name, its_papers, its_spoken, _, _) {
+    name == printer and its_papers == papers and its_spoken == spoken
   }
 
-  claim if succeeds {
-    after listener.Connection.send returned _ { listener.Connection.flush returned _ }
+  claim before send_job(_, collection, its_spoken) {
+    collection.printer == printer
+      and its_spoken == spoken
+      and State.offer(collection: collection.id) returned some(collection.job)
   }
 
-  // **Rule 13.** END follows the last part, and is checked for this same NEXT.
-  claim if succeeds { send_end returned _ }
-  claim before send_end(_, name, its_collection, its_id) {
-    printout.print returned _ and name == printer and its_collection == collection and its_id == id
+  // **Rule 12.** A job that isn't sent to its end is given up, and one that is sent is not.
+  claim before State.offer(_, _, _, _, _, id) {
+    any Attempt.new(name) returned made { name == printer and made.id == id }
   }
 
-  // No other job's files are read for it.
-  claim before State.files(_, its_id) { its_id == id }
+  claim after Attempt.new returned made {
+    after send_job failed { collections.give_up(printer, made.id) called }
+  }
 
-  job = database.state().jobs.get(id) else fail NotHeld.gone
-  connection.reserve_memory(job.size())
-  found = store.read_state(database.state(), state => state.files(id)) catch e {
-    damage.note(id, e)
+  claim Attempt.new.calls.size <= 1
+  claim if send_job returned _ { succeeds }
+  claim if succeeds { collections.give_up never called }
+
+  // **Rule 5.** A collection is finished exactly when its job has been sent.
+  claim (Attempt.finish called) == (send_job returned _)
+
+  attempt = Attempt(printer)
+  offered = change_even_when_full((state, tx) => {
+    // A hold runs from the time of the change.
+    claim before State.offer(_, _, _, _, now, _) { now == old tx.now }
+
+    state.offer(printer, papers, spoken, tx.now, attempt.id)
+  }) catch e {
+    if e.had_no_effect() { attempt.cancel() }
     fail e
   }
 
-  files = found else fail NotHeld.gone
-
-  connection.send("JOB {id} {job.paper.name}\n")
-  _ = printout.print(job, files, spoken, Clock.now(), fed => {
-    claim if succeeds {
-      send_part.calls.size == 1 and send_part(part: fed.part) returned _
-    }
-
-    // **Rule 5.** Each part waits for a new check that the job is still this collection's.
-    claim before send_part(_, _) { collections.check(printer, collection, id) returned _ }
-
-    collections.check(printer, collection, id)
-    send_part(edit connection, fed.part)
-    _ = tasks.yield_now()
-  })
-
-  send_end(edit connection, printer, collection, id)
-}
-
-// `send` holds bytes back if the agent's next line has already arrived, so this flushes twice.
-fn send_end(
-  edit connection: listener.Connection,
-  printer: Str,
-  collection: CollectionId,
-  id: JobId,
-) {
-  // **Rules 5 and 13.** The check comes after all that can wait: the parts going into the network,
-  // and then the printer's time being saved.
-  claim before collections.leave_time_to_print(_, _, _) { listener.Connection.flush returned _ }
-  claim before listener.Connection.send(_, _) {
-    collections.leave_time_to_print(printer, collection, id) returned _
-      and after collections.leave_time_to_print returned _ {
-        collections.check(printer, collection, id) returned _
-      }
+  job = offered else {
+    attempt.cancel()
+    return connection.send("NONE\n")
   }
 
-  connection.flush()
-  collections.leave_time_to_print(printer, collection, id)
-  collections.check(printer, collection, id)
-  connection.send("END\n")
-  connection.flush()
+  send_job(edit connection, Collection { printer, id: attempt.id, job }, spoken)
+  attempt.finish()
 }
 
-spec fn is_sheet_sent(sheet: [u8]) -> Bool {
-  listener.Connection.send.calls.size == 1
-    and any listener.Connection.send(_, bytes) returned _ { bytes == "PAGE {sheet.size}\n" + sheet }
-}
-
-fn send_part(edit connection: listener.Connection, part: Part) {
-  // A part is sent once, as its line in the protocol and then exactly its bytes.
-  claim if succeeds {
-    match part {
-      :cover(text) => is_sheet_sent(text.bytes)
-      :page(heading, body) =>
-        is_sheet_sent(heading + body.rows.flat_map(row => row.printed + ['\n']))
-      :file(language, bytes) => listener.Connection.send.calls.size == 2
-        and (any listener.Connection.send(_, line) returned _ {
-          line == "FILE {language.name} {bytes.size}\n"
-        })
-        and (last listener.Connection.send(_, sent) returned _ and sent == bytes)
-    }
+fn answer_report(edit connection: listener.Connection, printer: Str, id: JobId, report: Report) {
+  claim before State.report(_, name, its_id, its_report, _) {
+    name == printer and its_id == id and its_report == report
   }
 
-  match part {
-    :cover(text) => send_sheet(edit connection, text)
-    :page(heading, body) => send_sheet(edit connection, concat([heading, body.bytes()]))
-    :file(language, bytes) => {
-      connection.send("FILE {language.name} {bytes.size}\n")
-      connection.send(bytes)
-    }
-  }
-}
+  damage.contain(id, () => change_even_when_full((state, tx) => {
+    claim before State.report(_, _, _, _, now) { now == old tx.now }
 
-fn send_sheet(edit connection: listener.Connection, bytes: [u8]) {
-  connection.send(concat(["PAGE {bytes.size}\n", bytes]))
+    state.report(printer, id, report, tx.now)
+    if report is :done { tx.log_after_commit("job {id} was printed by {printer}") }
+  }))
+
+  connection.send("OK\n")
 }

@@ -1,24 +1,23 @@
 // A collection runs from a printer's NEXT until the spool has sent END.
 import clock { random_id }
 import tasks
-import ./jobs { JobId }
-import ./state { change_even_when_full, CollectionId, State, database }
+import ./state { change_even_when_full, Collection, CollectionId, database, State }
 
 const time_between_tries = 1s
 
-// One that's dropped before it's finished has failed, even if a panic or a limit dropped it.
-pub unique type Collection { printer: Text, pub readonly id: CollectionId }
+// A NEXT that's being answered. It's made before a job is picked, since a change that fails or is
+// stopped may still have picked one. One that's dropped before it's finished has failed, even if a
+// panic or a limit dropped it.
+pub unique type Attempt { printer: Text, pub readonly id: CollectionId }
   cleanup give_up(printer, id)
 
-pub fn Collection.new(printer: Str) -> Collection {
-  Collection { printer, id: random_id(Int.max_value()) }
-}
+pub fn Attempt.new(printer: Str) -> Attempt { Attempt { printer, id: random_id(Int.max_value()) } }
 
 // Call this if no job was picked.
-pub fn Collection.cancel(take self) { @cancel_cleanup() }
+pub fn Attempt.cancel(take self) { @cancel_cleanup() }
 
 // Call this once END has been sent. It doesn't wait, so nothing can stop it halfway.
-pub fn Collection.finish(take self) {
+pub fn Attempt.finish(take self) {
   claim Endings.add(old @printer, old @id, :sent) called
 
   Endings.add(@printer, @id, :sent)
@@ -26,25 +25,25 @@ pub fn Collection.finish(take self) {
 }
 
 // Fails unless the printer still has the job by this collection.
-pub fn check(printer: Str, collection: CollectionId, id: JobId) {
-  claim succeeds == (State.check_collector(_, printer, collection, id) returned _)
+pub fn check(collection: Collection) {
+  claim succeeds == (State.check_collector(_, collection) returned _)
 
-  database.state().check_collector(printer, collection, id)
+  database.state().check_collector(collection)
 }
 
 // Call this before END, so that the printer's time to print is on disk by then.
-pub fn leave_time_to_print(printer: Str, collection: CollectionId, id: JobId) {
+pub fn leave_time_to_print(collection: Collection) {
   // **Rule 5.**
   claim if succeeds {
-    State.is_short_of_time(id: id) returned false
-      or State.renew(_, printer, collection, id, _) returned _
+    State.is_short_of_time(id: collection.job) returned false
+      or State.renew(_, collection, _) returned _
   }
 
-  if not database.state().is_short_of_time(id, Clock.now()) { return }
+  if not database.state().is_short_of_time(collection.job, Clock.now()) { return }
   change_even_when_full((state, tx) => {
-    claim before State.renew(_, _, _, _, now) { now == old tx.now }
+    claim before State.renew(_, _, now) { now == old tx.now }
 
-    state.renew(printer, collection, id, tx.now)
+    state.renew(collection, tx.now)
   })
 }
 

@@ -16,15 +16,16 @@ import ./lpd
 import ./old_jobs
 import ./queues { Queue }
 import ./removal
+import ./sending
 import ./state { database, State }
 
 // Whatever is added later, only a printer's agent is given a job's files, or takes or confirms a
 // job.
-claim never uses State.files except [agents.send_job]
+claim never uses State.files except [sending.send_job]
 claim never uses State.read_file except [State.files, State.first_chunks]
 claim never uses State.first_chunks except [State.recognize]
-claim never uses State.offer except [agents.run]
-claim never uses State.report except [agents.run]
+claim never uses State.offer except [agents.answer_next]
+claim never uses State.report except [agents.answer_report]
 claim never uses State.free except [collections.free_job]
 claim never uses State.renew except [collections.leave_time_to_print]
 claim never uses State.note_end_sent except [collections.record]
@@ -33,7 +34,9 @@ claim never uses State.drop_expired_hold except [damage.note]
 claim never uses State.clear_damage except [damage.check_again]
 claim never uses State.remove except [removal.remove_jobs]
 claim never uses State.delete except [State.report, State.remove]
-claim never uses agents.send_job except [agents.run]
+claim never uses sending.send_job except [agents.answer_next]
+claim never uses agents.answer_next except [agents.run]
+claim never uses agents.answer_report except [agents.run]
 claim never uses agents.run except [agents.handle_connection]
 
 // A print spool. Clients send jobs by LPD, and printer agents collect them.

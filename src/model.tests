@@ -4,7 +4,7 @@ import ./languages { Spoken }
 import ./names
 import ./queues
 import ./samples { add_job, desk }
-import ./state { Report, State }
+import ./state { Collection, Report, State }
 
 type Printer = hall | attic
 type Stock = a4 | letter
@@ -99,13 +99,14 @@ test "the spool agrees with a plain list" (steps: List<Step>) {
         ask = asked.size - asks_ago
         printer = asked.get(ask) else continue
         for edit entry in model {
+          collection = Collection { printer: printer.name, id: ask, job: entry.id }
           if entry.ask != ask or entry.printer is none {
-            expect spool.check_collector(printer.name, ask, entry.id) fails :not_yours
+            expect spool.check_collector(collection) fails :not_yours
             continue
           }
 
-          if spool.is_short_of_time(entry.id, now) { spool.renew(printer.name, ask, entry.id, now) }
-          spool.check_collector(printer.name, ask, entry.id)
+          if spool.is_short_of_time(entry.id, now) { spool.renew(collection, now) }
+          spool.check_collector(collection)
           entry.ask = none
           if entry.free_at < minute + 9 { entry.free_at = minute + 10 }
         }

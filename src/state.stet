@@ -32,6 +32,9 @@ pub type CollectionId = Int
 // A job that a printer was given, and the NEXT that picked it.
 data Pick { collection: CollectionId, job: JobId }
 
+// One printer's collection of one job, from its NEXT until the spool has sent END.
+pub data Collection { printer: Text, id: CollectionId, job: JobId }
+
 // Why a job is being deleted, and at whose word.
 type Exit = confirmed(printer: Text) | removed(Remover)
 

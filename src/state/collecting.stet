@@ -38,20 +38,19 @@ pub fn State.is_short_of_time(self, id: JobId, now: Moment) -> Bool {
 }
 
 // Starts the printer's time again, if it's still collecting this job.
-pub fn State.renew(edit self, printer: Str, collection: CollectionId, id: JobId, now: Moment)
-    fails NotHeld {
-  claim succeeds
-    == (old @jobs.row(id) is not none and (old self).is_held_for(id, printer, collection))
+pub fn State.renew(edit self, collection: Collection, now: Moment) fails NotHeld {
+  claim succeeds == (old self).is_current(collection)
   claim if succeeds {
-    @is_held_by(id, printer) and @holds.row(id)?.until == some(now + 10m)
+    @is_held_by(collection.job, collection.printer)
+      and @holds.row(collection.job)?.until == some(now + 10m)
   }
 
   claim if fails { identical(self, old self) }
   claim identical(self, State { ..old self, holds: @holds })
-    and @holds.differs_only_at(old @holds, id)
+    and @holds.differs_only_at(old @holds, collection.job)
 
-  @check_collector(printer, collection, id)
-  @holds.put(id, Hold.for_printing(printer, now))
+  @check_collector(collection)
+  @holds.put(collection.job, Hold.for_printing(collection.printer, now))
 }
 
 // The printer still holds the job after END, so its pick has to go, or the job would count as being

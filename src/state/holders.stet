@@ -18,6 +18,11 @@ spec fn State.is_held_for(self, id: JobId, printer: Str, collection: CollectionI
   @is_held_by(id, printer) and @picks.row(printer) == some(Pick { collection, job: id })
 }
 
+spec fn State.is_current(self, collection: Collection) -> Bool {
+  @jobs.row(collection.job) is not none
+    and @is_held_for(collection.job, collection.printer, collection.id)
+}
+
 spec fn State.is_held_by(self, id: JobId, printer: Str) -> Bool {
   @holds.row(id) is some(hold) and hold.printer == some(printer)
 }
@@ -67,10 +72,11 @@ fn State.check_holder(self, printer: Str, id: JobId) fails NotHeld {
   if not @is_holder(id, printer) { fail NotHeld.not_yours }
 }
 
-pub fn State.check_collector(self, printer: Str, collection: CollectionId, id: JobId)
-    fails NotHeld {
-  claim succeeds == (@jobs.row(id) is not none and @is_held_for(id, printer, collection))
+// Fails unless the printer still has the job by this collection.
+pub fn State.check_collector(self, collection: Collection) fails NotHeld {
+  claim succeeds == @is_current(collection)
 
-  @check_holder(printer, id)
-  if @picks.get(printer) != some(Pick { collection, job: id }) { fail NotHeld.not_yours }
+  @check_holder(collection.printer, collection.job)
+  pick = Pick { collection: collection.id, job: collection.job }
+  if @picks.get(collection.printer) != some(pick) { fail NotHeld.not_yours }
 }
