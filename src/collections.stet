@@ -88,7 +88,9 @@ fn Backlog.add(edit self, printer: Str, collection: CollectionId, outcome: Outco
 
 fn Backlog.next(edit self) -> Ending? { @endings.pop_front() }
 
-pub fn keep_trying() {
+// Tells the store of each collection that has reached END, and of each failed one whose job
+// couldn't be freed at once. One that can't be recorded is tried again.
+pub fn record_endings() {
   while added.wait_for_item(() => Endings.next()) is :ok(ending) {
     record(ending) catch _ {
       Endings.add(ending.printer, ending.collection, ending.outcome)

@@ -13,7 +13,7 @@ import ./agents
 import ./collections
 import ./damage
 import ./lpd
-import ./old_jobs
+import ./old_job_languages
 import ./queues { Queue }
 import ./removal
 import ./sending
@@ -72,7 +72,9 @@ fn serve_agents(address: net.Address, tokens: config.Tokens) {
     connection => agents.handle_connection(edit connection, tokens),
     (_, _) => {},
     background: () => {
-      _ = tasks.all(old_jobs.keep_trying, collections.keep_trying, damage.keep_checking)
+      _ = tasks.all(
+        old_job_languages.retry_until_recognized, collections.record_endings, damage.keep_checking,
+      )
     },
   )
   if not has_listened { tasks.quit(1) }
@@ -87,7 +89,7 @@ fn main() {
   data: Path = options.data?.path() else "data"
   with saved_state.Store = saved_state_disk.open_in(database, data, state.options) {
     database.upkeep().run(() => {
-      old_jobs.recognize_all()
+      old_job_languages.recognize_all()
       _ = tasks.all(
         () => serve_clients(options.listen, options.queue),
         () => serve_agents(options.agents, tokens),

@@ -1,4 +1,4 @@
-// Catches up with jobs that were accepted before the spool knew languages.
+// Works out which languages a job needs, if it was accepted before the spool knew languages.
 import tasks
 import ./damage
 import ./state { change_even_when_full, database }
@@ -21,7 +21,7 @@ pub fn recognize_all() {
 }
 
 // A store that starts on a full disk refuses every change until some room is made.
-pub fn keep_trying() {
+pub fn retry_until_recognized() {
   while not database.state().unrecognized().is_empty()
       and tasks.sleep(time_between_tries) is :woke {
     recognize_all()
