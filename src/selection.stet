@@ -209,6 +209,16 @@ fn owner_end(owners: Owners, operands: [u8]) -> Size? {
     }
   }
 
+  // No name ends inside a word, or takes in the number at the end.
+  claim every end in 1..operands.size {
+    if result is some(found)
+        and requests.is_word(operands[..end])
+        and operands[end] == ' '
+        and operands[end + 1..].to_u64() is not none {
+      found == end
+    }
+  }
+
   for end in reverse 1..min(operands.size, max_name_size) + 1 {
     can_end = if operands.get(end) is some(next) {
       next.is_space()
