@@ -1,20 +1,49 @@
-// These tests run the real main on a simulated network, disk and clock.
-import random
-import sim
+// These tests run the real main on a simulated network, disk and clock. scenes/ has their helpers.
 import server/scenarios {
   checkpoint, close, connect_to, kill, power_loss, send_sigterm, set_disk_fault, start, wait,
-  write_bytes, write_bytes_until,
+  write_bytes,
 }
-import ./clients {
-  announce, begin, is_acked, is_refused, next_job, request, say, send_control, send_data, sign_in,
-  sign_in_speaking, stays_silent, submit, submit_files,
+import ./scenes/clients {
+  announce, begin, hang_up, is_acked, is_refused, pdf, request, send_control, send_data,
+  stays_silent, submit, submit_as, submit_files, submit_from,
 }
+import ./scenes/disk {
+  damage_on_disk, edit_tables, garbled, submit_damaged_pdf_and_two_more, text_of_job,
+}
+import ./scenes/listings { is_listed, is_queued, listed_for, numbers_listed_for, status_lines }
+import ./scenes/printers {
+  ask_without_reading, begin_large_job, collect_for_14_minutes, large, next_job, read_on, say,
+  sign_in, sign_in_hall_again, sign_in_speaking,
+}
+import ./scenes/replies { file_part, job_of, large_job_ending, one_line, raw_job }
 
 with scenarios
 
-fn with_server(scenario: fn()) { scenarios.run(main, settings: clients.settings, scenario) }
+const settings: List<Str> = [
+  "PRINTERS=hall:hall-0123456789abcdef,attic:attic-0123456789abcdef", "--listen", "127.0.0.1:8090",
+  "--agents", "127.0.0.1:9515", "--queue", "lp=a4", "--queue", "tags=labels:20x10",
+]
 
-fn is_queued(count: Int) -> Bool { request(4, "lp").count("[job ") == count }
+fn with_server(scenario: fn()) { scenarios.run(main, settings: settings, scenario) }
+
+// The program wrote this folder before it knew languages, and only its spare room is left out. Job
+// 1 prints the PDF on lp, and job 2 prints "^XA^XZ" and "hello\n" on tags, all as `f`.
+const old_data = embed "old_data/"
+
+// The build that wrote `old_data` wrote this folder too. In this one, jobs 1 and 2 each print a PDF
+// on lp, and job 1's has 5 KB.
+const old_long_pdf = embed "old_long_pdf/"
+
+fn with_data(folder: [(Str, [u8])], scenario: fn()) {
+  paths = folder.map(((name, _)) => "data/{name}")
+  var files = List<(Str, [u8])>()
+  for position, (_, bytes) in folder { files.push((paths[position], bytes)) }
+  scenarios.run(main, settings: settings, files: files, scenario)
+}
+
+fn has_restarted(since: scenarios.Checkpoint) -> Bool { since.output().contains("listening") }
+
+const every_language = "text pdf pcl pclxl zpl raw postscript cif dvi plot ditroff troff raster"
 
 test "a new queue is empty, and one that wasn't set up is unknown" {
   with_server(() => {
@@ -377,23 +406,6 @@ test "a 0 isn't taken for an empty file when a large job's time runs out just af
 
 // ## Printing
 
-// What a printer is sent for a job of one short line.
-fn one_line(id: Int, line: Str, paper: Str = "a4") -> Text {
-  "JOB {id} {paper}\nPAGE {line.size + 1}\n{line}\nEND\n"
-}
-
-fn raw_job(id: Int, contents: [u8]) -> Text {
-  "JOB {id} a4\nFILE raw {contents.size}\n{contents.utf8_lossy()}END\n"
-}
-
-// The slow disk makes the agent stop reading before the job begins, so most of it is held up.
-fn ask_without_reading(printer: Str, lines: Str = "NEXT a4\n") {
-  set_disk_fault(:slow(1s))
-  expect write_bytes(printer, lines, 100ms).bytes().is_empty()
-  set_disk_fault(:ok)
-  wait(5s)
-}
-
 test "a printer gets the oldest job for its paper" {
   with_server(() => {
     expect submit("tags", 1, "Pann\nfdf\n", "tag")
@@ -498,8 +510,7 @@ test "a printer that's slow to read its job isn't sent the rest, once another ha
     ask_without_reading("hall")
 
     // On a second connection, the printer changes its paper, and so gives the job up.
-    connect_to("hall-again", 9515)
-    expect say("hall-again", "HELLO hall-0123456789abcdef") == "OK\n"
+    sign_in_hall_again()
     expect say("hall-again", "NEXT letter") == "NONE\n"
     expect say("attic", "NEXT a4").ends_with("x\nEND\n")
     expect write_bytes("hall", "", 10s).bytes().ends_with("x\nERR not_yours\n")
@@ -535,23 +546,12 @@ test "an agent gets nothing without a token, and a bad command closes its connec
 
 // ## Languages
 
-const pdf = "%PDF-1.4\n"
-
-fn file_part(language: Str, contents: Str) -> Text { "FILE {language} {contents.size}\n{contents}" }
-
 test "a recognized file is never paginated, and each copy is one raw part" {
   contents = each(pdf, "\u{4}%!PS\n", "\u{1b}Ehi\u{1b}E", "^XA^XZ", "\u{1b}%-12345X")
   with_server(() => {
     expect submit("lp", 1, "Pann\nW5\nI2\nfdf\nfdf\nldf\n", contents)
     expect next_job() == "JOB 1 a4\n{file_part("raw", contents).repeat(3)}END\n"
   })
-}
-
-const every_language = "text pdf pcl pclxl zpl raw postscript cif dvi plot ditroff troff raster"
-
-fn job_of(id: Int, parts: [(Str, Str)], paper: Str = "a4") -> Text {
-  body = parts.map(((language, contents)) => file_part(language, contents)).join("")
-  "JOB {id} {paper}\n{body}END\n"
 }
 
 test "a printer that says what it speaks gets each recognized file in its language" {
@@ -664,17 +664,6 @@ test "SPEAKS lasts for one connection, and a bad line leaves the printer its job
   })
 }
 
-// The program wrote this folder before it knew languages, and only its spare room is left out. Job
-// 1 prints the PDF on lp, and job 2 prints "^XA^XZ" and "hello\n" on tags, all as `f`.
-const old_data = embed "old_data/"
-
-fn with_data(folder: [(Str, [u8])], scenario: fn()) {
-  paths = folder.map(((name, _)) => "data/{name}")
-  var files = List<(Str, [u8])>()
-  for position, (_, bytes) in folder { files.push((paths[position], bytes)) }
-  scenarios.run(main, settings: clients.settings, files: files, scenario)
-}
-
 test "jobs from before the spool knew languages are recognized at each start" {
   with_data(old_data, () => {
     for _ in 0..2 {
@@ -785,28 +774,6 @@ test "a reason is trimmed, cleaned and cut, and is listed under its job even whi
 
 // ## Failed collections
 // A scene can't reset a connection or close one side of it, so test/run.py has those cases.
-
-// This is more than a scene's network holds for an agent that isn't reading.
-fn large() -> Text { "x".repeat(200_000) }
-
-fn begin_large_job() {
-  expect submit("lp", 1, "Pann\nldf\n", large())
-  for printer in ["hall", "attic"] { sign_in(printer) }
-  ask_without_reading("hall")
-}
-
-// Closes the connection, and gives the spool a moment to notice.
-fn hang_up(agent: Str) {
-  close(agent)
-  wait(100ms)
-}
-
-fn sign_in_hall_again() {
-  connect_to("hall-again", 9515)
-  expect say("hall-again", "HELLO hall-0123456789abcdef") == "OK\n"
-}
-
-fn is_listed(status: Str) -> Bool { request(4, "lp").contains("ann: {status} ") }
 
 test "a job whose collection is cut off keeps its place, and is next sent whole" {
   with_server(() => {
@@ -954,23 +921,6 @@ test "another of a printer's connections can end without freeing the job that it
 // ## Keeping a job while it's collected
 // A scene's agent can't read slowly, so these move the clock while it waits. slow/slow_agent.py
 // takes the real time.
-
-fn read_on(agent: Str) -> Text { write_bytes(agent, "", 10s).bytes().utf8_lossy() }
-
-// What an agent is sent if it loses the large job during its one part.
-fn large_job_ending(error: Str) -> Text { "JOB 1 a4\n{file_part("raw", large())}ERR {error}\n" }
-
-fn collect_for_14_minutes(busy_lines: Size) {
-  expect submit("lp", 1, "Pann\nldf\n", large())
-  for printer in ["hall", "attic"] { sign_in(printer) }
-  ask_without_reading("hall", "NEXT a4\n" + "BUSY 1\n".repeat(busy_lines))
-  for _ in 0..7 {
-    scenarios.move_clock(2m)
-    expect say("attic", "NEXT a4") == "NONE\n" and is_listed("active, on hall")
-  }
-
-  expect read_on("hall") == raw_job(1, large()) + "OK\n".repeat(busy_lines)
-}
 
 test "a printer keeps its job while it's collecting, and its lines are answered afterward" {
   with_server(() => {
@@ -1181,10 +1131,6 @@ test "a user who has no job left doesn't remove those of a shorter name" {
   })
 }
 
-fn submit_from(owners: [(Int, Str)]) {
-  for (number, owner) in owners { expect submit("lp", number, "P{owner}\nfdf\n", "text") }
-}
-
 const spaced_owners: List<(Int, Str)> = [(1, "Ann"), (2, "Ann Lee"), (3, "Room 12"), (12, "Bob")]
 
 test "a listing picks a user whose name has spaces" {
@@ -1273,18 +1219,6 @@ test "whoever has jobs, listings and root pick one owner by a whole name, or els
   })
 }
 
-// Sends a job from each of these users, numbered from 1.
-fn submit_as(owners: [List<u8>]) {
-  for done, owner in owners {
-    expect submit("lp", done + 1, concat(["P", owner, "\nfdf\n"]), "text")
-  }
-}
-
-// The owner and number of each job in a short listing.
-fn listed_for(list: [u8]) -> List<Text> {
-  request(3, concat(["lp ", list])).lines()[1..].map(line => line.words().list()[1..3].join(" "))
-}
-
 test "names that are shown alike are still different owners, even after a restart" {
   // These are Šimek and Žimek in Windows-1252.
   (first, second) = (concat([[0x8a], "imek"]), concat([[0x8e], "imek"]))
@@ -1363,10 +1297,6 @@ test "a name picks the jobs that were sent with the same characters, and no othe
   })
 }
 
-fn numbers_listed_for(list: [u8]) -> List<Text> {
-  request(4, concat(["lp ", list])).split_text("[job ").list()[1..].map(rest => copy rest[..3])
-}
-
 test "a removal is carried out in full, even if its client doesn't wait for a reply" {
   with_server(() => {
     for number in 1..=5 { expect submit("lp", number, "Pann\nfdf\n", "text") }
@@ -1416,49 +1346,6 @@ test "a job that's removed while it's being sent stops after the current page" {
 
 // ## Damaged jobs
 
-// Replaces a text in the store's tables with another of the same size.
-fn edit_tables(text: [u8], replacement: [u8]) {
-  expect scenarios.main_host().edit_disk(disk => {
-    var was_found = false
-    for path, edit contents in disk.files {
-      at = contents.find_bytes(text) else continue
-      if not path.ends_with(".table") { continue }
-      for offset, byte in replacement { contents[at + offset] = byte }
-      was_found = true
-    }
-
-    was_found
-  })
-}
-
-fn garbled(text: Str) -> Text { "!{text[1..]}" }
-
-// Stops the spool, changes a byte of each of these texts in the store's tables, and starts it.
-fn damage_on_disk(texts: [Text]) {
-  // The store stops a task that reads a damaged row with a panic, and the spool keeps trying them.
-  if not texts.is_empty() { sim.allow_panics(100) }
-
-  // This job pushes the others' files out of the log, and into the tables.
-  expect submit("tags", 999, "Pcy\nldf\n", large())
-  wait(1m)
-  send_sigterm()
-  for text in texts { edit_tables(text, garbled(text)) }
-  start([])
-}
-
-fn status_lines() -> List<Text> {
-  request(4, "lp")
-    .lines()
-    .filter(line => line.contains("[job "))
-    .map(line => copy line.cut('[').0.trim())
-}
-
-fn submit_damaged_pdf_and_two_more() {
-  expect submit("lp", 1, "Pann\nfdf\n", "{pdf}{large()}the middle{large()}")
-  for number in 2..=3 { expect submit("lp", number, "Pbob\nfdf\n", "hello\n") }
-  damage_on_disk(["the middle"])
-}
-
 test "a damaged job is kept and passed over, and the jobs behind it are printed" {
   with_server(() => {
     submit_damaged_pdf_and_two_more()
@@ -1502,14 +1389,6 @@ test "a damaged job is found again after a restart, and is printed once its tabl
     start([])
     expect next_job() == raw_job(1, contents) and say("hall", "DONE 1") == "OK\n"
   })
-}
-
-// Smaller files share a block of the store's, and are damaged together. This one won't compress, so
-// its text can be found there.
-fn text_of_job(id: Int) -> Text {
-  var rng = random.new(u64(id)), text = ""
-  for _ in 0..5_000 { text.push_char(Char(u8('#' + rng.below(90)))) }
-  text
 }
 
 data Stored { is_damaged: Bool, is_up_for_removal: Bool }
@@ -1562,10 +1441,6 @@ test "whichever jobs are damaged, and whoever finds that, just the others are pr
     expect status_lines().all(line => line.ends_with(", damaged"))
   })
 }
-
-// The same build wrote this as `old_data`. Jobs 1 and 2 each print a PDF on lp, and job 1's has 5
-// KB.
-const old_long_pdf = embed "old_long_pdf/"
 
 test "a damaged job from before the spool knew languages doesn't keep it from starting" {
   with_data(old_long_pdf, () => {
@@ -1734,8 +1609,7 @@ test "a printer that rejects a job while it and another ask for work doesn't get
   with_server(() => {
     expect submit("lp", 1, "Pann\nfdf\n", "text") and next_job() == one_line(1, "text")
     sign_in("attic")
-    connect_to("hall-again", 9515)
-    expect say("hall-again", "HELLO hall-0123456789abcdef") == "OK\n"
+    sign_in_hall_again()
     lines = [("hall", "REJECT 1 no"), ("hall-again", "NEXT a4"), ("attic", "NEXT a4")]
     replies = simulate(only: [], () => tasks.map(lines, ((agent, line)) => say(agent, line)))
 
@@ -1774,8 +1648,6 @@ test "if a collection fails as two printers ask for work, just one of them ends 
     }
   })
 }
-
-fn has_restarted(since: scenarios.Checkpoint) -> Bool { since.output().contains("listening") }
 
 test "whatever ends a collection before END, even a panic, its job is freed" {
   with_server(() => {

@@ -1,10 +1,7 @@
-// The server and its clients, for the tests in main.tests.
-import server/scenarios { close, connect_to, write_bytes }
+// Plays LPD clients.
+import server/scenarios { close, wait, write_bytes }
 
-pub const settings: List<Str> = [
-  "PRINTERS=hall:hall-0123456789abcdef,attic:attic-0123456789abcdef", "--listen", "127.0.0.1:8090",
-  "--agents", "127.0.0.1:9515", "--queue", "lp=a4", "--queue", "tags=labels:20x10",
-]
+pub const pdf = "%PDF-1.4\n"
 
 // Sends an LPD request that's a single line, and returns the reply.
 pub fn request(code: u8, operands: [u8]) -> Text {
@@ -65,25 +62,19 @@ pub fn submit_files(queue: Str, number: Int, lines: Str, files: [Str]) {
   close("ann")
 }
 
-// Sends a line on an agent's connection, and returns the reply.
-pub fn say(agent: Str, line: Str) -> Text {
-  write_bytes(agent, "{line}\n", 10s).bytes().utf8_lossy()
+pub fn submit_from(owners: [(Int, Str)]) {
+  for (number, owner) in owners { expect submit("lp", number, "P{owner}\nfdf\n", "text") }
 }
 
-// Opens a new connection, which has the printer's name.
-pub fn sign_in(printer: Str) {
-  connect_to(printer, 9515)
-  expect say(printer, "HELLO {printer}-0123456789abcdef") == "OK\n"
+// Sends a job from each of these users, numbered from 1.
+pub fn submit_as(owners: [List<u8>]) {
+  for done, owner in owners {
+    expect submit("lp", done + 1, concat(["P", owner, "\nfdf\n"]), "text")
+  }
 }
 
-// What the printer "hall" is sent when it calls in with A4 paper.
-pub fn next_job() -> Text {
-  sign_in("hall")
-  say("hall", "NEXT a4")
-}
-
-// Like `sign_in`, for a printer that then says what it speaks.
-pub fn sign_in_speaking(printer: Str, languages: Str) {
-  sign_in(printer)
-  expect say(printer, "SPEAKS {languages}") == "OK\n"
+// Closes the connection, and gives the spool a moment to notice.
+pub fn hang_up(connection: Str) {
+  close(connection)
+  wait(100ms)
 }
