@@ -15,7 +15,7 @@ import ./scenes/printers {
   ask_without_reading, begin_large_job, collect_for_14_minutes, large, next_job, read_on, say,
   sign_in, sign_in_hall_again, sign_in_speaking,
 }
-import ./scenes/replies { file_part, job_of, large_job_ending, one_line, raw_job }
+import ./scenes/replies { file_part, job_reply, one_line, raw_job }
 
 with scenarios
 
@@ -559,12 +559,12 @@ test "a printer that says what it speaks gets each recognized file in its langua
   with_server(() => {
     submit_files("lp", 1, "W5\nI2\nf0\nf0\nf1\nf2\nf3\n", [pdf, postscript, pcl, zpl])
     sign_in_speaking("hall", "pdf postscript pcl zpl")
-    expect say("hall", "NEXT a4") == job_of(1, [
-      ("pdf", pdf),
-      ("pdf", pdf),
-      ("postscript", postscript),
-      ("pcl", pcl),
-      ("zpl", zpl),
+    expect say("hall", "NEXT a4") == job_reply(1, [
+      file_part("pdf", pdf),
+      file_part("pdf", pdf),
+      file_part("postscript", postscript),
+      file_part("pcl", pcl),
+      file_part("zpl", zpl),
     ])
   })
 }
@@ -586,7 +586,7 @@ test "a file that begins with PJL comes whole, in the language that it enters" {
     sign_in_speaking("hall", every_language)
     for done, (format, contents, language) in cases {
       submit_files("lp", 1, "{format}0\n", [contents])
-      expect say("hall", "NEXT a4") == job_of(done + 1, [(language, contents)])
+      expect say("hall", "NEXT a4") == job_reply(done + 1, [file_part(language, contents)])
       expect say("hall", "DONE {done + 1}") == "OK\n"
     }
   })
@@ -620,7 +620,7 @@ test "a job keeps its place until one printer speaks all of its languages" {
     sign_in_speaking("attic", "pdf")
     expect say("hall", "NEXT a4") == one_line(2, "hello")
     expect say("attic", "NEXT a3") == "NONE\n"
-    expect say("attic", "NEXT a4") == job_of(3, [("pdf", pdf)])
+    expect say("attic", "NEXT a4") == job_reply(3, [file_part("pdf", pdf)])
     expect say("hall", "DONE 2") == "OK\n" and say("attic", "DONE 3") == "OK\n"
     for printer in ["hall", "attic"] { expect say(printer, "NEXT a4") == "NONE\n" }
 
@@ -634,7 +634,7 @@ test "neither a cover nor an empty file holds a job back, and SPEAKS doesn't tak
     submit_files("tags", 1, "Lann\nf0\nf1\n", ["^XA^XZ", ""])
     expect request(4, "tags").contains("waiting for labels (zpl) ")
     sign_in_speaking("hall", "zpl")
-    expect say("hall", "NEXT labels") == job_of(1, [("zpl", "^XA^XZ")], "labels")
+    expect say("hall", "NEXT labels") == job_reply(1, [file_part("zpl", "^XA^XZ")], "labels")
 
     expect say("hall", "SPEAKS zpl text") == "OK\n"
     reply = say("hall", "NEXT labels")
@@ -676,7 +676,8 @@ test "jobs from before the spool knew languages are recognized at each start" {
     sign_in_speaking("hall", "text")
     sign_in_speaking("attic", "pdf")
     expect say("hall", "NEXT a4") == "NONE\n"
-    expect say("attic", "NEXT a4") == job_of(1, [("pdf", pdf)]) and say("attic", "DONE 1") == "OK\n"
+    expect say("attic", "NEXT a4") == job_reply(1, [file_part("pdf", pdf)])
+      and say("attic", "DONE 1") == "OK\n"
   })
 }
 
@@ -953,7 +954,7 @@ test "a printer that begins its job again, and gives up, isn't sent END on its f
     ask_without_reading("hall-again")
     hang_up("hall-again")
     expect say("attic", "NEXT a4") == raw_job(1, large())
-    expect read_on("hall") == large_job_ending("not_yours")
+    expect read_on("hall") == job_reply(1, [file_part("raw", large())], last_line: "ERR not_yours")
     expect say("attic", "DONE 1") == "OK\n"
   })
 }
@@ -962,7 +963,7 @@ test "a job that's removed during its last part doesn't end with END" {
   with_server(() => {
     begin_large_job()
     expect request(5, "lp ann 1") == "job 001pc: removed\n"
-    expect read_on("hall") == large_job_ending("gone")
+    expect read_on("hall") == job_reply(1, [file_part("raw", large())], last_line: "ERR gone")
     expect say("hall", "NEXT a4") == "NONE\n"
   })
 }
@@ -972,7 +973,7 @@ test "a job that's rejected during its last part doesn't end with END, and anoth
     begin_large_job()
     sign_in_hall_again()
     expect say("hall-again", "REJECT 1 no") == "OK\n"
-    expect read_on("hall") == large_job_ending("not_yours")
+    expect read_on("hall") == job_reply(1, [file_part("raw", large())], last_line: "ERR not_yours")
     expect say("attic", "NEXT a4") == raw_job(1, large())
   })
 }

@@ -1,23 +1,17 @@
 // Builds what a printer should be sent.
-import ./printers { large }
 
-pub fn file_part(language: Str, contents: Str) -> Text {
-  "FILE {language} {contents.size}\n{contents}"
+// `last_line` is an error if the printer loses the job on the way.
+pub fn job_reply(id: Int, parts: [Text], paper: Str = "a4", last_line: Str = "END") -> Text {
+  "JOB {id} {paper}\n{parts.join("")}{last_line}\n"
 }
 
-// What a printer is sent for a job of one short line.
+pub fn file_part(language: Str, contents: [u8]) -> Text {
+  "FILE {language} {contents.size}\n{contents.utf8_lossy()}"
+}
+
+// Most tests' jobs are one of these two.
 pub fn one_line(id: Int, line: Str, paper: Str = "a4") -> Text {
-  "JOB {id} {paper}\nPAGE {line.size + 1}\n{line}\nEND\n"
+  job_reply(id, ["PAGE {line.size + 1}\n{line}\n"], paper)
 }
 
-pub fn raw_job(id: Int, contents: [u8]) -> Text {
-  "JOB {id} a4\nFILE raw {contents.size}\n{contents.utf8_lossy()}END\n"
-}
-
-pub fn job_of(id: Int, parts: [(Str, Str)], paper: Str = "a4") -> Text {
-  body = parts.map(((language, contents)) => file_part(language, contents)).join("")
-  "JOB {id} {paper}\n{body}END\n"
-}
-
-// What an agent is sent if it loses the large job during its one part.
-pub fn large_job_ending(error: Str) -> Text { "JOB 1 a4\n{file_part("raw", large())}ERR {error}\n" }
+pub fn raw_job(id: Int, contents: [u8]) -> Text { job_reply(id, [file_part("raw", contents)]) }
