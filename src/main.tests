@@ -5,12 +5,12 @@ import server/scenarios {
 }
 import ./scenes/clients {
   announce, begin, hang_up, is_acked, is_refused, pdf, request, send_control, send_data,
-  stays_silent, submit, submit_as, submit_files, submit_from,
+  stays_silent, submit, submit_as, submit_files,
 }
 import ./scenes/disk {
   damage_on_disk, edit_tables, garbled, submit_damaged_pdf_and_two_more, text_of_job,
 }
-import ./scenes/listings { is_listed, is_queued, listed_for, numbers_listed_for, status_lines }
+import ./scenes/listings { is_queued, listed_numbers, short_listing, statuses }
 import ./scenes/printers {
   ask_without_reading, begin_large_job, collect_for_14_minutes, large, next_job, read_on, say,
   sign_in, sign_in_hall_again, sign_in_speaking,
@@ -109,7 +109,7 @@ test "an abort drops the unfinished job, and not one that was already acknowledg
     expect send_control("a", 2, "Pann\nfdf\n") and is_acked("a", "\u{1}\n")
     expect send_data("a", "df", "two")
     hang_up("a")
-    expect numbers_listed_for("") == ["001"]
+    expect listed_numbers() == [1]
   })
 }
 
@@ -119,7 +119,7 @@ test "a data file belongs to the first job that's completed with it" {
     for number in 1..=2 { expect send_control("a", number, "Pann\nfdf\n") }
     since = checkpoint()
     hang_up("a")
-    expect numbers_listed_for("") == ["001"]
+    expect listed_numbers() == [1]
     expect since.was_logged("dropped an unfinished job for lp")
   })
 }
@@ -782,7 +782,7 @@ test "a job whose collection is cut off keeps its place, and is next sent whole"
       and submit("lp", 2, "Pann\nfdf\n", "hello\n")
     for printer in ["hall", "attic"] { sign_in(printer) }
     ask_without_reading("hall")
-    expect is_listed("active, on hall")
+    expect statuses() == ["ann: active, on hall", "ann: 1st, waiting for a4"]
     since = checkpoint()
     hang_up("hall")
 
@@ -831,11 +831,11 @@ test "a freed job keeps its rejections, and is still waiting after a restart" {
     expect say("attic", "REJECT 1 no tray") == "OK\n"
     ask_without_reading("hall")
     hang_up("hall")
-    expect is_listed("1st, waiting for a4 (raw)")
+    expect statuses() == ["ann: 1st, waiting for a4 (raw)"]
     if each(false, true) { power_loss() } else { kill() }
     start([])
 
-    expect is_listed("1st, waiting for a4 (raw)")
+    expect statuses() == ["ann: 1st, waiting for a4 (raw)"]
     expect request(4, "lp").contains("rejected by attic: no tray\n")
     sign_in("attic")
     expect say("attic", "NEXT a4") == "NONE\n" and next_job() == raw_job(1, large())
@@ -854,7 +854,7 @@ test "once END has been sent, a dropped connection changes nothing, even if none
 
     hang_up("hall")
 
-    expect is_listed("active, on hall") and say("attic", "NEXT a4") == "NONE\n"
+    expect statuses() == ["ann: active, on hall"] and say("attic", "NEXT a4") == "NONE\n"
     sign_in("hall")
     expect say("hall", "DONE 1") == "OK\n"
   })
@@ -865,9 +865,9 @@ test "a job is freed even if its agent had already sent its next line" {
     expect submit("lp", 1, "Pann\n{"ldf\n".repeat(100)}", "x".repeat(1_000))
     sign_in("hall")
     ask_without_reading("hall", "NEXT a4\nBUSY 1\n")
-    expect is_listed("active, on hall")
+    expect statuses() == ["ann: active, on hall"]
     hang_up("hall")
-    expect is_listed("1st, waiting for a4 (raw)")
+    expect statuses() == ["ann: 1st, waiting for a4 (raw)"]
   })
 }
 
@@ -877,7 +877,8 @@ test "a rejection that's sent during a collection counts only if its agent reads
     sign_in("hall")
     ask_without_reading("hall", "NEXT a4\nREJECT 1 too big\n")
     hang_up("hall")
-    expect is_listed("1st, waiting for a4 (raw)") and not request(4, "lp").contains("rejected")
+    expect statuses() == ["ann: 1st, waiting for a4 (raw)"]
+      and not request(4, "lp").contains("rejected")
 
     sign_in("hall")
     ask_without_reading("hall", "NEXT a4\nREJECT 1 too big\n")
@@ -1132,11 +1133,11 @@ test "a user who has no job left doesn't remove those of a shorter name" {
   })
 }
 
-const spaced_owners: List<(Int, Str)> = [(1, "Ann"), (2, "Ann Lee"), (3, "Room 12"), (12, "Bob")]
+const spaced_owners: List<(Int, [u8])> = [(1, "Ann"), (2, "Ann Lee"), (3, "Room 12"), (12, "Bob")]
 
 test "a listing picks a user whose name has spaces" {
   with_server(() => {
-    submit_from(spaced_owners)
+    submit_as(spaced_owners)
     expect request(3, "lp Ann Lee").lines()[1..]
       == ["2nd    Ann Lee    002  (standard input)                      4 bytes"]
     expect request(4, "lp Ann Lee") == """
@@ -1145,13 +1146,13 @@ test "a listing picks a user whose name has spaces" {
               (standard input)                 4 bytes
 
       """
-    expect request(3, "lp Ann Bob").lines()[1..].map(line => line[18..21]) == ["001", "012"]
+    expect short_listing("Ann Bob") == [("Ann", 1), ("Bob", 12)]
   })
 }
 
 test "root removes the jobs of a user whose name has spaces, and nobody else's" {
   with_server(() => {
-    submit_from(spaced_owners)
+    submit_as(spaced_owners)
     expect request(5, "lp root Ann Lee") == "job 002pc: removed\n"
     expect request(5, "lp root Room 12") == "job 003pc: removed\n"
     expect is_queued(2)
@@ -1163,14 +1164,14 @@ test "root removes the jobs of a user whose name has spaces, and nobody else's" 
 
 test "a list that's more than a name is read word by word" {
   with_server(() => {
-    submit_from(spaced_owners)
+    submit_as(spaced_owners)
     expect request(5, "lp root Ann Lee 12") == "job 001pc: removed\njob 012pc: removed\n"
   })
 }
 
 test "a list of numbers is never a name" {
   with_server(() => {
-    submit_from([(4, "12 5"), (12, "Bob")])
+    submit_as([(4, "12 5"), (12, "Bob")])
     expect request(5, "lp root 12 5") == "job 012pc: removed\n"
   })
 }
@@ -1194,7 +1195,7 @@ test "whoever has jobs, listings and root pick one owner by a whole name, or els
 ) {
   is_name = list is not :numbers and sent.has(Sent { owner: list, is_in_queue: true })
   words = list.words.words().list()
-  var picked = List<Text>()
+  var picked = List<Int>()
   for number, job in sent {
     is_picked = if is_name {
       job.owner == list
@@ -1202,7 +1203,7 @@ test "whoever has jobs, listings and root pick one owner by a whole name, or els
       words.has(job.owner.words) or words.has("{number}")
     }
 
-    if is_picked and job.is_in_queue { picked.push(number.zero_pad(3)) }
+    if is_picked and job.is_in_queue { picked.push(number) }
   }
 
   with_server(() => {
@@ -1211,10 +1212,9 @@ test "whoever has jobs, listings and root pick one owner by a whole name, or els
       expect submit(queue, number, "P{job.owner.words}\nfdf\n", "text")
     }
 
-    expect request(3, "lp {list.words}").lines()[1..].map(line => copy line[18..21]) == picked
-    long = request(4, "lp {list.words}")
-    expect long.count("[job ") == picked.size and picked.all(number => long.contains("{number}pc"))
-    removed = picked.map(number => "job {number}pc: removed\n").join("")
+    expect short_listing(list.words).map(((_, number)) => number) == picked
+    expect listed_numbers(list.words) == picked
+    removed = picked.map(number => "job 00{number}pc: removed\n").join("")
     expect request(5, "lp root {list.words}")
       == if picked.is_empty() { "no matching jobs\n" } else { removed }
   })
@@ -1224,26 +1224,26 @@ test "names that are shown alike are still different owners, even after a restar
   // These are Šimek and Žimek in Windows-1252.
   (first, second) = (concat([[0x8a], "imek"]), concat([[0x8e], "imek"]))
   with_server(() => {
-    submit_as([first, second, concat(["?imek"])])
-    expect listed_for("") == ["?imek 001", "?imek 002", "?imek 003"]
+    submit_as([(1, first), (2, second), (3, "?imek")])
+    expect short_listing() == [("?imek", 1), ("?imek", 2), ("?imek", 3)]
     send_sigterm()
     start([])
 
-    expect listed_for(second) == ["?imek 002"]
+    expect short_listing(second) == [("?imek", 2)]
     expect request(5, concat(["lp ", first, " 2"])) == "job 002pc: permission denied\n"
     expect request(5, concat(["lp ", first, " ", first])) == "job 001pc: removed\n"
     expect request(5, "lp root ?imek") == "job 003pc: removed\n"
-    expect listed_for("") == ["?imek 002"]
+    expect short_listing() == [("?imek", 2)]
   })
 }
 
 test "root tells names in a DOS code page apart, and takes UTF-8 and Latin-1 for the same name" {
   ivan: List<u8> = [0x88, 0x82, 0x80, 0x8d]
   with_server(() => {
-    submit_as([ivan, [0x8e, 0x8b, 0x85, 0x83], ['z', 'o', 0xeb]])
+    submit_as([(1, ivan), (2, [0x8e, 0x8b, 0x85, 0x83]), (3, ['z', 'o', 0xeb])])
     expect request(5, concat(["lp root ", ivan])) == "job 001pc: removed\n"
     expect request(5, "lp root zoë") == "job 003pc: removed\n"
-    expect listed_for("") == ["???? 002"]
+    expect short_listing() == [("????", 2)]
   })
 }
 
@@ -1278,9 +1278,9 @@ test "a name picks the jobs that were sent with the same characters, and no othe
 ) {
   stem = if has_space { "Ann " } else { "Ann" }
   name = user.after(stem)
-  var own = List<Text>(), others = List<Text>()
+  var own = List<Int>(), others = List<Int>()
   for done, owner in owners {
-    number = (done + 1).zero_pad(3)
+    number = done + 1
     if owner.glyph == user.glyph { own.push(number) } else { others.push(number) }
   }
 
@@ -1291,10 +1291,10 @@ test "a name picks the jobs that were sent with the same characters, and no othe
   }
 
   with_server(() => {
-    submit_as(owners.map(owner => owner.after(stem)))
-    expect numbers_listed_for(name) == own
+    for done, owner in owners { submit_as([(done + 1, owner.after(stem))]) }
+    expect listed_numbers(name) == own
     _ = request(5, concat(["lp ", operands]))
-    expect numbers_listed_for("") == others
+    expect listed_numbers() == others
   })
 }
 
@@ -1354,11 +1354,11 @@ test "a damaged job is kept and passed over, and the jobs behind it are printed"
     expect next_job() == "ERR down\n"
     expect next_job() == one_line(2, "hello") and say("hall", "DONE 2") == "OK\n"
     expect since.was_logged("job 1 is damaged")
-    expect status_lines() == ["ann: 1st, damaged", "bob: 2nd, waiting for a4"]
+    expect statuses() == ["ann: 1st, damaged", "bob: 2nd, waiting for a4"]
 
     expect request(5, "lp root 1 3") == "job 001pc: damaged, not removed\njob 003pc: removed\n"
     wait(10m)
-    expect say("hall", "NEXT a4") == "NONE\n" and status_lines() == ["ann: 1st, damaged"]
+    expect say("hall", "NEXT a4") == "NONE\n" and statuses() == ["ann: 1st, damaged"]
   })
 }
 
@@ -1377,8 +1377,8 @@ test "a damaged job is found again after a restart, and is printed once its tabl
     expect submit("lp", 1, "Pann\nfdf\n", contents)
     damage_on_disk(["the middle"])
     for _ in 0..2 {
-      expect status_lines() == ["ann: 1st, waiting for a4 (pdf)"]
-      expect next_job() == "ERR down\n" and status_lines() == ["ann: 1st, damaged"]
+      expect statuses() == ["ann: 1st, waiting for a4 (pdf)"]
+      expect next_job() == "ERR down\n" and statuses() == ["ann: 1st, damaged"]
       expect request(3, "lp").lines()[1..]
         == ["1st    ann        001  (standard input)                      400019 bytes"]
       send_sigterm()
@@ -1438,8 +1438,8 @@ test "whichever jobs are damaged, and whoever finds that, just the others are pr
       }
     }
 
-    expect next_job() == "NONE\n" and numbers_listed_for("") == damaged.map(id => id.zero_pad(3))
-    expect status_lines().all(line => line.ends_with(", damaged"))
+    expect next_job() == "NONE\n" and listed_numbers() == damaged
+    expect statuses().all(line => line.ends_with(", damaged"))
   })
 }
 
@@ -1447,7 +1447,7 @@ test "a damaged job from before the spool knew languages doesn't keep it from st
   with_data(old_long_pdf, () => {
     damage_on_disk(["the end"])
     wait(1m)
-    expect status_lines() == ["ann: 1st, damaged", "ann: 2nd, waiting for a4 (pdf)"]
+    expect statuses() == ["ann: 1st, damaged", "ann: 2nd, waiting for a4 (pdf)"]
     expect next_job() == raw_job(2, pdf)
   })
 }
@@ -1467,7 +1467,7 @@ test "a job that can't be read for a while is printed once it can be, and just o
     wait(outage + 1s)
 
     if not is_collected {
-      expect status_lines() == ["ann: 1st, waiting for a4 (raw)"]
+      expect statuses() == ["ann: 1st, waiting for a4 (raw)"]
       expect next_job() == raw_job(1, text_of_job(1))
     }
 
@@ -1658,9 +1658,9 @@ test "whatever ends a collection before END, even a panic, its job is freed" {
     reply = simulate(() => say("hall", "NEXT a4"))
     wait(5s)
     if reply == one_line(1, "text") {
-      expect is_listed("active, on hall")
+      expect statuses() == ["ann: active, on hall"]
     } else if not has_restarted(since) {
-      expect is_listed("1st, waiting for a4")
+      expect statuses() == ["ann: 1st, waiting for a4"]
     }
   })
 }
@@ -1722,7 +1722,7 @@ test "whatever fails as a job is freed, it's kept, and is next sent whole" {
     since = checkpoint()
     simulate(() => hang_up("hall"))
     wait(5s)
-    if not has_restarted(since) { expect is_listed("1st, waiting for a4 (raw)") }
+    if not has_restarted(since) { expect statuses() == ["ann: 1st, waiting for a4 (raw)"] }
     expect next_job() == raw_job(1, large())
   })
 }
@@ -1734,7 +1734,7 @@ test "on a full disk, a job can still be freed" {
     expect not submit("lp", 2, "Pann\nldf\n", "x".repeat(1 << 20))
 
     hang_up("hall")
-    expect is_listed("1st, waiting for a4 (raw)")
+    expect statuses() == ["ann: 1st, waiting for a4 (raw)"]
     expect say("attic", "NEXT a4") == raw_job(1, large())
   })
 }

@@ -62,14 +62,10 @@ pub fn submit_files(queue: Str, number: Int, lines: Str, files: [Str]) {
   close("ann")
 }
 
-pub fn submit_from(owners: [(Int, Str)]) {
-  for (number, owner) in owners { expect submit("lp", number, "P{owner}\nfdf\n", "text") }
-}
-
-// Sends a job from each of these users, numbered from 1.
-pub fn submit_as(owners: [List<u8>]) {
-  for done, owner in owners {
-    expect submit("lp", done + 1, concat(["P", owner, "\nfdf\n"]), "text")
+// Sends a short job with each of these numbers, from that user.
+pub fn submit_as(owners: [(Int, [u8])]) {
+  for (number, owner) in owners {
+    expect submit("lp", number, concat(["P", owner, "\nfdf\n"]), "text")
   }
 }
 

@@ -1,22 +1,29 @@
-// Reads a queue's listing.
+// Reads the listings of the queue lp. `list` picks jobs, as it does in the request.
 import ./clients { request }
 
-pub fn is_queued(count: Int) -> Bool { request(4, "lp").count("[job ") == count }
+// One job in a long listing. `status` is all that comes before its number, as in "ann: 1st,
+// damaged".
+pub data Entry { status: Text, number: Int }
 
-pub fn is_listed(status: Str) -> Bool { request(4, "lp").contains("ann: {status} ") }
-
-pub fn status_lines() -> List<Text> {
-  request(4, "lp")
-    .lines()
-    .filter(line => line.contains("[job "))
-    .map(line => copy line.cut('[').0.trim())
+pub fn long_listing(list: [u8] = "") -> List<Entry> {
+  request(4, concat(["lp ", list])).lines().filter_map(line => {
+    (status, rest) = line.cut_text("[job ")
+    Entry { status: status.trim(), number: job_number(try rest) }
+  })
 }
 
 // The owner and number of each job in a short listing.
-pub fn listed_for(list: [u8]) -> List<Text> {
-  request(3, concat(["lp ", list])).lines()[1..].map(line => line.words().list()[1..3].join(" "))
+pub fn short_listing(list: [u8] = "") -> List<(Text, Int)> {
+  rows = request(3, concat(["lp ", list])).lines()[1..]
+  rows.map(row => (copy row[7..17].trim_end(), job_number(row[18..])))
 }
 
-pub fn numbers_listed_for(list: [u8]) -> List<Text> {
-  request(4, concat(["lp ", list])).split_text("[job ").list()[1..].map(rest => copy rest[..3])
+fn job_number(text: Str) -> Int { text[..3].parse_digits(10) else panic("it has three digits") }
+
+pub fn statuses() -> List<Text> { long_listing().map(entry => entry.status) }
+
+pub fn listed_numbers(list: [u8] = "") -> List<Int> {
+  long_listing(list).map(entry => entry.number)
 }
+
+pub fn is_queued(count: Int) -> Bool { long_listing().size == count }

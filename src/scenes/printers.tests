@@ -1,7 +1,7 @@
 // Plays the agents of the printers hall and attic.
 import server/scenarios { connect_to, set_disk_fault, wait, write_bytes }
 import ./clients { submit }
-import ./listings { is_listed }
+import ./listings { statuses }
 import ./replies { raw_job }
 
 // Sends a line on an agent's connection, and returns the reply.
@@ -60,7 +60,7 @@ pub fn collect_for_14_minutes(busy_lines: Size) {
   ask_without_reading("hall", "NEXT a4\n" + "BUSY 1\n".repeat(busy_lines))
   for _ in 0..7 {
     scenarios.move_clock(2m)
-    expect say("attic", "NEXT a4") == "NONE\n" and is_listed("active, on hall")
+    expect say("attic", "NEXT a4") == "NONE\n" and statuses() == ["ann: active, on hall"]
   }
 
   expect read_on("hall") == raw_job(1, large()) + "OK\n".repeat(busy_lines)
