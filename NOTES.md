@@ -5,7 +5,7 @@
 2. A job goes only to a printer that has its paper loaded.
 3. Once the spool has accepted my job, it keeps the job and its files until the printer confirms it or I remove it, even through a crash, and even if one of its files is empty.
 4. Pagination never drops or repeats a line of my text.
-5. While one printer has my job, no other is given it. A printer has it while it's collecting it, and for at least five minutes after `END`, but for at most ten without a `BUSY`.
+5. While one printer has my job, no other is given it. A printer has it while it's collecting it, and for at least five minutes after `END`, but for at most ten without a `BUSY`. README.md has the limits, for a spool that's down and for a name that's given twice.
 6. Nobody but me or `root` can remove my job, and my removal never takes the job of someone with a different name. README.md has the limits, for names with spaces and for jobs from an older build.
 7. Apart from an empty file's lone 0, only the client's close ends a file of unknown size, and it keeps every byte.
 8. In a listing or root's removal, a list that's taken as one owner's name never picks anyone else's job.
@@ -32,39 +32,28 @@
 - A request to print waiting jobs does nothing, since printers call in.
 
 **Limits**
-- A job may have 64 MiB of data in 100 files, and a control file of 64 KiB with 100 instructions, not counting one that repeats the one before.
-- One address may have 1,000 jobs or 1 GiB waiting, and the spool 10,000 jobs. Jobs never expire.
+- A control file may have 64 KiB, and 100 instructions, not counting one that repeats the one before.
 - Copies have no limit but the control file's size, so one job can be 21,000 copies of 64 MiB. It holds up its printer until someone removes it.
 - Control files don't count toward a sender's quota, though they're kept in memory. About 7,200 of the largest, from at least eight addresses, fill a spool that has 1 GB. It then refuses all jobs, and can't send large ones.
 - Four jobs of over 1 MiB or of unknown size may arrive at once, and two from one address. Another waits up to a minute, and is then refused. Each has ten minutes to arrive. A job that announces size 0 counts as one of these until that file turns out to be empty.
 
 **Printing**
-- Each queue has one paper, and a job keeps the paper that its queue had when it arrived.
-- A job gets a cover sheet only if its control file asks for one with an `L` line, and its printer speaks `text` or hasn't said what it speaks.
-- `p` and `r` files are paginated, and so are `f` files that aren't recognized. Every other file goes to the printer untouched. An empty `f`, `p` or `r` file prints no sheet, and one in another format is a part of size 0, which needs that format's language.
+- A job keeps the paper that its queue had when it arrived.
+- An empty `f`, `p` or `r` file prints no sheet, and one in another format is a part of size 0, which needs that format's language.
 - In `@PJL ENTER LANGUAGE=NAME`, the name is one word with no `=`. A line with no name, or with more after it, is passed over. A tab isn't a space there. The command needn't begin its line, so one at the end of a PJL comment counts too.
 - `raw` is a language like any other, so a printer that speaks only `raw` isn't given a PDF. `SPEAKS` takes the names in lower case.
-- A rejection goes by the printer's name in `PRINTERS`, and lasts as long as its job. Listings order those names by their bytes, so capitals come first.
-- A `BUSY` on another connection doesn't save a collection that then fails. A failure doesn't cut short the minute after a `RETURN`.
-- If a job has to wait for memory before it's sent, an agent that has closed its sending side is taken to have gone, so the spool closes the connection and frees the job.
+- A rejection goes by the printer's name in `PRINTERS`. Listings order those names by their bytes, so capitals come first.
 - If the disk fails as a job is freed, the log says so, and it's tried again every second until the spool stops. Meanwhile the job is still its printer's.
-- A job from before the spool knew languages has the start of its files read each time that the spool starts. If that fails, as when it starts on a full disk, the log says so and it's tried again every ten seconds. Meanwhile the job is listed without its languages, and offered only to agents that haven't said `SPEAKS`.
+- If a job from before the spool knew languages can't be recognized at the start, as on a full disk, the log says so and it's tried again every ten seconds. Meanwhile the job is listed without its languages, and offered only to agents that haven't said `SPEAKS`.
 - `T`, `W` and `I` apply to the instructions after them. The width is 132 by default, and is reduced to the paper's, which `W0` also means. The indent is reduced to half of the width.
-- A line that's too wide goes on in the next row, and so does one with over 2,048 bytes of overprinting. Tabs stop every eight columns. Backspaces and carriage returns overprint, but what would overprint an earlier row of a folded line gets a row of its own. Other ASCII control characters are discarded, though they still make a row, so a Ctrl-Z after a last page that's full or ejected adds a blank sheet.
+- A line that's too wide goes on in the next row, even if the rest is just spaces, and so does one with over 2,048 bytes of overprinting. Tabs stop every eight columns. Backspaces and carriage returns overprint, but what would overprint an earlier row of a folded line gets a row of its own. Other ASCII control characters are discarded, though they still make a row, so a Ctrl-Z after a last page that's full or ejected adds a blank sheet.
 - A carriage return by itself doesn't end a line, so text with old Macintosh line ends is printed over itself.
-- Each character takes one column, even a wide one. In a file that isn't UTF-8, each byte is a character.
+- Each character takes one column, even a wide one or a byte order mark. In a file that isn't UTF-8, each byte is a character.
 - Each copy of a file starts on a new sheet. Cover sheets and headings show when the job was collected, in UTC.
 - In FORTRAN output, a line that doesn't begin with a carriage control is printed whole.
 
 **Listing and removing**
 - Users see the client's three-digit job number, which several jobs may share, and a removal by number covers each that the user may remove. A word of digits is always a number, and not a name.
 - A removal's user is its first word, unless more of its words spell the owner of a job that its address has in that queue. Then it's the longest such name, of up to 131 bytes, though a number at the end of the line is always a job's. Anyone but `root` may list either numbers or just their own name. With any other list, their name is taken to run up to the numbers at the end.
-- A damaged job keeps its rank in a listing, and the short listing doesn't mark it.
-- Anyone may list a queue, and so see its jobs' languages and why they were rejected.
-- Anyone can give any name, so a removal only reaches jobs that were sent from the same address, unless it's by `root` on the spool's own machine.
-- Users may remove their own jobs by name, as `lprm -` does.
-- A job that's removed is gone, even if a printer has it.
-- "The spool's own machine" means a loopback address.
 - If the disk fails during a removal, each job that it couldn't remove is answered with `it may not have been removed, so try again`, and the rest are still tried.
-- A removal with no list is for the oldest job in that queue that a printer has and that the user may remove.
 - A queue that's no longer set up takes no new jobs, but its old ones can still be printed, listed and removed.

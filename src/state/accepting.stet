@@ -57,7 +57,7 @@ pub fn State.accept(edit self, job: Submission, queue: Queue, sender: addr.Addr)
   id
 }
 
-// The limits are written out as NOTES.md gives them, so that a slip in a constant is caught too.
+// The limits are written out as README.md gives them, so that a slip in a constant is caught too.
 pub spec fn State.has_room_for(self, sender: addr.Addr, size: Int) -> Bool {
   @jobs.count_in(:all) < 10_000
     and count_from(@jobs.entries(), sender) < 1_000
